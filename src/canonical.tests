@@ -1,0 +1,170 @@
+// Each ~ is a place where a header may be folded.
+const sample = """
+  Subject:~Figures~for~May
+  Content-Type:~multipart/mixed;~boundary=outer
+
+  A preamble.
+  --outer
+  Content-Type:~multipart/alternative;~boundary=inner
+
+  --inner
+
+  Pay 100.
+   Indented.
+  --inner
+  Content-Type:~text/html
+
+  <p>Pay 100.
+  --inner--
+  --outer
+  Content-Type:~message/rfc822
+
+  Subject:~An~earlier~mail
+
+  Hello.
+  --outer--
+  An epilogue.
+  """
+
+fn plain_sample() -> Text { sample.replace("~", " ") }
+
+expect form("Subject: a\r\n\tb\r\n\r\nHi  there\r\n")
+  == "header 14\nSubject: a b\n\n\nbody 10\nHi  there\n\n".bytes
+
+// Journals hold digests of this form, so it must never change, even if the parser does.
+test "the sections of a nested message come depth first" {
+  sections = [
+    ("header", "Subject: Figures for May\nContent-Type: multipart/mixed; boundary=outer\n\n"),
+    ("delimiter", "A preamble.\n--outer\n"),
+    ("header", "Content-Type: multipart/alternative; boundary=inner\n\n"),
+    ("delimiter", "--inner\n"),
+    ("header", "\n"),
+    ("body", "Pay 100.\n Indented."),
+    ("delimiter", "\n--inner\n"),
+    ("header", "Content-Type: text/html\n\n"),
+    ("body", "<p>Pay 100."),
+    ("delimiter", "\n--inner--\n--outer\n"),
+    ("header", "Content-Type: message/rfc822\n\n"),
+    ("header", "Subject: An earlier mail\n\n"),
+    ("body", "Hello."),
+    ("delimiter", "\n--outer--\nAn epilogue.\n"),
+  ]
+
+  expected = sections.map(((kind, text)) => "{kind} {text.size}\n{text}\n").join("")
+  expect form(plain_sample()).utf8_lossy() == expected
+}
+
+table Gap | text: Str {
+  space   | " "
+  folded  | "\n "
+  tabbed  | "\n\t"
+  deep    | " \n    "
+}
+
+table Ending | text: Str {
+  lf         | "\n"
+  crlf       | "\r\n"
+  doubled    | "\r\r\n"
+}
+
+// Replaces each `mark` with the next of `choices`, and starts them again when they run out.
+fn fill_in(text: Str, mark: u8, choices: [Str]) -> List<u8> {
+  var out = List<u8>(), used = 0
+  for byte in text.bytes {
+    if byte != mark {
+      out.push(byte)
+      continue
+    }
+
+    out.extend(choices[used % choices.size])
+    used += 1
+  }
+
+  out
+}
+
+fn rewrite(template: Str, gaps: [Gap], endings: [Ending]) -> List<u8> {
+  folded = fill_in(template, '~', gaps.map(gap => gap.text)).utf8_lossy()
+  fill_in(folded, '\n', endings.map(ending => ending.text))
+}
+
+test "folding and line endings make no difference" (gaps: [Gap; 7], endings: [Ending; 5]) {
+  expect form(rewrite(sample, gaps, endings)) == form(plain_sample())
+}
+
+// Pieces that make malformed mail as often as not.
+table Piece     | text: Str {
+  multipart     | "Content-Type:~multipart/mixed;~boundary=b\n"
+  digest        | "Content-Type: multipart/digest; boundary=c\n"
+  attached      | "Content-Type: message/rfc822\n"
+  field         | "Note:~some~words\n"
+  stray         | "stray words\n"
+  indented      | " indented\n"
+  empty         | "\n"
+  boundary      | "--b\n"
+  last_boundary | "--b--\n"
+  other         | "--c\n"
+}
+
+// Reads a canonical form back, and joins its sections.
+fn section_bytes(canonical: [u8]) -> List<u8> {
+  var out = List<u8>(), rest = canonical
+  while rest.find('\n') is some(end) {
+    size = rest[..end].cut(' ').1?.to_int() else panic("a section has no size")
+    out.extend(rest[end + 1..end + 1 + size])
+    rest = rest[end + size + 2..]
+  }
+
+  out
+}
+
+fn visible(text: [u8]) -> List<u8> { text.filter(byte => byte is not ' ' | '\t' | '\r' | '\n') }
+
+test "malformed mail loses nothing" (pieces: List<Piece>, tail: List<u8>) {
+  message = concat([pieces.map(piece => piece.text).join("").replace("~", " "), tail])
+  expect visible(section_bytes(form(message))) == visible(message)
+}
+
+test "the header of malformed mail may be folded too" (
+  pieces: List<Piece>,
+  gaps: [Gap; 3],
+  endings: [Ending; 3],
+) {
+  rest = pieces.map(piece => piece.text).join("").replace("~", " ")
+  template = Piece.field.text + Piece.multipart.text + rest
+  expect form(rewrite(template, gaps, endings)) == form(template.replace("~", " "))
+}
+
+test "changing or removing any one byte changes the form" {
+  original = plain_sample().into_bytes()
+  for at in 0..original.size {
+    expect form(original[..at] + "#".bytes + original[at + 1..]) != form(original)
+    expect form(original[..at] + original[at + 1..]) != form(original)
+  }
+}
+
+test "swapping two parts changes the form" {
+  header = "Content-Type: multipart/alternative; boundary=b\n\n"
+  expect form("{header}--b\n\nyes\n--b\n\nno\n--b--\n")
+    != form("{header}--b\n\nno\n--b\n\nyes\n--b--\n")
+}
+
+test "spacing that hides a message's parts changes the form" {
+  body = "\n\n--a b\n\nyes\n--a b--\n"
+  expect form("Content-Type: multipart/mixed; boundary=\"a b\"{body}")
+    != form("Content-Type: multipart/mixed; boundary=\"a  b\"{body}")
+}
+
+expect form("A: b\n\nx\n y\n") != form("A: b\n\nx y\n")
+expect form("A: b\n\nx\ry\n") != form("A: b\n\nxy\n")
+expect form("A: b\n\nx") == form("A: b\n\nx\n\n\n")
+
+test "mail that nests very deeply is kept" {
+  level =
+    each("Content-Type: message/rfc822\n\n", "Content-Type: multipart/mixed; boundary=b~\n\n--b~\n")
+
+  var message = ""
+  for depth in 0..300 { message.add(level.replace("~", depth.zero_pad(3))) }
+  message.add("\nThe end.\n")
+  expect section_bytes(form(message)) == message.bytes
+}
