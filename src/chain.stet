@@ -1,0 +1,60 @@
+// A mailbox's hash chain. It begins with the mailbox's name, and can only grow.
+import ./entry { Entry, Hash, Head, Name, Record }
+
+const first_link: Hash = [0; 32]
+
+pub type Chain { pub readonly name: Name, pub readonly entries: List<Entry> }
+  claim @entries.size > 0
+
+  // Each entry's link equals the hash of the entry before it.
+  claim every i in 1..@entries.size { @entries[i].link == @entries[i - 1].hash }
+
+  // No entry is ever changed or dropped.
+  claim every method { @name == old @name and (old @entries).is_prefix_of(@entries) }
+
+// Why a line of a journal can't be the chain's next entry.
+pub table Break | message: Str {
+  altered       | "the entry is damaged, or doesn't match its own hash"
+  unlinked      | "its link isn't the hash of the entry before it"
+  no_start      | "the journal doesn't begin with a start entry"
+  second_start  | "it's a second start entry"
+}
+
+pub fn Chain.new(name: Name, now: Moment) -> Chain {
+  Chain { name, entries: [Entry.new(first_link, now, :start(name))] }
+}
+
+pub fn Chain.head(self) -> Head {
+  Head { mailbox: @name, number: @entries.size, hash: @entries[@entries.size - 1].hash }
+}
+
+pub fn Chain.add(edit self, take record: Record, now: Moment) {
+  require record is not :start(_)
+  claim @entries.size == (old @entries).size + 1
+    and @entries[@entries.size - 1].record == old record
+
+  @entries.push(Entry.new(@head().hash, now, record))
+}
+
+// Begins a chain from a journal's first line.
+pub fn Chain.from_line(line: [u8]) -> Chain {
+  claim if succeeds {
+    result.entries.size == 1 and result.entries[0].line().bytes == line
+  }
+
+  first = entry.parse(line) else fail Break.altered
+  :start(name) = first.record else fail Break.no_start
+  if first.link != first_link { fail Break.unlinked }
+  Chain { name, entries: [first] }
+}
+
+// Continues the chain with a journal's next line.
+pub fn Chain.add_line(edit self, line: [u8]) {
+  claim @entries.size == (old @entries).size + if succeeds { 1 } else { 0 }
+  claim if succeeds { @entries[@entries.size - 1].line().bytes == line }
+
+  next = entry.parse(line) else fail Break.altered
+  if next.link != @head().hash { fail Break.unlinked }
+  if next.record is :start(_) { fail Break.second_start }
+  @entries.push(next)
+}

@@ -1,0 +1,37 @@
+fn chain_of(digests: [Hash]) -> Chain {
+  var chain = Chain.new("sales", Moment.epoch())
+  for digest in digests {
+    chain.add(:message(entry.Digests { message: digest, from_line: digest }), Moment.epoch())
+  }
+
+  chain
+}
+
+fn read_back(entries: [Entry]) -> Chain {
+  var chain = Chain.from_line(entries[0].line())
+  for next in entries[1..] { chain.add_line(next.line()) }
+  chain
+}
+
+test "a chain reads back from its lines" (digests: List<Hash>) {
+  chain = chain_of(digests)
+  expect read_back(chain.entries) == chain
+  expect chain.head().number == digests.size + 1
+}
+
+test "entries can't be left out, repeated or swapped" {
+  [start, first, second] = chain_of([[1; 32], [2; 32]]).entries else panic("there are three")
+  expect read_back([start, second]) fails Break.unlinked
+  expect read_back([start, first, first]) fails Break.unlinked
+  expect read_back([start, second, first]) fails Break.unlinked
+  expect read_back([first, second]) fails Break.no_start
+}
+
+test "a chain has one start, which links to nothing" {
+  start = chain_of([]).entries[0]
+  linked_start = Entry.new(start.hash, Moment.epoch(), :start("legal"))
+  expect read_back([start, linked_start]) fails Break.second_start
+  expect read_back([linked_start]) fails Break.unlinked
+}
+
+expect Chain.from_line("nonsense\n") fails Break.altered
