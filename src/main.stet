@@ -2,15 +2,30 @@
 import cli
 import io
 import ./canonical
+import ./chain { Chain }
+import ./entry { Name }
+import ./journal
+import ./mail
 
 // Shows that archived mail hasn't been altered.
 type Command =
+  | init(folder: cli.File, name: Name)  // start a mailbox's chain
   | canonical(message: cli.FileOrDash)  // print one message's canonical form
 
 Command is cli.Cli
 
+fn init(folder: Path, name: Name) {
+  io.make_folders(folder)
+  mail.create(folder)
+  journal.create(folder, Chain.new(name, Clock.now()))
+}
+
 fn run(command: Command) -> u8 {
   match command {
+    :init(folder, name) => {
+      init(folder.path(), name)
+      0
+    }
     :canonical(message) => {
       io.write_stdout(canonical.form(io.reader_or_stdin(message.path()).read_all()))
       0

@@ -1,0 +1,41 @@
+// The file in a mailbox's folder that holds its chain, with a line for each entry.
+//
+// A journal is always replaced whole, so a crash or a reader never meets half of an entry, and
+// anything wrong with the file can be reported as damage.
+import io
+import ./chain { Break, Chain }
+
+// A journal, as far as its first break. `chain` is none if that's on the first line.
+pub data Journal { chain: Chain?, broken_by: Break? }
+
+// Fails if the folder has a journal already.
+pub fn create(folder: Path, chain: Chain) {
+  io.save_new(path(folder), chain.entries.map(entry => entry.line()).join(""))
+}
+
+pub fn open(folder: Path) -> io.File { io.open(path(folder)) }
+
+pub fn read(file: io.File) -> Journal {
+  var lines = file.reader()
+  first = next_line(edit lines) else return Journal { chain: none, broken_by: :no_start }
+  var chain = Chain.from_line(first) catch why { return Journal { chain: none, broken_by: why } }
+  while next_line(edit lines) is some(line) {
+    chain.add_line(line) catch why { return Journal { chain, broken_by: why } }
+  }
+
+  Journal { chain, broken_by: none }
+}
+
+pub fn save(folder: Path, chain: Chain) {
+  io.save_with(path(folder), add => for entry in chain.entries { add(entry.line()) })
+}
+
+fn path(folder: Path) -> Path { "{folder}/journal" }
+
+// Returns a line with its LF, if it has one.
+fn next_line(edit lines: io.Reader) -> List<u8>? {
+  start = lines.position()
+  var line = try lines.read_until('\n')
+  if lines.position() > start + line.size { line.push('\n') }
+  line
+}

@@ -1,0 +1,32 @@
+import system { FakeDisk }
+import ./entry { Digests }
+
+with Fs, Disk, FileInfo, FileControl = FakeDisk.new()
+
+fn saved_chain() -> Chain {
+  var chain = Chain.new("sales", Moment.epoch())
+  io.make_folders("sales")
+  create("sales", chain)
+  chain.add(:message(Digests { message: [1; 32], from_line: [2; 32] }), Moment.epoch())
+  save("sales", chain)
+  chain
+}
+
+test "a saved journal reads back" {
+  chain = saved_chain()
+  expect read(open("sales")) == Journal { chain, broken_by: none }
+}
+
+test "reading stops at a line that was cut short" {
+  _ = saved_chain()
+  whole = io.read("sales/journal")
+  io.save("sales/journal", whole[..whole.size - each(1, 2, 100)])
+  expect read(open("sales"))
+    == Journal { chain: Chain.new("sales", Moment.epoch()), broken_by: :altered }
+}
+
+test "an empty journal has no chain" {
+  _ = saved_chain()
+  io.save("sales/journal", "")
+  expect read(open("sales")) == Journal { chain: none, broken_by: :no_start }
+}

@@ -1,0 +1,61 @@
+// The mbox file in a mailbox's folder. This program only reads it.
+import io
+import sha256
+import system
+import extra/mbox
+import ./canonical
+import ./entry { Digests }
+
+// `is_last_unfinished` means that the file stops in mid-line, as it may during a delivery.
+pub data Mail { messages: List<Digests>, is_last_unfinished: Bool }
+
+pub const file_name = "mail.mbox"
+
+// Creates an empty file, unless there's one already.
+pub fn create(folder: Path) {
+  if io.exists(path(folder)) { return }
+  io.save_new(path(folder), "") catch io.Error { reason: :exists, .. } {}
+}
+
+pub fn read(folder: Path) -> Mail {
+  file = io.open(path(folder))
+
+  // This waits out a delivery that holds the lock. Mail that arrives later is left for another run.
+  file.lock(shared: true)
+  size = file.size()
+  file.unlock()
+
+  var input = file.reader(max_bytes: size), reader = mbox.Reader.new()
+  reader.max_message_bytes = system.no_limit
+
+  // A sender could choose a Content-Length that takes in later mail, and so changes their message
+  // after it has been archived.
+  reader.trusts_content_length = false
+
+  var messages = List<Digests>(), start: Size = 0
+  while reader.next(() => input.next()) is some(message) {
+    messages.push(Digests {
+      message: sha256.sha256(canonical.form(message.bytes)),
+      from_line: sha256.sha256(read_from_line(file, start)),
+    })
+
+    start = reader.offset()
+  }
+
+  is_last_unfinished = not messages.is_empty() and file.read_exact(size - 1, 1) != ['\n']
+  Mail { messages, is_last_unfinished }
+}
+
+fn path(folder: Path) -> Path { "{folder}/{file_name}" }
+
+// Returns the From line of the message at `start`, without its ending. The mbox reader only gives
+// the parts of it that it understands, and all of it has to be covered.
+fn read_from_line(file: io.File, start: Size) -> List<u8> {
+  var lines = file.reader(at: start)
+  while lines.read_until('\n') is some(line) {
+    // A file may begin with empty lines.
+    if line.starts_with("From ") { return line.trim_chars("\r") }
+  }
+
+  fail file.error(:changed)
+}

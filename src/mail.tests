@@ -1,0 +1,36 @@
+import system { FakeDisk }
+
+with Fs, Disk, FileInfo, FileControl = FakeDisk.new()
+
+const ann = "From ann@example.com Thu Jan  7 09:00:00 2027"
+const bob = "From bob@example.com Thu Jan  7 10:00:00 2027"
+
+fn read_text(text: Str) -> Mail {
+  io.make_folders("sales")
+  io.save("sales/mail.mbox", text)
+  read("sales")
+}
+
+fn digests(from_line: Str, message: Str) -> Digests {
+  Digests { message: sha256.sha256(canonical.form(message)), from_line: sha256.sha256(from_line) }
+}
+
+test "each message is read with its From line" {
+  text = "{each("", "\n\n")}{ann}\nA: 1\n\n>From here\n\n{bob}\nB: 2\n\nBye\n{each("", "\n")}"
+  expect read_text(text.replace("\n", each("\n", "\r\n", "\r\r\n"))) == Mail {
+    messages: [digests(ann, "A: 1\n\nFrom here\n"), digests(bob, "B: 2\n\nBye\n")],
+    is_last_unfinished: false,
+  }
+}
+
+test "later mail doesn't change a message, whatever its Content-Length says" {
+  later = "{each("", "\n")}{bob}\n\nBye\n"
+  first = "{ann}\nContent-Length: {later.size + each(2..8)}\n\nHi\n{each("", "\n")}"
+  expect read_text(first + later).messages == read_text(first).messages + [digests(bob, "\nBye\n")]
+}
+
+test "a file may be empty, or stop in the middle of a line" {
+  expect read_text(each("", "\n")) == Mail { messages: [], is_last_unfinished: false }
+  expect read_text("{ann}\nSubject: Hal").is_last_unfinished
+  expect read_text("Subject: Hi\n") fails mbox.FormatError {}
+}
