@@ -58,3 +58,5 @@ pub fn Chain.add_line(edit self, line: [u8]) {
   if next.record is :start(_) { fail Break.second_start }
   @entries.push(next)
 }
+
+pub fn Chain.message_count(self) -> Size { @entries.count(entry => entry.record is :message(_)) }

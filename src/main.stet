@@ -6,11 +6,16 @@ import ./chain { Chain }
 import ./entry { Name }
 import ./journal
 import ./mail
+import ./report
+import ./verify
 
 // Shows that archived mail hasn't been altered.
 type Command =
   | init(folder: cli.File, name: Name)  // start a mailbox's chain
+  | verify(folders: Folders)            // check every chain, and the mail that it covers
   | canonical(message: cli.FileOrDash)  // print one message's canonical form
+
+type Folders = List<cli.File> where it.size > 0
 
 Command is cli.Cli
 
@@ -26,6 +31,7 @@ fn run(command: Command) -> u8 {
       init(folder.path(), name)
       0
     }
+    :verify(folders) => verify.run(folders.map(folder => folder.path()))
     :canonical(message) => {
       io.write_stdout(canonical.form(io.reader_or_stdin(message.path()).read_all()))
       0
@@ -35,5 +41,5 @@ fn run(command: Command) -> u8 {
 
 fn main() -> u8 {
   command = cli.read<Command>("mail-journal") catch e { return cli.report(e) }
-  run(command) catch e { io.report(2, "mail-journal: {e}") }
+  run(command) catch e { io.report(report.exit_trouble, "mail-journal: {e}") }
 }

@@ -1,5 +1,5 @@
 // These tests run the real main on a simulated machine.
-import server/scenarios { CommandResult, read_file, run_command, write_file }
+import server/scenarios { CommandResult, read_file, remove_file, run_command, write_file }
 
 fn with_tool(scene: fn()) { scenarios.run(main, autostart: false, scene) }
 
@@ -31,5 +31,75 @@ test "init starts a chain once, and keeps any mail that's there" with scenarios 
     expect read_file("sales/journal") == first
 
     expect run_command("init other 'two words'").stderr.contains("has to be one word")
+  })
+}
+
+// An mbox file's text for a message about each of these subjects.
+fn mail_about(subjects: [Str]) -> Text {
+  subjects
+    .map(subject => {
+      "From ann@example.com Thu Jan  7 09:00:00 2027\nSubject: About {subject}\n\nSee {subject}.\n\n"
+    })
+    .join("")
+}
+
+fn text_of(path: Str) -> Text { read_file(path) else panic("{path} is missing") }
+
+fn replace_in(path: Str, before: Str, after: Str) {
+  expect text_of(path).contains(before)
+  write_file(path, text_of(path).replace(before, after))
+}
+
+fn deliver(mailbox: Str, subjects: [Str]) {
+  write_file("{mailbox}/mail.mbox", text_of("{mailbox}/mail.mbox") + mail_about(subjects))
+}
+
+fn start_mailboxes(names: [Str]) {
+  for name in names { expect run_command("init {name} {name}") == CommandResult {} }
+}
+
+fn expect_output(command: Str, exit_code: Int, lines: [Str]) {
+  expect run_command(command)
+    == CommandResult { exit_code, stdout: lines.map(line => "{line}\n").join("") }
+}
+
+test "verify counts mail that isn't in the journal yet" with scenarios {
+  with_tool(() => {
+    expect run_command("init mount sales") == CommandResult {}
+    deliver("mount", ["a", "b"])
+    expect_output("verify mount", 0, [
+      "sales (mount): ok, 0 messages in 1 entry, 2 more not yet in the journal",
+    ])
+  })
+}
+
+test "verify reports each mailbox that it can't vouch for" with scenarios {
+  with_tool(() => {
+    start_mailboxes(["a", "b", "c", "d"])
+    not_checked = "x: NOT CHECKED: x/journal: no such file or folder"
+    expect_output("verify x a", 2, [not_checked, "a: ok, 0 messages in 1 entry"])
+
+    replace_in("a/journal", "start a", "start z")
+    write_file("b/journal", text_of("b/journal") + text_of("b/journal"))
+    remove_file("c/mail.mbox")
+    write_file("d/mail.mbox", "Hello\n")
+    expect_output("verify x a b c d", 1, [
+      not_checked,
+      "a: BROKEN at entry 1: the entry is damaged, or doesn't match its own hash",
+      "b: BROKEN at entry 2: its link isn't the hash of the entry before it",
+      "c: ALTERED: its mail file is missing",
+      "d: ALTERED: its mail file isn't an mbox",
+    ])
+  })
+}
+
+test "two mailboxes can't have one name" with scenarios {
+  with_tool(() => {
+    start_mailboxes(["sales"])
+    expect run_command("init other sales") == CommandResult {}
+    expect run_command("verify sales {each("other", "./sales")}") == CommandResult {
+      exit_code: 2,
+      stderr: "mail-journal: more than one of the folders holds the mailbox sales\n",
+    }
   })
 }

@@ -1,0 +1,16 @@
+fn digests(message: u8, from_line: u8 = 0) -> Digests {
+  Digests { message: [message; 32], from_line: [from_line; 32] }
+}
+
+test "the first message that differs from its entry is reported" {
+  var chain = Chain.new("sales", Moment.epoch())
+  chain.add(:message(digests(1)), Moment.epoch())
+  chain.add(:anchor(Chain.new("legal", Moment.epoch()).head()), Moment.epoch())
+  chain.add(:message(digests(2)), Moment.epoch())
+
+  expect first_change(chain, [digests(1), digests(2)]) is none
+  expect first_change(chain, [digests(1), digests(2), digests(3)]) is none
+  expect first_change(chain, [digests(2), digests(1)]) == :mail_changed(2, 1, :altered)
+  expect first_change(chain, [digests(1), digests(2, 9)]) == :mail_changed(4, 2, :from_line_altered)
+  expect first_change(chain, [digests(1)]) == :mail_changed(4, 2, :missing)
+}

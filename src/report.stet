@@ -1,0 +1,24 @@
+// What the commands print about mailboxes, and the exit code that goes with it.
+import printf
+import ./archive { Mailbox }
+
+pub const exit_tampered: u8 = 1
+pub const exit_trouble: u8 = 2
+
+// Prints a line about a mailbox. A folder's name can't disguise it.
+pub fn say(mailbox: Mailbox, text: Str) {
+  Console.print(printf.replace_control_chars("{mailbox.label()}: {text}"))
+}
+
+pub fn problems(mailbox: Mailbox) {
+  for problem in mailbox.problems { say(mailbox, problem.describe()) }
+}
+
+pub fn exit_code(mailboxes: [Mailbox]) -> u8 {
+  claim (result == 0) == mailboxes.all(mailbox => mailbox.problems.is_empty())
+
+  if mailboxes.all(mailbox => mailbox.problems.is_empty()) { return 0 }
+  is_tampered =
+    mailboxes.any(mailbox => mailbox.problems.any(problem => problem is not :unreadable(_)))
+  if is_tampered { exit_tampered } else { exit_trouble }
+}

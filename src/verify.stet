@@ -1,0 +1,28 @@
+// The verify command.
+import ./archive { Mailbox }
+import ./chain { Chain }
+import ./report
+
+pub fn run(folders: [Path]) -> u8 {
+  mailboxes = archive.inspect(folders)
+  for mailbox in mailboxes {
+    if mailbox.problems.is_empty() and mailbox.chain is some(chain) {
+      report.say(mailbox, summary(mailbox, chain))
+    }
+
+    report.problems(mailbox)
+  }
+
+  report.exit_code(mailboxes)
+}
+
+fn summary(mailbox: Mailbox, chain: Chain) -> Text {
+  messages = chain.message_count().with_noun("message", "messages")
+  var text = "ok, {messages} in {chain.entries.size.with_noun("entry", "entries")}"
+  waiting = mailbox.new_mail.size + if mailbox.has_unfinished_mail { 1 } else { 0 }
+  if waiting > 0 {
+    text.add(", {waiting.with_commas()} more not yet in the journal")
+  }
+
+  text
+}
