@@ -13,6 +13,13 @@ pub fn create(folder: Path, chain: Chain) {
   io.save_new(path(folder), chain.entries.map(entry => entry.line()).join(""))
 }
 
+// Keeps other writers out until it's dropped. Fails with `busy` if there's one already, since runs
+// that name the same folders in different orders could wait for each other forever.
+pub fn lock(folder: Path) -> io.Lock {
+  _ = open(folder)  // A folder that isn't a mailbox's shouldn't get a lock file.
+  io.lock("{folder}/journal.lock", wait: 0s)
+}
+
 pub fn open(folder: Path) -> io.File { io.open(path(folder)) }
 
 pub fn read(file: io.File) -> Journal {

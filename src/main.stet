@@ -1,6 +1,7 @@
 // mail-journal: keeps mailboxes in hash chains that vouch for each other.
 import cli
 import io
+import ./append
 import ./canonical
 import ./chain { Chain }
 import ./entry { Name }
@@ -12,6 +13,7 @@ import ./verify
 // Shows that archived mail hasn't been altered.
 type Command =
   | init(folder: cli.File, name: Name)  // start a mailbox's chain
+  | append(folders: Folders)            // add new mail to the chains
   | verify(folders: Folders)            // check every chain, and the mail that it covers
   | canonical(message: cli.FileOrDash)  // print one message's canonical form
 
@@ -25,13 +27,26 @@ fn init(folder: Path, name: Name) {
   journal.create(folder, Chain.new(name, Clock.now()))
 }
 
+fn distinct_paths(folders: [cli.File]) -> List<Path> {
+  paths = folders.map(folder => folder.path())
+  for index, path in paths {
+    // A folder that can't be looked at is reported when it's read.
+    if paths[..index].any(earlier => io.is_same_file(earlier, path) catch io.Error(_) { false }) {
+      fail cli.invalid("mail-journal", "{path.display()} is named twice")
+    }
+  }
+
+  paths
+}
+
 fn run(command: Command) -> u8 {
   match command {
     :init(folder, name) => {
       init(folder.path(), name)
       0
     }
-    :verify(folders) => verify.run(folders.map(folder => folder.path()))
+    :append(folders) => append.round(distinct_paths(folders))
+    :verify(folders) => verify.run(distinct_paths(folders))
     :canonical(message) => {
       io.write_stdout(canonical.form(io.reader_or_stdin(message.path()).read_all()))
       0

@@ -97,9 +97,87 @@ test "two mailboxes can't have one name" with scenarios {
   with_tool(() => {
     start_mailboxes(["sales"])
     expect run_command("init other sales") == CommandResult {}
-    expect run_command("verify sales {each("other", "./sales")}") == CommandResult {
+    expect run_command("{each("append", "verify")} sales other") == CommandResult {
       exit_code: 2,
       stderr: "mail-journal: more than one of the folders holds the mailbox sales\n",
     }
+  })
+}
+
+test "a folder can't be named twice" with scenarios {
+  with_tool(() => {
+    start_mailboxes(["sales"])
+    expect run_command("{each("append", "verify")} sales ./sales")
+      == CommandResult { exit_code: 2, stderr: "mail-journal: \"./sales\" is named twice\n" }
+  })
+}
+
+test "append adds each message once, after what's there" with scenarios {
+  with_tool(() => {
+    start_mailboxes(["sales"])
+    deliver("sales", ["a", "a"])
+    expect_output("append sales", 0, ["sales: added 2 messages"])
+    before = text_of("sales/journal")
+    expect_output("append sales", 0, ["sales: added 0 messages"])
+    expect text_of("sales/journal") == before
+
+    deliver("sales", ["b"])
+    expect_output("append sales", 0, ["sales: added 1 message"])
+    expect text_of("sales/journal").starts_with(before)
+    expect_output("verify sales", 0, ["sales: ok, 3 messages in 4 entries"])
+  })
+}
+
+test "a message that's still being delivered is left for later" with scenarios {
+  with_tool(() => {
+    start_mailboxes(["sales"])
+    whole = mail_about(["a", "b"])
+    write_file("sales/mail.mbox", whole.first_bytes(whole.size - 5))
+    expect_output("append sales", 0, [
+      "sales: added 1 message, and left 1 whose last line isn't finished",
+    ])
+
+    write_file("sales/mail.mbox", whole)
+    expect_output("append sales", 0, ["sales: added 1 message"])
+  })
+}
+
+test "archived mail may be refolded, and its line endings changed" with scenarios {
+  with_tool(() => {
+    start_mailboxes(["sales"])
+    deliver("sales", ["a", "b"])
+    expect_output("append sales", 0, ["sales: added 2 messages"])
+    replace_in("sales/mail.mbox", "About ", "About\n\t")
+    replace_in("sales/mail.mbox", "\n", "\r\n")
+    expect_output("verify sales", 0, ["sales: ok, 2 messages in 3 entries"])
+  })
+}
+
+test "altered mail is reported, and append goes on without that mailbox" with scenarios {
+  (before, after, expected) = each(
+    ("See b.", "See B.", "entry 3: message 2 isn't the one that was archived"),
+    ("About a\n", "About a\nStatus: RO\n", "entry 2: message 1 isn't the one that was archived"),
+    ("09:00:00", "08:00:00", "entry 2: the From line of message 1 has changed"),
+    (mail_about(["a"]), "", "entry 2: message 1 isn't the one that was archived"),
+    (mail_about(["b", "c"]), "", "entry 3: message 2 is missing"),
+  )
+
+  with_tool(() => {
+    start_mailboxes(["sales", "legal"])
+    deliver("sales", ["a", "b"])
+    expect_output("append sales", 0, ["sales: added 2 messages"])
+    saved = text_of("sales/journal")
+    deliver("sales", ["c"])
+    deliver("legal", ["d"])
+
+    replace_in("sales/mail.mbox", before, after)
+    expect_output("verify sales", 1, ["sales: ALTERED at {expected}"])
+    expect_output("append gone sales legal", 1, [
+      "sales: ALTERED at {expected}",
+      "legal: added 1 message",
+      "gone: NOT CHECKED: gone/journal: no such file or folder",
+    ])
+
+    expect text_of("sales/journal") == saved
   })
 }

@@ -6,6 +6,7 @@ pub type MailChange = altered | from_line_altered | missing
 
 pub type Problem =
   | unreadable(why: Text)
+  | unsaved(why: Text)
   | broken(at: Number, why: Break)
   | no_mail_file
   | not_mbox
@@ -14,7 +15,7 @@ pub type Problem =
 // The entry that the problem was found at. One with a whole file is at 0, so that it comes first.
 pub fn Problem.position(self) -> Int {
   match self {
-    :unreadable(_) | :no_mail_file | :not_mbox => 0
+    :unreadable(_) | :unsaved(_) | :no_mail_file | :not_mbox => 0
     :broken(at, _) | :mail_changed(at, _, _) => at
   }
 }
@@ -22,6 +23,7 @@ pub fn Problem.position(self) -> Int {
 pub fn Problem.describe(self) -> Text {
   match self {
     :unreadable(why) => "NOT CHECKED: {why}"
+    :unsaved(why) => "NOT SAVED: {why}"
     :broken(at, why) => "BROKEN at entry {at}: {why.message}"
     :no_mail_file => "ALTERED: its mail file is missing"
     :not_mbox => "ALTERED: its mail file isn't an mbox"
