@@ -1,7 +1,10 @@
 // The append command. A mailbox with a problem is reported and left as it is, and doesn't hold up
 // the others.
 import io
+import ./anchors
 import ./archive { Mailbox }
+import ./chain { Chain }
+import ./entry { Head }
 import ./journal
 import ./report
 
@@ -12,7 +15,8 @@ Busy is Shown {
   fn text(self) -> LogLine { "another run is appending to {@folder}" }
 }
 
-// Adds each mailbox's new mail to its chain, and returns the exit code.
+// Adds each mailbox's new mail to its chain, and then each chain's head to the others. Returns the
+// exit code.
 pub fn round(folders: [Path]) -> u8 {
   var locks = List<io.Lock>(), locked = List<Path>(), unavailable = List<Mailbox>()
   for folder in folders {
@@ -27,27 +31,70 @@ pub fn round(folders: [Path]) -> u8 {
   }
 
   var mailboxes = archive.inspect(locked) + unavailable
-  for edit mailbox in mailboxes { add_mail(edit mailbox) }
-  _ = take locks
 
-  for mailbox in mailboxes {
-    if mailbox.problems.is_empty() { report.say(mailbox, summary(mailbox)) }
+  // All of the mail is saved first, so that no anchor refers to an entry that a crash could lose.
+  for edit mailbox in mailboxes { add_mail(edit mailbox) }
+  heads = if is_anchoring_due(mailboxes) { sound_heads(mailboxes) } else { [] }
+  for edit mailbox in mailboxes {
+    anchor_count = add_anchors(edit mailbox, heads)
+    if mailbox.problems.is_empty() { report.say(mailbox, summary(mailbox, anchor_count)) }
     report.problems(mailbox)
   }
 
+  _ = take locks
   report.exit_code(mailboxes)
 }
 
 fn add_mail(edit mailbox: Mailbox) {
-  if not mailbox.problems.is_empty() or mailbox.new_mail.is_empty() { return }
-  edit chain = mailbox.chain else return
   now = Clock.now()
-  for digests in mailbox.new_mail { chain.add(:message(digests), now) }
-  journal.save(mailbox.folder, chain) catch e { mailbox.problems.push(:unsaved(e.unquoted())) }
+  new_mail = mailbox.new_mail
+  _ = extend(
+    edit mailbox,
+    (edit chain) => for digests in new_mail { chain.add(:message(digests), now) },
+  )
 }
 
-fn summary(mailbox: Mailbox) -> Text {
-  var text = "added {mailbox.new_mail.size.with_noun("message", "messages")}"
-  if mailbox.has_unfinished_mail { text.add(", and left 1 whose last line isn't finished") }
+fn add_anchors(edit mailbox: Mailbox, heads: [Head]) -> Size {
+  now = Clock.now()
+  extend(edit mailbox, (edit chain) => anchors.add(edit chain, heads, now))
+}
+
+// Lets `add` extend a sound mailbox's chain, and saves it. Returns the number of new entries.
+fn extend(edit mailbox: Mailbox, add: fn(edit Chain)) -> Size {
+  if not mailbox.problems.is_empty() { return 0 }
+  edit chain = mailbox.chain else panic("a mailbox with no chain has a problem")
+  size_before = chain.entries.size
+  add(edit chain)
+  added = chain.entries.size - size_before
+  if added > 0 {
+    journal.save(mailbox.folder, chain) catch e { mailbox.problems.push(:unsaved(e.unquoted())) }
+  }
+
+  added
+}
+
+fn is_anchoring_due(mailboxes: [Mailbox]) -> Bool {
+  for one in mailboxes {
+    holder = one.sound_chain() else continue
+    for other in mailboxes {
+      target = other.sound_chain() else continue
+      if target.name != holder.name and anchors.is_due(holder, target) { return true }
+    }
+  }
+
+  false
+}
+
+fn sound_heads(mailboxes: [Mailbox]) -> List<Head> {
+  mailboxes.filter_map(mailbox => mailbox.sound_chain()?.head())
+}
+
+fn summary(mailbox: Mailbox, anchor_count: Size) -> Text {
+  messages = mailbox.new_mail.size.with_noun("message", "messages")
+  var text = "added {messages} and {anchor_count.with_noun("anchor", "anchors")}"
+  if mailbox.has_unfinished_mail {
+    text.add(", and left 1 message whose last line isn't finished")
+  }
+
   text
 }

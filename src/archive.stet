@@ -46,6 +46,12 @@ pub fn Mailbox.label(self) -> Text {
   if chain.name == folder { folder } else { "{chain.name} ({folder})" }
 }
 
+// The mailbox's chain, if nothing is wrong with the mailbox.
+pub fn Mailbox.sound_chain(self) -> read Chain? {
+  if not @problems.is_empty() { return none }
+  if @chain is some(chain) { chain } else { none }
+}
+
 fn read_journal(folder: Path) -> Mailbox {
   found = journal.read(journal.open(folder)) catch e {
     return Mailbox { folder, problems: [:unreadable(e.unquoted())] }

@@ -13,7 +13,7 @@ import ./verify
 // Shows that archived mail hasn't been altered.
 type Command =
   | init(folder: cli.File, name: Name)  // start a mailbox's chain
-  | append(folders: Folders)            // add new mail to the chains
+  | append(folders: Folders)            // add new mail to the chains, and anchor each in the others
   | verify(folders: Folders)            // check every chain, and the mail that it covers
   | canonical(message: cli.FileOrDash)  // print one message's canonical form
 

@@ -116,13 +116,13 @@ test "append adds each message once, after what's there" with scenarios {
   with_tool(() => {
     start_mailboxes(["sales"])
     deliver("sales", ["a", "a"])
-    expect_output("append sales", 0, ["sales: added 2 messages"])
+    expect_output("append sales", 0, ["sales: added 2 messages and 0 anchors"])
     before = text_of("sales/journal")
-    expect_output("append sales", 0, ["sales: added 0 messages"])
+    expect_output("append sales", 0, ["sales: added 0 messages and 0 anchors"])
     expect text_of("sales/journal") == before
 
     deliver("sales", ["b"])
-    expect_output("append sales", 0, ["sales: added 1 message"])
+    expect_output("append sales", 0, ["sales: added 1 message and 0 anchors"])
     expect text_of("sales/journal").starts_with(before)
     expect_output("verify sales", 0, ["sales: ok, 3 messages in 4 entries"])
   })
@@ -134,11 +134,11 @@ test "a message that's still being delivered is left for later" with scenarios {
     whole = mail_about(["a", "b"])
     write_file("sales/mail.mbox", whole.first_bytes(whole.size - 5))
     expect_output("append sales", 0, [
-      "sales: added 1 message, and left 1 whose last line isn't finished",
+      "sales: added 1 message and 0 anchors, and left 1 message whose last line isn't finished",
     ])
 
     write_file("sales/mail.mbox", whole)
-    expect_output("append sales", 0, ["sales: added 1 message"])
+    expect_output("append sales", 0, ["sales: added 1 message and 0 anchors"])
   })
 }
 
@@ -146,7 +146,7 @@ test "archived mail may be refolded, and its line endings changed" with scenario
   with_tool(() => {
     start_mailboxes(["sales"])
     deliver("sales", ["a", "b"])
-    expect_output("append sales", 0, ["sales: added 2 messages"])
+    expect_output("append sales", 0, ["sales: added 2 messages and 0 anchors"])
     replace_in("sales/mail.mbox", "About ", "About\n\t")
     replace_in("sales/mail.mbox", "\n", "\r\n")
     expect_output("verify sales", 0, ["sales: ok, 2 messages in 3 entries"])
@@ -165,7 +165,7 @@ test "altered mail is reported, and append goes on without that mailbox" with sc
   with_tool(() => {
     start_mailboxes(["sales", "legal"])
     deliver("sales", ["a", "b"])
-    expect_output("append sales", 0, ["sales: added 2 messages"])
+    expect_output("append sales", 0, ["sales: added 2 messages and 0 anchors"])
     saved = text_of("sales/journal")
     deliver("sales", ["c"])
     deliver("legal", ["d"])
@@ -174,10 +174,36 @@ test "altered mail is reported, and append goes on without that mailbox" with sc
     expect_output("verify sales", 1, ["sales: ALTERED at {expected}"])
     expect_output("append gone sales legal", 1, [
       "sales: ALTERED at {expected}",
-      "legal: added 1 message",
+      "legal: added 1 message and 0 anchors",
       "gone: NOT CHECKED: gone/journal: no such file or folder",
     ])
 
     expect text_of("sales/journal") == saved
+  })
+}
+
+// The words of each line of a journal.
+fn entries_of(mailbox: Str) -> List<List<Text>> {
+  text_of("{mailbox}/journal").lines().map(line => line.split(' ').map(word => copy word))
+}
+
+test "append writes each chain's head into the others" with scenarios {
+  with_tool(() => {
+    start_mailboxes(["sales", "legal", "board"])
+    deliver("sales", ["a", "b"])
+    expect_output("append sales legal board", 0, [
+      "sales: added 2 messages and 2 anchors",
+      "legal: added 0 messages and 2 anchors",
+      "board: added 0 messages and 2 anchors",
+    ])
+
+    board = entries_of("board")
+    expect board[1][3..].join(" ") == "anchor sales 3 {entries_of("sales")[2][0]}"
+    expect board[2][3..].join(" ") == "anchor legal 1 {entries_of("legal")[0][0]}"
+
+    expect_output("append sales legal", 0, [
+      "sales: added 0 messages and 0 anchors",
+      "legal: added 0 messages and 0 anchors",
+    ])
   })
 }

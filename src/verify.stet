@@ -6,9 +6,7 @@ import ./report
 pub fn run(folders: [Path]) -> u8 {
   mailboxes = archive.inspect(folders)
   for mailbox in mailboxes {
-    if mailbox.problems.is_empty() and mailbox.chain is some(chain) {
-      report.say(mailbox, summary(mailbox, chain))
-    }
+    if mailbox.sound_chain() is some(chain) { report.say(mailbox, summary(mailbox, chain)) }
 
     report.problems(mailbox)
   }
