@@ -1,6 +1,10 @@
 // Anchors, by which one chain records how far another had got.
 import ./chain { Chain }
-import ./entry { Head, Name }
+import ./entry { Head, Name, Number }
+import ./problems { Problem }
+
+// An anchor, with the mailbox that holds it and its place in that one's chain.
+pub data Anchor { holder: Name, at: Number, head: Head }
 
 // Whether `target` has an entry that `holder` hasn't anchored. Anchors themselves don't count, or
 // each round would call for another, and the journals of an idle archive would grow forever.
@@ -20,10 +24,49 @@ pub fn add(edit holder: Chain, heads: [Head], now: Moment) {
 }
 
 // The last head of this mailbox that `holder` recorded.
-pub fn latest(holder: Chain, mailbox: Name) -> Head? {
+fn latest(holder: Chain, mailbox: Name) -> Head? {
   for entry in reverse holder.entries {
     if entry.record is :anchor(head) and head.mailbox == mailbox { return head }
   }
 
   none
+}
+
+pub fn held_by(holder: Chain) -> List<Anchor> {
+  var found = List<Anchor>()
+  for index, entry in holder.entries {
+    if entry.record is :anchor(head) {
+      found.push(Anchor { holder: holder.name, at: index + 1, head })
+    }
+  }
+
+  found
+}
+
+// Checks a chain against the anchors that name it, and describes the earliest that it doesn't bear
+// out.
+pub fn find_fork(chain: Chain, anchors: [Anchor]) -> Problem? {
+  anchor = try first_mismatch(chain, anchors)
+  size = chain.entries.size
+  if anchor.head.number > size { return :cut_short(size + 1, anchor) }
+  agreed = last_match(chain, anchors.filter(other => other.head.number < anchor.head.number))
+  :forked(agreed + 1, anchor)
+}
+
+// The number of the last entry that another mailbox vouches for, or 0 if there's none.
+pub fn last_match(chain: Chain, anchors: [Anchor]) -> Size {
+  var last: Size = 0
+  for anchor in anchors {
+    if anchor.holder != chain.name and chain.has(anchor.head) {
+      last = max(last, anchor.head.number)
+    }
+  }
+
+  last
+}
+
+fn first_mismatch(chain: Chain, anchors: [Anchor]) -> Anchor? {
+  anchors
+    .filter(anchor => anchor.head.mailbox == chain.name and not chain.has(anchor.head))
+    .min_by(anchor => anchor.head.number)
 }

@@ -26,3 +26,36 @@ test "a new mailbox or new mail makes an anchor due, but a new anchor doesn't" {
   add_message(edit legal, 1)
   expect is_due(sales, legal)
 }
+
+fn chain_of(contents: [u8]) -> Chain {
+  var chain = Chain.new("sales", now)
+  for content in contents { add_message(edit chain, content) }
+  chain
+}
+
+fn anchor_of(contents: [u8], holder: Name) -> Anchor {
+  Anchor { holder, at: 2, head: chain_of(contents).head() }
+}
+
+test "a fork is placed between the last anchor that matches and the first that doesn't" {
+  late = anchor_of([1, 2, 3, 4], "legal")
+  middle = anchor_of([1, 2, 3], "board")
+  early = anchor_of([1], "legal")
+  unrelated = Anchor { holder: "board", at: 3, head: Chain.new("legal", now).head() }
+  held = [late, unrelated, early, middle]
+
+  expect find_fork(chain_of([1, 2, 3, 4, 5]), held) is none
+  expect find_fork(chain_of([1, 2, 3, 9]), held) == :forked(5, late)
+  expect find_fork(chain_of([1, 9, 3, 4]), held) == :forked(3, middle)
+  expect find_fork(chain_of([9]), held) == :forked(1, early)
+  expect find_fork(chain_of([1, 2]), held) == :cut_short(4, middle)
+}
+
+test "one mailbox's true anchor doesn't excuse another's mismatch" {
+  honest = anchor_of([1], "legal")
+  expect find_fork(chain_of([9]), [anchor_of([9], "board"), honest]) == :forked(1, honest)
+}
+
+test "a chain can't vouch for itself" {
+  expect last_match(chain_of([1, 2]), [anchor_of([1, 2], "sales"), anchor_of([1], "legal")]) == 2
+}

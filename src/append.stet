@@ -30,7 +30,7 @@ pub fn round(folders: [Path]) -> u8 {
     locked.push(folder)
   }
 
-  var mailboxes = archive.inspect(locked) + unavailable
+  var mailboxes = archive.inspect(locked, is_whole_archive: false) + unavailable
 
   // All of the mail is saved first, so that no anchor refers to an entry that a crash could lose.
   for edit mailbox in mailboxes { add_mail(edit mailbox) }

@@ -1,6 +1,7 @@
 // Reads a set of mailboxes and finds what's wrong with them. It changes nothing.
 import io
 import extra/mbox
+import ./anchors { Anchor }
 import ./chain { Chain }
 import ./coverage
 import ./entry { Digests }
@@ -11,12 +12,14 @@ import ./problems { Problem }
 // What was found in one mailbox's folder.
 // - `chain`: its entries as far as the first break, if it has any.
 // - `problems`: the first of each kind, earliest first.
+// - `anchored_entries`: how many of its entries the other mailboxes vouch for.
 // - `new_mail`: the whole messages that follow those in the chain.
 // - `has_unfinished_mail`: there's part of another after those.
 pub data Mailbox {
   folder: Path,
   chain: Chain? = none,
   problems: List<Problem> = [],
+  anchored_entries: Size = 0,
   new_mail: List<Digests> = [],
   has_unfinished_mail: Bool = false,
 }
@@ -28,10 +31,14 @@ SameName is Shown {
   fn text(self) -> LogLine { "more than one of the folders holds the mailbox {@name}" }
 }
 
-pub fn inspect(folders: [Path]) -> List<Mailbox> {
+// Anchors of mailboxes that aren't among these are a problem if `is_whole_archive`.
+pub fn inspect(folders: [Path], is_whole_archive: Bool) -> List<Mailbox> {
   var mailboxes = folders.map(folder => read_journal(folder))
-  check_names(mailboxes)
+  names = distinct_names(mailboxes)
+  held = mailboxes.flat_map(mailbox => mailbox.held_anchors())
   for edit mailbox in mailboxes {
+    mailbox.check_history(held)
+    if is_whole_archive { mailbox.check_targets(names) }
     mailbox.check_mail()
     mailbox.problems.sort_by(problem => problem.position())
   }
@@ -65,11 +72,34 @@ fn read_journal(folder: Path) -> Mailbox {
   Mailbox { folder, chain: take found.chain, problems }
 }
 
-fn check_names(mailboxes: [Mailbox]) {
+fn distinct_names(mailboxes: [Mailbox]) -> Set<Text> {
   var names = Set<Text>()
   for mailbox in mailboxes {
     chain = mailbox.chain else continue
     if not names.add(chain.name) { fail SameName { name: chain.name } }
+  }
+
+  names
+}
+
+fn Mailbox.held_anchors(self) -> List<Anchor> {
+  if @chain is some(chain) { anchors.held_by(chain) } else { [] }
+}
+
+fn Mailbox.check_history(edit self, held: [Anchor]) {
+  chain = @chain else return
+  @anchored_entries = anchors.last_match(chain, held)
+  fork = anchors.find_fork(chain, held) else return
+
+  // A broken chain seems short only because it was read no further than the break.
+  if fork is :cut_short(_, _) and @problems.any(problem => problem is :broken(_, _)) { return }
+  @problems.push(fork)
+}
+
+fn Mailbox.check_targets(edit self, names: Set<Text>) {
+  held = @held_anchors()
+  if held.first_where(anchor => not names.has(anchor.head.mailbox)) is some(anchor) {
+    @problems.push(:unknown_mailbox(anchor))
   }
 }
 

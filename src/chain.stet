@@ -28,6 +28,11 @@ pub fn Chain.head(self) -> Head {
   Head { mailbox: @name, number: @entries.size, hash: @entries[@entries.size - 1].hash }
 }
 
+// Whether this chain has, or once had, that head.
+pub fn Chain.has(self, head: Head) -> Bool {
+  head.mailbox == @name and @entries.get(head.number - 1)?.hash == head.hash
+}
+
 pub fn Chain.add(edit self, take record: Record, now: Moment) {
   require record is not :start(_)
   claim @entries.size == (old @entries).size + 1

@@ -14,7 +14,7 @@ import ./verify
 type Command =
   | init(folder: cli.File, name: Name)  // start a mailbox's chain
   | append(folders: Folders)            // add new mail to the chains, and anchor each in the others
-  | verify(folders: Folders)            // check every chain, and the mail that it covers
+  | verify(folders: Folders)            // check every chain, its mail and its anchors
   | canonical(message: cli.FileOrDash)  // print one message's canonical form
 
 type Folders = List<cli.File> where it.size > 0

@@ -1,4 +1,6 @@
 // These tests run the real main on a simulated machine.
+import codec
+import sha256
 import server/scenarios { CommandResult, read_file, remove_file, run_command, write_file }
 
 fn with_tool(scene: fn()) { scenarios.run(main, autostart: false, scene) }
@@ -124,7 +126,9 @@ test "append adds each message once, after what's there" with scenarios {
     deliver("sales", ["b"])
     expect_output("append sales", 0, ["sales: added 1 message and 0 anchors"])
     expect text_of("sales/journal").starts_with(before)
-    expect_output("verify sales", 0, ["sales: ok, 3 messages in 4 entries"])
+    expect_output("verify sales", 0, [
+      "sales: ok, 3 messages in 4 entries, 3 messages not yet anchored",
+    ])
   })
 }
 
@@ -149,7 +153,9 @@ test "archived mail may be refolded, and its line endings changed" with scenario
     expect_output("append sales", 0, ["sales: added 2 messages and 0 anchors"])
     replace_in("sales/mail.mbox", "About ", "About\n\t")
     replace_in("sales/mail.mbox", "\n", "\r\n")
-    expect_output("verify sales", 0, ["sales: ok, 2 messages in 3 entries"])
+    expect_output("verify sales", 0, [
+      "sales: ok, 2 messages in 3 entries, 2 messages not yet anchored",
+    ])
   })
 }
 
@@ -205,5 +211,94 @@ test "append writes each chain's head into the others" with scenarios {
       "sales: added 0 messages and 0 anchors",
       "legal: added 0 messages and 0 anchors",
     ])
+  })
+}
+
+// After two rounds, the entries of sales are: start, a, anchor, b, anchor. Legal's are: start,
+// anchor of entry 2, c, anchor of entry 4.
+fn with_anchored_pair(scene: fn()) {
+  with_tool(() => {
+    start_mailboxes(["sales", "legal"])
+    deliver("sales", ["a"])
+    expect run_command("append sales legal").exit_code == 0
+    deliver("sales", ["b"])
+    deliver("legal", ["c"])
+    expect run_command("append sales legal").exit_code == 0
+    scene()
+  })
+}
+
+const legal_ok = "legal: ok, 1 message in 4 entries"
+
+// Only the last entry of sales vouches for legal's message.
+const legal_exposed = "legal: ok, 1 message in 4 entries, 1 message not yet anchored"
+
+// Saves a journal with every link and hash worked out again, as a forger would.
+fn forge(mailbox: Str, entries: [List<Text>]) {
+  var text = "", link = "0".repeat(64)
+  for words in entries {
+    rest = "{link} {words[2..].join(" ")}"
+    link = codec.hex(sha256.sha256(rest))
+    text.add("{link} {rest}\n")
+  }
+
+  write_file("{mailbox}/journal", text)
+}
+
+test "an untouched archive verifies, but only as a whole" with scenarios {
+  with_anchored_pair(() => {
+    forge("sales", entries_of("sales"))
+    expect_output("verify sales legal", 0, ["sales: ok, 2 messages in 5 entries", legal_ok])
+    expect_output("verify legal", 2, [
+      "legal: NOT CHECKED at entry 2: none of the folders has the chain of sales",
+    ])
+  })
+}
+
+test "a damaged entry is reported where it is" with scenarios {
+  index = each(1..5)
+  with_anchored_pair(() => {
+    replace_in("sales/journal", entries_of("sales")[index].join(" "), "")
+    expect_output("verify sales legal", 1, [
+      "sales: BROKEN at entry {index + 1}: the entry is damaged, or doesn't match its own hash",
+      legal_exposed,
+    ])
+  })
+}
+
+test "an anchored entry can't be changed, even with new hashes" with scenarios {
+  index = each(0..4)
+  with_anchored_pair(() => {
+    var entries = entries_of("sales")
+    entries[index][2] = "2001-01-01T00:00:00.000Z"
+    forge("sales", entries)
+    fork = if index < 2 {
+      "between entries 1 and 2: entry 2 of legal anchored its entry 2"
+    } else {
+      "between entries 3 and 4: entry 4 of legal anchored its entry 4"
+    }
+
+    expect run_command("verify sales legal").stdout.lines()[0]
+      == "sales: FORKED {fork} with another hash"
+    expect run_command("verify legal sales").exit_code == 1
+  })
+}
+
+test "a mailbox can't be rolled back, or given another history" with scenarios {
+  with_anchored_pair(() => {
+    forge("sales", entries_of("sales")[..3])
+    write_file("sales/mail.mbox", mail_about(["a"]))
+    expect_output("verify sales legal", 1, [
+      "sales: CUT SHORT at entry 4: entry 4 of legal anchored its entry 4",
+      legal_exposed,
+    ])
+
+    deliver("sales", ["forgery"])
+    expect_output("append sales", 0, ["sales: added 1 message and 0 anchors"])
+    fork = "sales: FORKED between entries 3 and 4: entry 4 of legal anchored its entry 4 with another hash"
+    expect_output("verify sales legal", 1, [fork, legal_exposed])
+
+    // Legal doesn't go on to vouch for the forgery.
+    expect_output("append sales legal", 1, [fork, "legal: added 0 messages and 0 anchors"])
   })
 }

@@ -18,8 +18,6 @@ pub fn exit_code(mailboxes: [Mailbox]) -> u8 {
   claim (result == 0) == mailboxes.all(mailbox => mailbox.problems.is_empty())
 
   if mailboxes.all(mailbox => mailbox.problems.is_empty()) { return 0 }
-  is_tampered = mailboxes.any(
-    mailbox => mailbox.problems.any(problem => problem is not :unreadable(_) | :unsaved(_))
-  )
+  is_tampered = mailboxes.any(mailbox => mailbox.problems.any(problem => problem.is_tampering()))
   if is_tampered { exit_tampered } else { exit_trouble }
 }
