@@ -17,7 +17,7 @@ Busy is Shown {
 
 // Adds each mailbox's new mail to its chain, and then each chain's head to the others. Returns the
 // exit code.
-pub fn round(folders: [Path]) -> u8 {
+pub fn round(folders: [Path], peers: [Path]) -> u8 {
   var locks = List<io.Lock>(), locked = List<Path>(), unavailable = List<Mailbox>()
   for folder in folders {
     lock = journal.lock(folder) catch e {
@@ -30,20 +30,22 @@ pub fn round(folders: [Path]) -> u8 {
     locked.push(folder)
   }
 
-  var mailboxes = archive.inspect(locked, is_whole_archive: false) + unavailable
+  var mailboxes = archive.inspect_part(locked, peers) + unavailable
 
   // All of the mail is saved first, so that no anchor refers to an entry that a crash could lose.
   for edit mailbox in mailboxes { add_mail(edit mailbox) }
   heads = if is_anchoring_due(mailboxes) { sound_heads(mailboxes) } else { [] }
   for edit mailbox in mailboxes {
     anchor_count = add_anchors(edit mailbox, heads)
-    if mailbox.problems.is_empty() { report.say(mailbox, summary(mailbox, anchor_count)) }
+    if is_writable(mailbox) { report.say(mailbox, summary(mailbox, anchor_count)) }
     report.problems(mailbox)
   }
 
   _ = take locks
   report.exit_code(mailboxes)
 }
+
+fn is_writable(mailbox: Mailbox) -> Bool { not mailbox.is_peer and mailbox.problems.is_empty() }
 
 fn add_mail(edit mailbox: Mailbox) {
   now = Clock.now()
@@ -59,9 +61,9 @@ fn add_anchors(edit mailbox: Mailbox, heads: [Head]) -> Size {
   extend(edit mailbox, (edit chain) => anchors.add(edit chain, heads, now))
 }
 
-// Lets `add` extend a sound mailbox's chain, and saves it. Returns the number of new entries.
+// Lets `add` extend a writable mailbox's chain, and saves it. Returns the number of new entries.
 fn extend(edit mailbox: Mailbox, add: fn(edit Chain)) -> Size {
-  if not mailbox.problems.is_empty() { return 0 }
+  if not is_writable(mailbox) { return 0 }
   edit chain = mailbox.chain else panic("a mailbox with no chain has a problem")
   size_before = chain.entries.size
   add(edit chain)
@@ -75,6 +77,7 @@ fn extend(edit mailbox: Mailbox, add: fn(edit Chain)) -> Size {
 
 fn is_anchoring_due(mailboxes: [Mailbox]) -> Bool {
   for one in mailboxes {
+    if one.is_peer { continue }
     holder = one.sound_chain() else continue
     for other in mailboxes {
       target = other.sound_chain() else continue

@@ -4,19 +4,21 @@ import extra/mbox
 import ./anchors { Anchor }
 import ./chain { Chain }
 import ./coverage
-import ./entry { Digests }
+import ./entry { Digests, Name }
 import ./journal
 import ./mail
 import ./problems { Problem }
 
 // What was found in one mailbox's folder.
+// - `is_peer`: it's kept by another machine, so its mail isn't read and nothing is written there.
 // - `chain`: its entries as far as the first break, if it has any.
-// - `problems`: the first of each kind, earliest first.
+// - `problems`: the first of each kind.
 // - `anchored_entries`: how many of its entries the other mailboxes vouch for.
 // - `new_mail`: the whole messages that follow those in the chain.
 // - `has_unfinished_mail`: there's part of another after those.
 pub data Mailbox {
   folder: Path,
+  is_peer: Bool = false,
   chain: Chain? = none,
   problems: List<Problem> = [],
   anchored_entries: Size = 0,
@@ -31,18 +33,32 @@ SameName is Shown {
   fn text(self) -> LogLine { "more than one of the folders holds the mailbox {@name}" }
 }
 
-// Anchors of mailboxes that aren't among these are a problem if `is_whole_archive`.
-pub fn inspect(folders: [Path], is_whole_archive: Bool) -> List<Mailbox> {
-  var mailboxes = folders.map(folder => read_journal(folder))
-  names = distinct_names(mailboxes)
-  held = mailboxes.flat_map(mailbox => mailbox.held_anchors())
+// Checks some of an archive's mailboxes. `peers` are others, of which only the journal is read.
+pub fn inspect_part(folders: [Path], peers: [Path]) -> List<Mailbox> {
+  var mailboxes = (folders + peers).map(folder => read_journal(folder))
+  for edit peer in mailboxes[folders.size..] { peer.is_peer = true }
+  check_names(mailboxes)
+
+  // Peers aren't checked against each other, since they may be copies from different times.
+  own_anchors = mailboxes[..folders.size].flat_map(mailbox => mailbox.held_anchors())
+  all_anchors = mailboxes.flat_map(mailbox => mailbox.held_anchors())
   for edit mailbox in mailboxes {
-    mailbox.check_history(held)
-    if is_whole_archive { mailbox.check_targets(names) }
-    mailbox.check_mail()
-    mailbox.problems.sort_by(problem => problem.position())
+    if mailbox.is_peer {
+      mailbox.check_history(own_anchors)
+    } else {
+      mailbox.check_history(all_anchors)
+      mailbox.check_mail()
+    }
   }
 
+  mailboxes
+}
+
+// Checks a whole archive, in which every mailbox that's anchored has to be present.
+pub fn inspect_whole(folders: [Path]) -> List<Mailbox> {
+  var mailboxes = inspect_part(folders, [])
+  names = Set.of(mailboxes.filter_map(mailbox => mailbox.chain?.name))
+  for edit mailbox in mailboxes { mailbox.check_targets(names) }
   mailboxes
 }
 
@@ -72,14 +88,12 @@ fn read_journal(folder: Path) -> Mailbox {
   Mailbox { folder, chain: take found.chain, problems }
 }
 
-fn distinct_names(mailboxes: [Mailbox]) -> Set<Text> {
+fn check_names(mailboxes: [Mailbox]) {
   var names = Set<Text>()
   for mailbox in mailboxes {
     chain = mailbox.chain else continue
     if not names.add(chain.name) { fail SameName { name: chain.name } }
   }
-
-  names
 }
 
 fn Mailbox.held_anchors(self) -> List<Anchor> {
@@ -96,7 +110,7 @@ fn Mailbox.check_history(edit self, held: [Anchor]) {
   @problems.push(fork)
 }
 
-fn Mailbox.check_targets(edit self, names: Set<Text>) {
+fn Mailbox.check_targets(edit self, names: Set<Name>) {
   held = @held_anchors()
   if held.first_where(anchor => not names.has(anchor.head.mailbox)) is some(anchor) {
     @problems.push(:unknown_mailbox(anchor))

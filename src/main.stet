@@ -13,13 +13,18 @@ import ./verify
 // Shows that archived mail hasn't been altered.
 type Command =
   | init(folder: cli.File, name: Name)  // start a mailbox's chain
-  | append(folders: Folders)            // add new mail to the chains, and anchor each in the others
+  | append(folders: Folders, Append)    // add new mail to the chains, and cross-anchor them
   | verify(folders: Folders)            // check every chain, its mail and its anchors
   | canonical(message: cli.FileOrDash)  // print one message's canonical form
 
 type Folders = List<cli.File> where it.size > 0
 
+data Append {
+  peers: List<cli.File>,  // another machine's mailbox, which is anchored but not written to
+}
+
 Command is cli.Cli
+Append is cli.Cli { peers as "--peer FOLDER" }
 
 fn init(folder: Path, name: Name) {
   io.make_folders(folder)
@@ -45,7 +50,10 @@ fn run(command: Command) -> u8 {
       init(folder.path(), name)
       0
     }
-    :append(folders) => append.round(distinct_paths(folders))
+    :append(folders, options) => {
+      paths = distinct_paths(folders + options.peers)
+      append.round(paths[..folders.size], paths[folders.size..])
+    }
     :verify(folders) => verify.run(distinct_paths(folders))
     :canonical(message) => {
       io.write_stdout(canonical.form(io.reader_or_stdin(message.path()).read_all()))

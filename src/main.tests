@@ -302,3 +302,39 @@ test "a mailbox can't be rolled back, or given another history" with scenarios {
     expect_output("append sales legal", 1, [fork, "legal: added 0 messages and 0 anchors"])
   })
 }
+
+test "machines that each write only their own journal catch a rewrite" with scenarios {
+  with_tool(() => {
+    start_mailboxes(["sales", "legal"])
+    deliver("sales", ["a"])
+    deliver("legal", ["b"])
+    untouched = text_of("legal/journal")
+    expect_output("append sales --peer legal", 0, ["sales: added 1 message and 1 anchor"])
+    expect text_of("legal/journal") == untouched
+    expect_output("append legal --peer sales", 0, ["legal: added 1 message and 1 anchor"])
+    expect_output("append sales --peer legal", 0, ["sales: added 0 messages and 1 anchor"])
+    expect_output("append legal --peer sales", 0, ["legal: added 0 messages and 0 anchors"])
+    expect run_command("verify sales legal").exit_code == 0
+
+    forge("sales", entries_of("sales")[..1])
+    deliver("legal", ["c"])
+    expect_output("append legal --peer sales --peer down", 1, [
+      "legal: added 1 message and 0 anchors",
+      "sales: CUT SHORT at entry 2: entry 3 of legal anchored its entry 3",
+      "down: NOT CHECKED: down/journal: no such file or folder",
+    ])
+  })
+}
+
+test "peers may be copies of just the journal, from different times" with scenarios {
+  with_anchored_pair(() => {
+    write_file("copy/journal", text_of("legal/journal"))
+    deliver("legal", ["d"])
+    expect run_command("append sales legal").exit_code == 0
+    start_mailboxes(["board"])
+    expect_output("append board --peer sales --peer copy", 0, [
+      "board: added 0 messages and 2 anchors",
+    ])
+    expect run_command("verify board sales legal").exit_code == 0
+  })
+}

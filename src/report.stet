@@ -11,7 +11,9 @@ pub fn say(mailbox: Mailbox, text: Str) {
 }
 
 pub fn problems(mailbox: Mailbox) {
-  for problem in mailbox.problems { say(mailbox, problem.describe()) }
+  for problem in mailbox.problems.sorted_by(problem => problem.position()) {
+    say(mailbox, problem.describe())
+  }
 }
 
 pub fn exit_code(mailboxes: [Mailbox]) -> u8 {

@@ -4,10 +4,9 @@ import ./chain { Chain }
 import ./report
 
 pub fn run(folders: [Path]) -> u8 {
-  mailboxes = archive.inspect(folders, is_whole_archive: true)
+  mailboxes = archive.inspect_whole(folders)
   for mailbox in mailboxes {
     if mailbox.sound_chain() is some(chain) { report.say(mailbox, summary(mailbox, chain)) }
-
     report.problems(mailbox)
   }
 
