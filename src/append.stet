@@ -6,6 +6,7 @@ import ./archive { Mailbox }
 import ./chain { Chain }
 import ./entry { Head }
 import ./journal
+import ./mail
 import ./report
 
 // Another run is appending to this folder.
@@ -22,7 +23,7 @@ pub fn round(folders: [Path], peers: [Path]) -> u8 {
   for folder in folders {
     lock = journal.lock(folder) catch e {
       if e.reason is :busy { fail Busy { folder: folder.display() } }
-      unavailable.push(Mailbox { folder, problems: [:unreadable(e.unquoted())] })
+      unavailable.push(Mailbox.unreadable(folder, e))
       continue
     }
 
@@ -32,8 +33,13 @@ pub fn round(folders: [Path], peers: [Path]) -> u8 {
 
   var mailboxes = archive.inspect_part(locked, peers) + unavailable
 
-  // All of the mail is saved first, so that no anchor refers to an entry that a crash could lose.
-  for edit mailbox in mailboxes { add_mail(edit mailbox) }
+  // Every chain is durable before any is anchored, so no anchor refers to an entry that a power cut
+  // could lose.
+  for edit mailbox in mailboxes {
+    sync(edit mailbox)
+    add_mail(edit mailbox)
+  }
+
   heads = if is_anchoring_due(mailboxes) { sound_heads(mailboxes) } else { [] }
   for edit mailbox in mailboxes {
     anchor_count = add_anchors(edit mailbox, heads)
@@ -46,6 +52,17 @@ pub fn round(folders: [Path], peers: [Path]) -> u8 {
 }
 
 fn is_writable(mailbox: Mailbox) -> Bool { not mailbox.is_peer and mailbox.problems.is_empty() }
+
+// Makes what was read durable, since whoever wrote it may not have.
+fn sync(edit mailbox: Mailbox) {
+  if not mailbox.problems.is_empty() { return }
+  {
+    journal.sync(mailbox.folder)
+    if not mailbox.new_mail.is_empty() { mail.sync(mailbox.folder) }
+  } catch e {
+    mailbox.problems.push(:unsaved(e.unquoted()))
+  }
+}
 
 fn add_mail(edit mailbox: Mailbox) {
   now = Clock.now()

@@ -35,7 +35,7 @@ SameName is Shown {
 
 // Checks some of an archive's mailboxes. `peers` are others, of which only the journal is read.
 pub fn inspect_part(folders: [Path], peers: [Path]) -> List<Mailbox> {
-  var mailboxes = (folders + peers).map(folder => read_journal(folder))
+  var mailboxes = read_journals(folders + peers)
   for edit peer in mailboxes[folders.size..] { peer.is_peer = true }
   check_names(mailboxes)
 
@@ -62,6 +62,10 @@ pub fn inspect_whole(folders: [Path]) -> List<Mailbox> {
   mailboxes
 }
 
+pub fn Mailbox.unreadable(folder: Path, error: io.Error) -> Mailbox {
+  Mailbox { folder, problems: [:unreadable(error.unquoted())] }
+}
+
 // The mailbox's name, and its folder too if that's called something else.
 pub fn Mailbox.label(self) -> Text {
   folder = @folder.display()
@@ -75,11 +79,32 @@ pub fn Mailbox.sound_chain(self) -> read Chain? {
   if @chain is some(chain) { chain } else { none }
 }
 
-fn read_journal(folder: Path) -> Mailbox {
-  found = journal.read(journal.open(folder)) catch e {
-    return Mailbox { folder, problems: [:unreadable(e.unquoted())] }
+type Opened = file(io.File) | failed(io.Error)
+
+// Reads the journals as they all were at one moment. Otherwise, after a round that ran meanwhile,
+// one could have an anchor of an entry that another lacks. An open file keeps its contents when a
+// save replaces it, so it's enough that none was replaced while the rest were being opened.
+fn read_journals(folders: [Path]) -> List<Mailbox> {
+  loop {
+    opened = folders.map(folder => Opened.file(journal.open(folder)) catch e { Opened.failed(e) })
+    var is_stale = false
+    for index, one in opened {
+      if one is :file(file) and journal.is_replaced(folders[index], file) { is_stale = true }
+    }
+
+    if not is_stale {
+      return List.filled_by(folders.size, index => read_journal(folders[index], opened[index]))
+    }
+  }
+}
+
+fn read_journal(folder: Path, opened: Opened) -> Mailbox {
+  file = match opened {
+    :file(file) => file
+    :failed(e) => return Mailbox.unreadable(folder, e)
   }
 
+  found = journal.read(file) catch e { return Mailbox.unreadable(folder, e) }
   var problems = List<Problem>()
   if found.broken_by is some(why) {
     problems.push(:broken((found.chain?.entries.size else 0) + 1, why))

@@ -22,6 +22,19 @@ pub fn lock(folder: Path) -> io.Lock {
 
 pub fn open(folder: Path) -> io.File { io.open(path(folder)) }
 
+// Whether the folder is known to have a newer journal than this open one. A save always adds to it.
+pub fn is_replaced(folder: Path, file: io.File) -> Bool {
+  (open(folder).size() != file.size()) catch _ { false }
+}
+
+// Makes the latest save durable, in case its run was stopped before it could.
+pub fn sync(folder: Path) {
+  io.Folder.open_to_read(folder).sync() catch e {
+    // A peer may be on a read-only disk, which has nothing to sync.
+    if e.reason is not :read_only | :unsupported | :invalid { fail e }
+  }
+}
+
 pub fn read(file: io.File) -> Journal {
   var lines = file.reader()
   first = next_line(edit lines) else return Journal { chain: none, broken_by: :no_start }

@@ -9,8 +9,6 @@ import ./entry { Digests }
 // `is_last_unfinished` means that the file stops in mid-line, as it may during a delivery.
 pub data Mail { messages: List<Digests>, is_last_unfinished: Bool }
 
-pub const file_name = "mail.mbox"
-
 // Creates an empty file, unless there's one already.
 pub fn create(folder: Path) {
   if io.exists(path(folder)) { return }
@@ -46,7 +44,9 @@ pub fn read(folder: Path) -> Mail {
   Mail { messages, is_last_unfinished }
 }
 
-fn path(folder: Path) -> Path { "{folder}/{file_name}" }
+pub fn sync(folder: Path) { io.open(path(folder)).sync() }
+
+fn path(folder: Path) -> Path { "{folder}/mail.mbox" }
 
 // Returns the From line of the message at `start`, without its ending. The mbox reader only gives
 // the parts of it that it understands, and all of it has to be covered.

@@ -1,7 +1,11 @@
 // These tests run the real main on a simulated machine.
 import codec
 import sha256
-import server/scenarios { CommandResult, read_file, remove_file, run_command, write_file }
+import tasks
+import server/scenarios {
+  check_all_or_nothing, check_concurrent, power_loss, CommandResult, read_file, remove_file,
+  run_command, write_file,
+}
 
 fn with_tool(scene: fn()) { scenarios.run(main, autostart: false, scene) }
 
@@ -336,5 +340,74 @@ test "peers may be copies of just the journal, from different times" with scenar
       "board: added 0 messages and 2 anchors",
     ])
     expect run_command("verify board sales legal").exit_code == 0
+  })
+}
+
+fn with_waiting_mail(scene: fn()) {
+  with_anchored_pair(() => {
+    deliver("sales", ["d"])
+    deliver("legal", ["e"])
+    scene()
+  })
+}
+
+table Concurrent | arguments: Str {
+  both           | "append sales legal"
+  reversed       | "append legal sales"
+  sales          | "append sales --peer legal"
+  legal          | "append legal --peer sales"
+  verify         | "verify legal sales"
+}
+
+test "runs at the same time raise no false alarm, and lose nothing" with scenarios {
+  commands = [each(Concurrent.all).arguments, each(Concurrent.all).arguments]
+  with_waiting_mail(() => {
+    results = simulate(only: [], () => tasks.map_index(2, index => run_command(commands[index])))
+    for result in results {
+      expect result.exit_code == 0 or result.stderr.contains("another run is appending")
+    }
+
+    expect_finishes()
+  })
+}
+
+// Expects a sound archive, whose waiting mail one more round archives and anchors.
+fn expect_finishes() {
+  expect run_command("verify sales legal").exit_code == 0
+  expect run_command("append sales legal").exit_code == 0
+  power_loss()
+  [sales, legal] = run_command("verify sales legal").stdout.lines() else panic("expected two lines")
+  expect sales.starts_with("sales: ok, 3 messages in") and sales.ends_with("entries")
+  expect legal.starts_with("legal: ok, 2 messages in") and legal.ends_with("entries")
+}
+
+test "verify sees one moment's journals, whenever a round runs" with scenarios {
+  with_tool(() => {
+    start_mailboxes(["sales", "legal"])
+    deliver("sales", ["a"])
+    check_concurrent("verify sales legal", "append sales legal", reads: ["verify sales legal"])
+  })
+}
+
+test "whatever fails, the archive verifies, and the next round finishes" with scenarios {
+  with_waiting_mail(() => {
+    _ = simulate(() => run_command("append sales legal"))
+    expect_finishes()
+  })
+}
+
+test "a peer never anchors an entry that a power cut could still lose" with scenarios {
+  with_waiting_mail(() => {
+    _ = simulate(() => run_command("append sales"))
+    expect run_command("append legal --peer sales").exit_code == 0
+    power_loss()
+    expect_finishes()
+  })
+}
+
+test "init happens completely or not at all" with scenarios {
+  with_tool(() => {
+    write_file("sales/mail.mbox", mail_about(["a"]))
+    check_all_or_nothing("init sales sales", reads: ["verify sales"])
   })
 }
