@@ -1,6 +1,7 @@
 // The append command. A mailbox with a problem is reported and left as it is, and doesn't hold up
 // the others.
 import io
+import tasks
 import ./anchors
 import ./archive { Mailbox }
 import ./chain { Chain }
@@ -14,6 +15,16 @@ pub data Busy { folder: Text }
 
 Busy is Shown {
   fn text(self) -> LogLine { "another run is appending to {@folder}" }
+}
+
+// Starts a round at each interval, until the program is stopped. After a round that overruns, the
+// next starts at once. One that fails is reported, since the next may not.
+pub fn repeat(folders: [Path], peers: [Path], interval: Duration) {
+  loop {
+    started = Clock.monotonic()
+    _ = round(folders, peers) catch e { io.report(report.exit_trouble, "mail-journal: {e}") }
+    if tasks.sleep(max(interval - (Clock.monotonic() - started), 0s)) is not :woke { return }
+  }
 }
 
 // Adds each mailbox's new mail to its chain, and then each chain's head to the others. Returns the

@@ -19,12 +19,15 @@ type Command =
 
 type Folders = List<cli.File> where it.size > 0
 
+type Interval = Duration where it > 0s, "has to be more than 0s"
+
 data Append {
+  interval: Interval?,    // keep running, and do it this often, such as 10m
   peers: List<cli.File>,  // another machine's mailbox, which is anchored but not written to
 }
 
 Command is cli.Cli
-Append is cli.Cli { peers as "--peer FOLDER" }
+Append is cli.Cli { interval as "--every TIME", peers as "--peer FOLDER" }
 
 fn init(folder: Path, name: Name) {
   io.make_folders(folder)
@@ -44,16 +47,22 @@ fn distinct_paths(folders: [cli.File]) -> List<Path> {
   paths
 }
 
+fn run_append(folders: Folders, options: Append) -> u8 {
+  paths = distinct_paths(folders + options.peers)
+  own = paths[..folders.size]
+  peers = paths[folders.size..]
+  interval = options.interval else return append.round(own, peers)
+  append.repeat(own, peers, interval)
+  0
+}
+
 fn run(command: Command) -> u8 {
   match command {
     :init(folder, name) => {
       init(folder.path(), name)
       0
     }
-    :append(folders, options) => {
-      paths = distinct_paths(folders + options.peers)
-      append.round(paths[..folders.size], paths[folders.size..])
-    }
+    :append(folders, options) => run_append(folders, options)
     :verify(folders) => verify.run(distinct_paths(folders))
     :canonical(message) => {
       io.write_stdout(canonical.form(io.reader_or_stdin(message.path()).read_all()))

@@ -4,7 +4,7 @@ import sha256
 import tasks
 import server/scenarios {
   check_all_or_nothing, check_concurrent, power_loss, CommandResult, read_file, remove_file,
-  run_command, write_file,
+  run_command, start_command, wait, write_file,
 }
 
 fn with_tool(scene: fn()) { scenarios.run(main, autostart: false, scene) }
@@ -409,5 +409,36 @@ test "init happens completely or not at all" with scenarios {
   with_tool(() => {
     write_file("sales/mail.mbox", mail_about(["a"]))
     check_all_or_nothing("init sales sales", reads: ["verify sales"])
+  })
+}
+
+test "--every anchors at set intervals, and outlasts a mailbox that's out of reach" with scenarios {
+  with_anchored_pair(() => {
+    process = start_command("append --every 10m sales legal")
+    wait(1m)
+    deliver("sales", ["d"])
+    wait(8m)
+    expect entries_of("legal").size == 4
+    wait(2m)
+    expect entries_of("legal")[4][3..6].join(" ") == "anchor sales 6"
+
+    saved = text_of("legal/journal")
+    remove_file("legal/journal")
+    deliver("sales", ["e"])
+    wait(10m)
+    expect process.stdout().contains("legal: NOT CHECKED")
+
+    write_file("legal/journal", saved)
+    wait(10m)
+    expect entries_of("legal")[5][3..6].join(" ") == "anchor sales 8"
+    expect process.exit_code() is none
+    process.signal(:kill)
+  })
+}
+
+test "an interval has to be positive" with scenarios {
+  with_tool(() => {
+    result = run_command("append --every 0s sales")
+    expect result.exit_code == 2 and result.stderr.contains("has to be more than 0s")
   })
 }
