@@ -8,7 +8,10 @@ import system
 import extra/mime
 
 // `delimiter` is a multipart's boundary line, with any text that's outside of its parts.
-type Kind = header | body | delimiter
+type Kind = header | body | attached_message | delimiter
+
+// A stretch of a message, which starts where the one before it ends.
+data Section { kind: Kind, end: Size }
 
 // Parts and attached messages that nest deeper than this are kept whole, as a body.
 const max_nesting = 100
@@ -17,11 +20,14 @@ const max_nesting = 100
 const limits = mime.Limits { max_depth: max_nesting, max_header_bytes: system.no_limit }
 
 pub fn form(message: [u8]) -> List<u8> {
-  text = normalize_line_endings(message)
-  var out = List<u8>()
+  var text = normalize_line_endings(message)
 
   // In an mbox file, empty lines at the end of a message can't be told from those between messages.
-  add_message(edit out, text[..size_without_trailing(text, '\n')] + "\n".bytes, max_nesting)
+  text.truncate(size_without_trailing(text, '\n'))
+  text.push('\n')
+
+  var out = List<u8>()
+  add_message(edit out, text, max_nesting)
   out
 }
 
@@ -61,35 +67,49 @@ fn unfold(header: [u8]) -> List<u8> {
 }
 
 fn add_message(edit out: List<u8>, message: [u8], levels_left: Int) {
+  var start: Size = 0
+  for section in sections(message) {
+    bytes = message[start..section.end]
+    start = section.end
+    match section.kind {
+      :header => add_section(edit out, "header", unfold(bytes))
+      :attached_message if levels_left > 0 => add_message(edit out, bytes, levels_left - 1)
+      :attached_message | :body => add_section(edit out, "body", bytes)
+      :delimiter => add_section(edit out, "delimiter", bytes)
+    }
+  }
+}
+
+// Cuts a message into sections. They're offsets, so that attached messages aren't held once for
+// each level of nesting.
+fn sections(message: [u8]) -> List<Section> {
   var reader = mime.Reader.new(limits)
   reader.push(message)
   reader.end_input()
 
-  var body = List<u8>(), delimiter = List<u8>()
+  var found = List<Section>(), end: Size = 0
   loop {
     // Malformed mail is archived too. The reader goes on, and its events still cover every byte.
     next = reader.next() catch mime.RecoverableError(_) { continue }
     event = next else break
+    size = reader.event_bytes().size
+    end += size
     match event {
-      :headers => {
-        add_delimiter(edit out, edit delimiter)
-        add_section(edit out, :header, unfold(reader.event_bytes()))
-      }
-      :body => body.extend(reader.event_bytes())
+      :headers => found.push(Section { kind: :header, end })
+      :body => {}
       :body_end => {
-        if levels_left > 0 and holds_message(reader.headers()) {
-          add_message(edit out, body, levels_left - 1)
-        } else {
-          add_section(edit out, :body, body)
-        }
-
-        body.clear()
+        kind: Kind = if holds_message(reader.headers()) { :attached_message } else { :body }
+        found.push(Section { kind, end })
       }
-      :other => delimiter.extend(reader.event_bytes())
+      :other => if size > 0 {
+        if found.last()?.kind == :delimiter { _ = found.pop() }
+        found.push(Section { kind: :delimiter, end })
+      }
     }
   }
 
-  add_delimiter(edit out, edit delimiter)
+  if found.last()?.end != message.size { panic("the MIME parser left out part of a message") }
+  found
 }
 
 // Whether the body under this header is an attached message, with a header of its own to unfold.
@@ -98,13 +118,8 @@ fn holds_message(headers: mime.Headers) -> Bool {
     and headers.transfer_encoding() is :identity
 }
 
-fn add_delimiter(edit out: List<u8>, edit delimiter: List<u8>) {
-  if not delimiter.is_empty() { add_section(edit out, :delimiter, delimiter) }
-  delimiter.clear()
-}
-
-fn add_section(edit out: List<u8>, kind: Kind, bytes: [u8]) {
-  out.extend("{kind.name} {bytes.size}\n")
+fn add_section(edit out: List<u8>, label: Str, bytes: [u8]) {
+  out.extend("{label} {bytes.size}\n")
   out.extend(bytes)
   out.push('\n')
 }
