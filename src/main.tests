@@ -442,3 +442,63 @@ test "an interval has to be positive" with scenarios {
     expect result.exit_code == 2 and result.stderr.contains("has to be more than 0s")
   })
 }
+
+type Office = sales | legal | board
+
+type Step =
+  | deliver(to: Office)
+  | append_all
+  | append_pair(Office, Office)
+  | append_with_peer(Office, peer: Office)
+
+type Steps = List<Step> where it.size <= 12
+
+// Checks the journals' text against the spec's rules, with none of the program's code.
+fn expect_valid_growth(before: [List<List<Text>>], after: [List<List<Text>>]) {
+  for index, entries in after {
+    expect entries[..before[index].size] == before[index]
+    for at in before[index].size..entries.size {
+      words = entries[at]
+      expect words[0] == codec.hex(sha256.sha256(words[1..].join(" ")))
+      expect words[1] == entries[at - 1][0]
+      [_, _, _, "anchor", name, number, hash] = words else continue
+
+      // An anchor is of another chain's head, as it was once that round's mail had been added.
+      target = Int(Office.from_name(name) else panic("an unknown mailbox"))
+      size =
+        before[target].size + after[target][before[target].size..].count(new => new[3] == "message")
+      expect target != index and number == "{size}" and hash == after[target][size - 1][0]
+    }
+  }
+}
+
+test "any order of deliveries and rounds keeps the rules" (steps: Steps) with scenarios {
+  with_tool(() => {
+    start_mailboxes(["sales", "legal", "board"])
+    var delivered = [0, 0, 0]
+    for step in steps + [Step.append_all] {
+      operands = match step {
+        :deliver(office) => {
+          deliver(office.name, ["news"])
+          delivered[Int(office)] += 1
+          continue
+        }
+        :append_pair(one, other) | :append_with_peer(one, other) if one == other => "{one.name}"
+        :append_pair(one, other) => "{one.name} {other.name}"
+        :append_with_peer(one, other) => "{one.name} --peer {other.name}"
+        :append_all => "sales legal board"
+      }
+
+      before = Office.all.map(office => entries_of(office.name))
+      expect run_command("append {operands}").exit_code == 0
+      expect_valid_growth(before, Office.all.map(office => entries_of(office.name)))
+    }
+
+    lines = Office.all.map(office => {
+      messages = delivered[Int(office)].with_noun("message", "messages")
+      "{office.name}: ok, {messages} in {entries_of(office.name).size} entries"
+    })
+
+    expect_output("verify sales legal board", 0, lines.map(line => line[..]))
+  })
+}

@@ -18,9 +18,53 @@ expect_text() {
   grep -qF -- "$2" "$1" || { echo "expected '$2' in $1, but got: $(cat "$1")"; exit 1; }
 }
 
-printf 'Subject: a\r\n b\r\n\r\nHi\r\n' > message
-expect_exit 0 "$PROGRAM" canonical message
-expect_text out 'Subject: a b'
+digest() { sha256sum | cut -d' ' -f1; }
 
+from_line='From ann@example.com Thu Jan  7 09:00:00 2027'
+printf 'Subject: The\r\n price\r\n\r\nPay 100.\r\n' > message
+
+for name in sales legal; do
+  expect_exit 0 "$PROGRAM" init $name $name
+  { echo "$from_line"; cat message; echo; } >> $name/mail.mbox
+done
+expect_exit 0 "$PROGRAM" append sales --peer legal
+expect_exit 0 "$PROGRAM" append sales legal
+expect_exit 0 "$PROGRAM" verify sales legal
+expect_text out 'sales: ok, 1 message in 4 entries'
+
+# An auditor can check a journal with ordinary tools.
+previous=$(printf '%064d' 0)
+while read -r hash rest; do
+  [ "$hash" = "$(printf %s "$rest" | digest)" ]
+  [ "${rest%% *}" = "$previous" ]
+  previous=$hash
+done < sales/journal
+expect_text sales/journal \
+  "message $("$PROGRAM" canonical message | digest) $(printf %s "$from_line" | digest)"
+
+# A delivery that holds the mail file's lock is never archived in part.
+if command -v flock > /dev/null; then
+  flock sales/mail.mbox sh -c 'printf "%s\nA: b\n\n" "$1"; : > started; sleep 1; echo "Done."' \
+    sh "$from_line" >> sales/mail.mbox &
+  until [ -e started ]; do sleep 0.05; done
+  expect_exit 0 "$PROGRAM" append sales legal
+  wait
+  expect_exit 0 "$PROGRAM" verify sales legal
+  expect_text out 'sales: ok, 2 messages'
+fi
+
+sed 's/Pay 100/Pay 900/' sales/mail.mbox > altered
+mv altered sales/mail.mbox
+expect_exit 1 "$PROGRAM" verify sales legal
+expect_text out 'sales: ALTERED at entry 2'
+
+# Starting the chain again over the altered mail doesn't hide it.
+rm sales/journal
+expect_exit 0 "$PROGRAM" init sales sales
+expect_exit 0 "$PROGRAM" append sales
+expect_exit 1 "$PROGRAM" verify sales legal
+expect_text out 'sales: FORKED between entries 1 and 3'
+
+expect_exit 2 "$PROGRAM" verify
 expect_exit 0 "$PROGRAM" --help
 expect_text out usage
