@@ -1,5 +1,5 @@
 // Anchors, by which one chain records how far another had got.
-import ./chain { Chain }
+import ./chain { Chain, has_no_collision, same_head_same_history }
 import ./entry { Head, Name, Number }
 import ./problems { Problem }
 
@@ -16,6 +16,13 @@ pub fn is_due(holder: Chain, target: Chain) -> Bool {
 
 // Anchors each of the other mailboxes' heads, unless that very head is anchored already.
 pub fn add(edit holder: Chain, heads: [Head], now: Moment) {
+  claim (old holder).entries.is_prefix_of(holder.entries)
+
+  // All that it adds are anchors of the heads that it's given.
+  claim every i in (old holder).entries.size..holder.entries.size {
+    holder.entries[i].record is :anchor(head) and heads.has(head)
+  }
+
   for head in heads {
     if head.mailbox != holder.name and latest(holder, head.mailbox) != head {
       holder.add(:anchor(head), now)
@@ -33,6 +40,12 @@ fn latest(holder: Chain, mailbox: Name) -> Head? {
 }
 
 pub fn held_by(holder: Chain) -> List<Anchor> {
+  claim every entry in holder.entries {
+    if entry.record is :anchor(head) {
+      any anchor in result { anchor.head == head }
+    }
+  }
+
   var found = List<Anchor>()
   for index, entry in holder.entries {
     if entry.record is :anchor(head) {
@@ -46,6 +59,8 @@ pub fn held_by(holder: Chain) -> List<Anchor> {
 // Checks a chain against the anchors that name it, and describes the earliest that it doesn't bear
 // out.
 pub fn find_fork(chain: Chain, anchors: [Anchor]) -> Problem? {
+  claim (result is none) == anchors.all(anchor => not is_mismatch(chain, anchor))
+
   anchor = try first_mismatch(chain, anchors)
   size = chain.entries.size
   if anchor.head.number > size { return :cut_short(size + 1, anchor) }
@@ -66,7 +81,34 @@ pub fn last_match(chain: Chain, anchors: [Anchor]) -> Size {
 }
 
 fn first_mismatch(chain: Chain, anchors: [Anchor]) -> Anchor? {
+  claim (result is none) == anchors.all(anchor => not is_mismatch(chain, anchor))
+  claim if result is some(first) {
+    anchors.has(first) and is_mismatch(chain, first) and every anchor in anchors {
+      if is_mismatch(chain, anchor) { first.head.number <= anchor.head.number }
+    }
+  }
+
   anchors
     .filter(anchor => anchor.head.mailbox == chain.name and not chain.has(anchor.head))
     .min_by(anchor => anchor.head.number)
+}
+
+spec fn is_mismatch(chain: Chain, anchor: Anchor) -> Bool {
+  anchor.head.mailbox == chain.name and not chain.has(anchor.head)
+}
+
+// Changing or dropping any anchored entry is found, unless the forger has a SHA-256 collision.
+pub proof fn rewriting_is_found(
+  original: Chain,
+  forged: Chain,
+  anchors: [Anchor],
+  anchor: Anchor,
+  index: Int,
+) {
+  require anchors.has(anchor), original.has(anchor.head), 0 <= index < anchor.head.number
+  require forged.name == original.name, has_no_collision(original, forged)
+  require index >= forged.entries.size or forged.entries[index] != original.entries[index]
+  claim find_fork(forged, anchors) is not none
+
+  if forged.has(anchor.head) { same_head_same_history(original, forged, anchor.head, index) }
 }

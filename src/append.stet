@@ -117,6 +117,13 @@ fn is_anchoring_due(mailboxes: [Mailbox]) -> Bool {
 }
 
 fn sound_heads(mailboxes: [Mailbox]) -> List<Head> {
+  // Each is an entry that exists, in a mailbox that nothing is wrong with.
+  claim every head in result {
+    any mailbox in mailboxes {
+      mailbox.problems.is_empty() and mailbox.chain is some(chain) and chain.has(head)
+    }
+  }
+
   mailboxes.filter_map(mailbox => mailbox.sound_chain()?.head())
 }
 

@@ -25,11 +25,18 @@ pub fn Chain.new(name: Name, now: Moment) -> Chain {
 }
 
 pub fn Chain.head(self) -> Head {
+  claim @has(result) and result.number == @entries.size
+
   Head { mailbox: @name, number: @entries.size, hash: @entries[@entries.size - 1].hash }
 }
 
 // Whether this chain has, or once had, that head.
 pub fn Chain.has(self, head: Head) -> Bool {
+  claim result
+    == (head.mailbox == @name
+      and head.number <= @entries.size
+      and @entries[head.number - 1].hash == head.hash)
+
   head.mailbox == @name and @entries.get(head.number - 1)?.hash == head.hash
 }
 
@@ -65,3 +72,19 @@ pub fn Chain.add_line(edit self, line: [u8]) {
 }
 
 pub fn Chain.message_count(self) -> Size { @entries.count(entry => entry.record is :message(_)) }
+
+// Whether no entry of one chain has the same hash as a different entry at that place in the other.
+pub spec fn has_no_collision(one: Chain, other: Chain) -> Bool {
+  every i in 0..min(one.entries.size, other.entries.size) {
+    if one.entries[i].hash == other.entries[i].hash { one.entries[i] == other.entries[i] }
+  }
+}
+
+// A head pins down every entry up to it.
+pub proof fn same_head_same_history(one: Chain, other: Chain, head: Head, index: Int) {
+  require has_no_collision(one, other), one.has(head), other.has(head), 0 <= index < head.number
+  claim one.entries[index] == other.entries[index]
+  decreases head.number - index
+
+  if index + 1 < head.number { same_head_same_history(one, other, head, index + 1) }
+}

@@ -1,15 +1,19 @@
 // Compares a mail file with the chain that covers it. The chain's messages have to be the file's
 // first ones, in the same order.
 import ./chain { Chain }
-import ./entry { Digests }
+import ./entry { Digests, Entry }
 import ./problems { MailChange, Problem }
 
 // Returns the first archived message that isn't in its place in `found`.
 pub fn first_change(chain: Chain, found: [Digests]) -> Problem? {
+  claim (result is none) == archived(chain.entries).is_prefix_of(found)
+
   var count: Size = 0
   for index, entry in chain.entries {
-    :message(archived) = entry.record else continue
-    if change(archived, found.get(count)) is some(how) {
+    invariant count <= found.size and archived(chain.entries[..index]) == found[..count]
+
+    :message(digests) = entry.record else continue
+    if change(digests, found.get(count)) is some(how) {
       return :mail_changed(index + 1, count + 1, how)
     }
 
@@ -19,9 +23,13 @@ pub fn first_change(chain: Chain, found: [Digests]) -> Problem? {
   none
 }
 
-fn change(archived: Digests, found: Digests?) -> MailChange? {
+spec fn archived(entries: [Entry]) -> [Digests] {
+  entries.flat_map(entry => if entry.record is :message(digests) { [digests] } else { [] })
+}
+
+fn change(expected: Digests, found: Digests?) -> MailChange? {
   now = found else return :missing
-  if now.message != archived.message { return :altered }
-  if now.from_line != archived.from_line { return :from_line_altered }
+  if now.message != expected.message { return :altered }
+  if now.from_line != expected.from_line { return :from_line_altered }
   none
 }
