@@ -4,6 +4,8 @@
 // then its bytes and an LF. So it shows how the message was parsed as well as what it says.
 //
 // Careful: any change to this form makes every existing journal fail verification.
+part canonical_proofs
+
 import system
 import extra/mime
 
@@ -19,11 +21,11 @@ const max_nesting = 100
 // No limit on a header's size, since folding changes that size.
 const limits = mime.Limits { max_depth: max_nesting, max_header_bytes: system.no_limit }
 
-pub fn form(message: [u8]) -> List<u8> {
-  var text = normalize_line_endings(message)
+pub fn form(message: [u8]) -> List<u8> { form_of_lines(normalize_line_endings(message)) }
 
+fn form_of_lines(take text: List<u8>) -> List<u8> {
   // In an mbox file, empty lines at the end of a message can't be told from those between messages.
-  text.truncate(size_without_trailing(text, '\n'))
+  drop_trailing(edit text, '\n')
   text.push('\n')
 
   var out = List<u8>()
@@ -33,28 +35,43 @@ pub fn form(message: [u8]) -> List<u8> {
 
 // Drops the CRs before each LF. A CR anywhere else is content.
 fn normalize_line_endings(text: [u8]) -> List<u8> {
-  var out = List<u8>(), rest = text
-  while rest.find('\n') is some(end) {
-    out.extend(rest[..size_without_trailing(rest[..end], '\r')])
+  claim result == normalized(text)
+
+  var out = List<u8>(), done: Size = 0
+  while text[done..].find('\n') is some(size) {
+    invariant done <= text.size and out == normalized(text[..done])
+
+    proof line_is_kept(text, done, done + size)
+    out.extend(text[done..done + size])
+    drop_trailing(edit out, '\r')
     out.push('\n')
-    rest = rest[end + 1..]
+    done += size + 1
   }
 
-  out.extend(rest)
+  proof line_is_kept(text, done, text.size)
+  out.extend(text[done..])
   out
 }
 
-fn size_without_trailing(text: [u8], byte: u8) -> Size {
-  var size = text.size
-  while size > 0 and text[size - 1] == byte { size -= 1 }
-  size
+fn drop_trailing(edit text: List<u8>, byte: u8) {
+  claim text == without_trailing(old text, byte)
+
+  while text.last() == byte {
+    invariant without_trailing(text, byte) == without_trailing(old text, byte)
+
+    _ = text.pop()
+  }
 }
 
 // Joins each field's lines. Programs indent a folded line as they like, so every run of spaces and
 // tabs becomes one space.
 fn unfold(header: [u8]) -> List<u8> {
+  claim result == unfolded(header)
+
   var out = List<u8>()
-  for byte in header {
+  for at, byte in header {
+    invariant out == unfolded(header[..at])
+
     if byte is ' ' | '\t' {
       if out.last() == '\n' { _ = out.pop() }
       if out.last() != ' ' { out.push(' ') }
