@@ -39,8 +39,6 @@ fn normalize_line_endings(text: [u8]) -> List<u8> {
 
   var out = List<u8>(), done: Size = 0
   while text[done..].find('\n') is some(size) {
-    invariant done <= text.size and out == normalized(text[..done])
-
     proof line_is_kept(text, done, done + size)
     out.extend(text[done..done + size])
     drop_trailing(edit out, '\r')
@@ -56,11 +54,7 @@ fn normalize_line_endings(text: [u8]) -> List<u8> {
 fn drop_trailing(edit text: List<u8>, byte: u8) {
   claim text == without_trailing(old text, byte)
 
-  while text.last() == byte {
-    invariant without_trailing(text, byte) == without_trailing(old text, byte)
-
-    _ = text.pop()
-  }
+  while text.last() == byte { _ = text.pop() }
 }
 
 // Joins each field's lines. Programs indent a folded line as they like, so every run of spaces and
@@ -69,9 +63,7 @@ fn unfold(header: [u8]) -> List<u8> {
   claim result == unfolded(header)
 
   var out = List<u8>()
-  for at, byte in header {
-    invariant out == unfolded(header[..at])
-
+  for byte in header {
     if byte is ' ' | '\t' {
       if out.last() == '\n' { _ = out.pop() }
       if out.last() != ' ' { out.push(' ') }

@@ -7,8 +7,6 @@ pub proof fn line_endings_are_ignored(one: [u8], other: [u8], before: [u8], afte
   require one == before + ['\r', '\n'] + after, other == before + ['\n'] + after
   claim if form(one) returns first and form(other) returns second { first == second }
 
-  prove normalized(before + ['\r']) == normalized(before) + ['\r']
-
   same_normalized_start(before + ['\r', '\n'], before + ['\n'], after)
 }
 
@@ -18,8 +16,6 @@ pub proof fn folding_is_ignored(folded: [u8], plain: [u8], before: [u8], indent:
   require indent is ' ' | '\t', before.last() != '\n'
   require folded == before + ['\n', indent] + after, plain == before + [' '] + after
   claim unfold(folded) == unfold(plain)
-
-  prove unfolded(before + ['\n']) == unfolded(before) + ['\n']
 
   same_unfolded_start(before + ['\n', indent], before + [' '], after)
 }
