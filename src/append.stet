@@ -130,9 +130,7 @@ fn sound_heads(mailboxes: [Mailbox]) -> List<Head> {
 fn summary(mailbox: Mailbox, anchor_count: Size) -> Text {
   messages = mailbox.new_mail.size.with_noun("message", "messages")
   var text = "added {messages} and {anchor_count.with_noun("anchor", "anchors")}"
-  if mailbox.has_unfinished_mail {
-    text.add(", and left 1 message whose last line isn't finished")
-  }
+  if mailbox.has_unfinished_mail { text.add(", and left 1 message that may still be arriving") }
 
   text
 }

@@ -15,7 +15,7 @@ import ./problems { Problem }
 // - `problems`: the first of each kind.
 // - `anchored_entries`: how many of its entries the other mailboxes vouch for.
 // - `new_mail`: the whole messages that follow those in the chain.
-// - `has_unfinished_mail`: there's part of another after those.
+// - `has_unfinished_mail`: there's another after those, which may still be arriving.
 pub data Mailbox {
   folder: Path,
   is_peer: Bool = false,

@@ -6,7 +6,7 @@ import extra/mbox
 import ./canonical
 import ./entry { Digests }
 
-// `is_last_unfinished` means that the file stops in mid-line, as it may during a delivery.
+// `is_last_unfinished` means that the last message may still have been arriving.
 pub data Mail { messages: List<Digests>, is_last_unfinished: Bool }
 
 // Creates an empty file, unless there's one already.
@@ -40,11 +40,20 @@ pub fn read(folder: Path) -> Mail {
     start = reader.offset()
   }
 
-  is_last_unfinished = not messages.is_empty() and file.read_exact(size - 1, 1) != ['\n']
+  is_last_unfinished = not messages.is_empty() and was_in_mid_delivery(folder, file, size)
   Mail { messages, is_last_unfinished }
 }
 
 pub fn sync(folder: Path) { io.open(path(folder)).sync() }
+
+// Whether the file's first `size` bytes may stop in the middle of a message. Many programs make a
+// lock file while they deliver. If one was at work when the size was noted, then either that file
+// is still there, or the mail has grown since. So they have to be looked at in this order.
+fn was_in_mid_delivery(folder: Path, file: io.File, size: Size) -> Bool {
+  file.read_exact(size - 1, 1) != ['\n']
+    or io.exists("{folder}/mail.mbox.lock")
+    or file.size() != size
+}
 
 fn path(folder: Path) -> Path { "{folder}/mail.mbox" }
 

@@ -29,6 +29,14 @@ test "later mail doesn't change a message, whatever its Content-Length says" {
   expect read_text(first + later).messages == read_text(first).messages + [digests(bob, "\nBye\n")]
 }
 
+test "mail that has grown since its size was noted may have been in mid-delivery" {
+  text = "{ann}\nA: 1\n\nHi\n"
+  _ = read_text(text)
+  file = io.open("sales/mail.mbox")
+  expect not was_in_mid_delivery("sales", file, text.size)
+  expect was_in_mid_delivery("sales", file, text.size - "Hi\n".size)
+}
+
 test "a file may be empty, or stop in the middle of a line" {
   expect read_text(each("", "\n")) == Mail { messages: [], is_last_unfinished: false }
   expect read_text("{ann}\nSubject: Hal").is_last_unfinished

@@ -142,11 +142,30 @@ test "a message that's still being delivered is left for later" with scenarios {
     whole = mail_about(["a", "b"])
     write_file("sales/mail.mbox", whole.first_bytes(whole.size - 5))
     expect_output("append sales", 0, [
-      "sales: added 1 message and 0 anchors, and left 1 message whose last line isn't finished",
+      "sales: added 1 message and 0 anchors, and left 1 message that may still be arriving",
     ])
 
     write_file("sales/mail.mbox", whole)
     expect_output("append sales", 0, ["sales: added 1 message and 0 anchors"])
+  })
+}
+
+test "a delivery under a lock file isn't archived in part, whenever it ends" with scenarios {
+  whole = mail_about(["a", "b"])
+  with_tool(() => {
+    start_mailboxes(["sales"])
+    write_file("sales/mail.mbox.lock", "")
+    write_file("sales/mail.mbox", whole.trim_suffix("See b.\n\n"))
+    process = start_command("append sales")
+    wait(1ms * each(0..40))
+    write_file("sales/mail.mbox", whole)
+    remove_file("sales/mail.mbox.lock")
+    expect process.wait_for_exit(1m) == 0
+
+    expect run_command("append sales").exit_code == 0
+    expect_output("verify sales", 0, [
+      "sales: ok, 2 messages in 3 entries, 2 messages not yet anchored",
+    ])
   })
 }
 
