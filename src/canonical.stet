@@ -35,7 +35,7 @@ fn form_of_lines(take text: List<u8>) -> List<u8> {
 
 // Drops the CRs before each LF. A CR anywhere else is content.
 fn normalize_line_endings(text: [u8]) -> List<u8> {
-  claim result == normalized(text)
+  claim result == normalized(text) and printable(result) == printable(text)
 
   var out = List<u8>(), done: Size = 0
   while text[done..].find('\n') is some(size) {
@@ -60,7 +60,7 @@ fn drop_trailing(edit text: List<u8>, byte: u8) {
 // Joins each field's lines. Programs indent a folded line as they like, so every run of spaces and
 // tabs becomes one space.
 fn unfold(header: [u8]) -> List<u8> {
-  claim result == unfolded(header)
+  claim result == unfolded(header) and printable(result) == printable(header)
 
   var out = List<u8>()
   for byte in header {

@@ -20,17 +20,26 @@ pub proof fn folding_is_ignored(folded: [u8], plain: [u8], before: [u8], indent:
   same_unfolded_start(before + ['\n', indent], before + [' '], after)
 }
 
+// All but the white space, which is what neither step may lose, add to or reorder.
+spec fn printable(text: [u8]) -> [u8] { text.filter(byte => byte is not ' ' | '\t' | '\r' | '\n') }
+
 spec fn without_trailing(text: [u8], byte: u8) -> [u8] {
+  claim if byte == '\r' { printable(result) == printable(text) }
+
   if text.last() == byte { without_trailing(text[..text.size - 1], byte) } else { text }
 }
 
 spec fn normalized(text: [u8]) -> [u8] {
+  claim printable(result) == printable(text)
+
   last = text.last() else return []
   before = normalized(text[..text.size - 1])
   (if last == '\n' { without_trailing(before, '\r') } else { before }) + [last]
 }
 
 spec fn unfolded(header: [u8]) -> [u8] {
+  claim printable(result) == printable(header)
+
   last = header.last() else return []
   before = unfolded(header[..header.size - 1])
   if last is not ' ' | '\t' { return before + [last] }
