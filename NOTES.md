@@ -17,3 +17,30 @@
 4. An anchor only refers to an entry that already existed in the other chain when it was written.
 5. Changing any anchored entry makes verification fail, even if every later hash is worked out again.
 6. An archive that nobody has tampered with always verifies, even after a crash or during a run.
+
+## Other rules
+- In a header, any run of spaces and tabs counts as one space, since programs refold with either.
+- A line ending is an LF with any CRs before it, even in a binary part. A CR alone is content.
+- Empty lines at the end of a message don't count, and nor does mboxrd's quoting of "From " lines.
+- Everything else counts, including the From line, the case and order of fields, and the Status
+  fields that mail programs write. So don't open an archive in one that saves flags.
+- Parts or attached messages nested over 100 deep, and attached messages in Base64 or
+  quoted-printable, are kept as a body. Their headers aren't unfolded.
+- Malformed mail is archived as it is. Content-Length is never used to find where a message ends.
+- New mail has to go at the end of `mail.mbox`. Whatever delivers it has to hold an flock on that
+  file, which is waited for, or make `mail.mbox.lock`. Otherwise half a message could be archived.
+- The last message is left for a later round while `mail.mbox.lock` exists, if its last line has no
+  ending, or if the file grew as it was read.
+- Mail that isn't in the journal yet is counted by `verify`, and isn't a failure.
+- A round anchors only if some mailbox is new, or has mail that another hasn't anchored. So an idle
+  archive's journals don't grow.
+- `append` checks what it's given as `verify` does, but doesn't need every mailbox, and doesn't check
+  one peer against another. A mailbox with a problem is reported, and is neither added to nor
+  anchored. The others go on.
+- A second `append` to a folder exits with 2 rather than wait. With `--every`, a round that fails is
+  reported, and the next one runs as usual.
+- A journal is replaced whole when it grows, so its folder has to be writable. Update a copy of a
+  peer's journal in the same way, by renaming, as rsync does.
+- A mailbox's name is one word, is unique and never changes. Once it has been anchored, `verify`
+  always needs its folder.
+- `mail.mbox` can't be a symbolic link that leads out of its folder.
