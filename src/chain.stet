@@ -6,6 +6,10 @@ const first_link: Hash = [0; 32]
 pub type Chain { pub readonly name: Name, pub readonly entries: List<Entry> }
   claim @entries.size > 0
 
+  // The name is the one in the first entry, so every later hash covers it. There's no other start.
+  claim @entries[0].record == :start(@name) and @entries[0].link == first_link
+  claim every i in 1..@entries.size { @entries[i].record is not :start(_) }
+
   // Each entry's link equals the hash of the entry before it.
   claim every i in 1..@entries.size { @entries[i].link == @entries[i - 1].hash }
 
@@ -87,4 +91,13 @@ pub proof fn same_head_same_history(one: Chain, other: Chain, head: Head, index:
   decreases head.number - index
 
   if index + 1 < head.number { same_head_same_history(one, other, head, index + 1) }
+}
+
+// A head's hash pins down the mailbox's name too, so a renamed chain can't have that hash.
+pub proof fn same_hash_same_name(one: Chain, other: Chain, index: Int) {
+  require has_no_collision(one, other), 0 <= index < min(one.entries.size, other.entries.size)
+  require one.entries[index].hash == other.entries[index].hash
+  claim one.name == other.name
+
+  if index > 0 { same_hash_same_name(one, other, index - 1) }
 }
