@@ -116,7 +116,7 @@ fn first_mismatch(chain: Chain, anchors: [Anchor]) -> Anchor? {
     .min_by(anchor => anchor.head.number)
 }
 
-spec fn is_mismatch(chain: Chain, anchor: Anchor) -> Bool {
+pub spec fn is_mismatch(chain: Chain, anchor: Anchor) -> Bool {
   anchor.head.mailbox == chain.name and not chain.has(anchor.head)
 }
 

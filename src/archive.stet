@@ -1,10 +1,12 @@
 // Reads a set of mailboxes and finds what's wrong with them. It changes nothing.
+part archive_rules
+
 import io
 import extra/mbox
 import ./anchors { Anchor }
 import ./chain { Chain }
 import ./coverage
-import ./entry { Digests, Name }
+import ./entry { Digests, Head, Name }
 import ./journal
 import ./mail
 import ./problems { Problem }
@@ -37,28 +39,26 @@ SameName is Shown {
 pub fn inspect_part(folders: [Path], peers: [Path]) -> List<Mailbox> {
   var mailboxes = read_journals(folders + peers)
   for edit peer in mailboxes[folders.size..] { peer.is_peer = true }
-  check_names(mailboxes)
-
-  // Peers aren't checked against each other, since they may be copies from different times.
-  own_anchors = mailboxes[..folders.size].flat_map(mailbox => mailbox.held_anchors())
-  all_anchors = mailboxes.flat_map(mailbox => mailbox.held_anchors())
-  for edit mailbox in mailboxes {
-    if mailbox.is_peer {
-      mailbox.check_history(own_anchors)
-    } else {
-      mailbox.check_history(all_anchors)
-      mailbox.check_mail()
-    }
-  }
-
+  check(edit mailboxes)
   mailboxes
 }
 
 // Checks a whole archive, in which every mailbox that's anchored has to be present.
 pub fn inspect_whole(folders: [Path]) -> List<Mailbox> {
-  var mailboxes = inspect_part(folders, [])
-  names = Set.of(mailboxes.filter_map(mailbox => mailbox.chain?.name))
-  for edit mailbox in mailboxes { mailbox.check_targets(names) }
+  claim any read_journals(paths) returned found {
+    identical(paths, folders)
+      and found.size == folders.size
+      and (every i in 0..found.size { is_as_read(found[i], folders[i]) })
+      and succeeds == has_distinct_names(found)
+      and if succeeds {
+        result.size == found.size
+          and every i in 0..found.size { is_verified(found[i], result[i], found) }
+      }
+  }
+
+  var mailboxes = read_journals(folders)
+  check(edit mailboxes)
+  check_targets(edit mailboxes)
   mailboxes
 }
 
@@ -85,6 +85,9 @@ type Opened = file(io.File) | failed(io.Error)
 // one could have an anchor of an entry that another lacks. An open file keeps its contents when a
 // save replaces it, so it's enough that none was replaced while the rest were being opened.
 fn read_journals(folders: [Path]) -> List<Mailbox> {
+  claim result.size == folders.size
+    and every i in 0..result.size { is_as_read(result[i], folders[i]) }
+
   loop {
     opened = folders.map(folder => Opened.file(journal.open(folder)) catch e { Opened.failed(e) })
     var is_stale = false
@@ -99,6 +102,8 @@ fn read_journals(folders: [Path]) -> List<Mailbox> {
 }
 
 fn read_journal(folder: Path, opened: Opened) -> Mailbox {
+  claim is_as_read(result, folder)
+
   file = match opened {
     :file(file) => file
     :failed(e) => return Mailbox.unreadable(folder, e)
@@ -113,19 +118,84 @@ fn read_journal(folder: Path, opened: Opened) -> Mailbox {
   Mailbox { folder, chain: take found.chain, problems }
 }
 
+fn check(edit mailboxes: List<Mailbox>) {
+  claim succeeds == has_distinct_names(old mailboxes)
+  claim if succeeds {
+    mailboxes.size == (old mailboxes).size and every i in 0..mailboxes.size {
+      is_checked((old mailboxes)[i], mailboxes[i], old mailboxes)
+    }
+  }
+
+  check_names(mailboxes)
+  check_histories(edit mailboxes)
+  check_all_mail(edit mailboxes)
+}
+
+fn check_all_mail(edit mailboxes: List<Mailbox>) {
+  claim mailboxes.size == (old mailboxes).size
+    and every i in 0..mailboxes.size { is_mail_checked((old mailboxes)[i], mailboxes[i]) }
+
+  for index, edit mailbox in mailboxes {
+    invariant every i in 0..index { is_mail_checked((old mailboxes)[i], mailboxes[i]) }
+
+    mailbox.check_mail()
+  }
+}
+
 fn check_names(mailboxes: [Mailbox]) {
+  claim succeeds == has_distinct_names(mailboxes)
+
   var names = Set<Text>()
-  for mailbox in mailboxes {
+  for index, mailbox in mailboxes {
+    invariant has_distinct_names(mailboxes[..index])
+    invariant every name: Text { names.has(name) == has_name(mailboxes[..index], name) }
+
     chain = mailbox.chain else continue
     if not names.add(chain.name) { fail SameName { name: chain.name } }
   }
 }
 
-fn Mailbox.held_anchors(self) -> List<Anchor> {
-  if @chain is some(chain) { anchors.held_by(chain) } else { [] }
+fn check_histories(edit mailboxes: List<Mailbox>) {
+  claim mailboxes.size == (old mailboxes).size and every i in 0..mailboxes.size {
+    is_history_checked((old mailboxes)[i], mailboxes[i], old mailboxes)
+  }
+
+  // Peers aren't checked against each other, since they may be copies from different times.
+  own_anchors = held_anchors(mailboxes, with_peers: false)
+  all_anchors = held_anchors(mailboxes, with_peers: true)
+  for edit mailbox in mailboxes {
+    if mailbox.is_peer {
+      mailbox.check_history(own_anchors)
+    } else {
+      mailbox.check_history(all_anchors)
+    }
+  }
+}
+
+fn held_anchors(mailboxes: [Mailbox], with_peers: Bool) -> List<Anchor> {
+  claim every anchor in result { is_held(anchor, mailboxes, with_peers) }
+  claim every anchor: Anchor {
+    if is_held(anchor, mailboxes, with_peers) { result.has(anchor) }
+  }
+
+  var found = List<Anchor>()
+  for mailbox in mailboxes {
+    chain = mailbox.chain else continue
+    if with_peers or not mailbox.is_peer { found.append(anchors.held_by(chain)) }
+  }
+
+  found
 }
 
 fn Mailbox.check_history(edit self, held: [Anchor]) {
+  claim is_later_view(old self, self)
+  claim if (old self).chain is some(chain)
+      and any anchor in held { anchors.is_mismatch(chain, anchor) } {
+    is_tampered(self)
+  } else {
+    @problems == old @problems
+  }
+
   chain = @chain else return
   @anchored_entries = anchors.last_match(chain, held)
   fork = anchors.find_fork(chain, held) else return
@@ -135,14 +205,42 @@ fn Mailbox.check_history(edit self, held: [Anchor]) {
   @problems.push(fork)
 }
 
+fn check_targets(edit mailboxes: List<Mailbox>) {
+  claim mailboxes.size == (old mailboxes).size and every i in 0..mailboxes.size {
+    are_targets_checked((old mailboxes)[i], mailboxes[i], old mailboxes)
+  }
+
+  names = Set.of(mailboxes.filter_map(mailbox => mailbox.chain?.name))
+  spec before = mailboxes
+  prove every name: Name { names.has(name) == has_name(before, name) }
+  for index, edit mailbox in mailboxes {
+    invariant every i in 0..index { are_targets_checked(before[i], mailboxes[i], before) }
+
+    mailbox.check_targets(names)
+  }
+}
+
 fn Mailbox.check_targets(edit self, names: Set<Name>) {
-  held = @held_anchors()
+  claim is_later_view(old self, self)
+  claim if (old self).chain is some(chain) and any entry in chain.entries {
+    entry.record is :anchor(head) and not names.has(head.mailbox)
+  } {
+    not @problems.is_empty()
+  } else {
+    @problems == old @problems
+  }
+
+  chain = @chain else return
+  held = anchors.held_by(chain)
   if held.first_where(anchor => not names.has(anchor.head.mailbox)) is some(anchor) {
     @problems.push(:unknown_mailbox(anchor))
   }
 }
 
 fn Mailbox.check_mail(edit self) {
+  claim is_mail_checked(old self, self)
+
+  if @is_peer { return }
   chain = @chain else return
   found = mail.read(@folder) catch e {
     @problems.push(match e {

@@ -7,6 +7,7 @@ import ./problems { MailChange, Problem }
 // Returns the first archived message that isn't in its place in `found`.
 pub fn first_change(chain: Chain, found: [Digests]) -> Problem? {
   claim (result is none) == archived(chain.entries).is_prefix_of(found)
+  claim if result is some(problem) { problem is :mail_changed(_, _, _) }
 
   var count: Size = 0
   for index, entry in chain.entries {
@@ -23,7 +24,7 @@ pub fn first_change(chain: Chain, found: [Digests]) -> Problem? {
   none
 }
 
-spec fn archived(entries: [Entry]) -> [Digests] {
+pub spec fn archived(entries: [Entry]) -> [Digests] {
   entries.flat_map(entry => if entry.record is :message(digests) { [digests] } else { [] })
 }
 

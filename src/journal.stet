@@ -36,6 +36,8 @@ pub fn sync(folder: Path) {
 }
 
 pub fn read(file: io.File) -> Journal {
+  claim if succeeds { result.chain is not none or result.broken_by is not none }
+
   var lines = file.reader()
   first = next_line(edit lines) else return Journal { chain: none, broken_by: :no_start }
   var chain = Chain.from_line(first) catch why { return Journal { chain: none, broken_by: why } }

@@ -307,6 +307,27 @@ test "an anchored entry can't be changed, even with new hashes" with scenarios {
   })
 }
 
+test "renaming an anchored mailbox doesn't get it past its anchors" with scenarios {
+  with_anchored_pair(() => {
+    var entries = entries_of("sales")
+    entries[0][4] = "other"
+    forge("sales", entries)
+    renamed = "other (sales): ok, 2 messages in 5 entries, 2 messages not yet anchored"
+    expect_output("verify sales legal", 2, [
+      renamed,
+      "legal: NOT CHECKED at entry 2: none of the folders has the chain of sales",
+    ])
+
+    // Nor does a new mailbox that takes its name.
+    expect run_command("init new sales") == CommandResult {}
+    expect_output("verify sales legal new", 1, [
+      renamed,
+      legal_ok,
+      "sales (new): CUT SHORT at entry 2: entry 2 of legal anchored its entry 2",
+    ])
+  })
+}
+
 test "a mailbox can't be rolled back, or given another history" with scenarios {
   with_anchored_pair(() => {
     forge("sales", entries_of("sales")[..3])

@@ -18,6 +18,7 @@ pub fn problems(mailbox: Mailbox) {
 
 pub fn exit_code(mailboxes: [Mailbox]) -> u8 {
   claim (result == 0) == mailboxes.all(mailbox => mailbox.problems.is_empty())
+  claim (result == exit_tampered) == any mailbox in mailboxes { archive.is_tampered(mailbox) }
 
   if mailboxes.all(mailbox => mailbox.problems.is_empty()) { return 0 }
   is_tampered = mailboxes.any(mailbox => mailbox.problems.any(problem => problem.is_tampering()))

@@ -1,9 +1,38 @@
 // The verify command.
+import ./anchors { Anchor }
 import ./archive { Mailbox }
-import ./chain { Chain }
+import ./chain { Chain, has_no_collision, same_head_same_history }
+import ./entry { Head }
 import ./report
 
 pub fn run(folders: [Path]) -> u8 {
+  claim archive.read_journals.calls.size <= 1
+
+  // It passes only an archive that's intact.
+  claim if succeeds and result == 0 {
+    any archive.read_journals(_) returned found {
+      found.size == folders.size and is_intact(found) and every i in 0..found.size {
+        archive.is_as_read(found[i], folders[i]) and archive.mail_matches(found[i])
+      }
+    }
+  }
+
+  // It raises no false alarm.
+  claim any archive.read_journals(_) returned found {
+    not is_intact(found)
+      or (any mailbox in found { archive.mail_fails(mailbox) })
+      or (succeeds and result == 0)
+  }
+
+  // A fork counts as tampering, whatever else is wrong.
+  claim if succeeds {
+    any archive.read_journals(_) returned found {
+      if any mailbox in found { archive.is_forked(mailbox, found) } {
+        result == report.exit_tampered
+      }
+    }
+  }
+
   mailboxes = archive.inspect_whole(folders)
   for mailbox in mailboxes {
     if mailbox.sound_chain() is some(chain) { report.say(mailbox, summary(mailbox, chain)) }
@@ -11,6 +40,70 @@ pub fn run(folders: [Path]) -> u8 {
   }
 
   report.exit_code(mailboxes)
+}
+
+// Whether every journal was read to its end, and every anchor is of an entry that's still there.
+spec fn is_intact(mailboxes: [Mailbox]) -> Bool {
+  opaque
+  archive.has_distinct_names(mailboxes) and every holder in mailboxes {
+    holder.problems.is_empty() and holder.chain is some(chain) and every entry in chain.entries {
+      if entry.record is :anchor(head) { archive.has_entry(mailboxes, head) }
+    }
+  }
+}
+
+// The checks for forks and for missing mailboxes together cover every anchor.
+proof fn checks_cover_every_anchor(mailboxes: [Mailbox]) {
+  about is_intact
+  claim if every mailbox in mailboxes { not mailbox.is_peer } {
+    is_intact(mailboxes)
+      == (archive.has_distinct_names(mailboxes) and every mailbox in mailboxes {
+        mailbox.problems.is_empty()
+          and mailbox.chain is not none
+          and not archive.is_forked(mailbox, mailboxes)
+          and not archive.lacks_target(mailbox, mailboxes)
+      })
+  }
+
+  prove every holder in mailboxes {
+    if holder.chain is some(chain) {
+      every i in 0..chain.entries.size {
+        if chain.entries[i].record is :anchor(head) {
+          archive.is_held(Anchor { holder: chain.name, at: i + 1, head }, mailboxes, true)
+        }
+      }
+    }
+  }
+}
+
+// If a mailbox still holds an anchor of `original`, an intact archive has a chain of the same name,
+// with every entry up to that anchor. So a forger can't change or drop one of those, rename the
+// mailbox or leave it out, unless they have a SHA-256 collision.
+pub proof fn anchored_history_is_kept(mailboxes: [Mailbox], original: Chain, head: Head) {
+  require is_intact(mailboxes), original.has(head)
+  require any holder in mailboxes {
+    holder.chain is some(chain) and any entry in chain.entries { entry.record == :anchor(head) }
+  }
+
+  require every mailbox in mailboxes {
+    if mailbox.chain is some(chain) { has_no_collision(original, chain) }
+  }
+
+  claim any mailbox in mailboxes {
+    mailbox.chain is some(chain)
+      and chain.name == original.name
+      and original.entries[..head.number].is_prefix_of(chain.entries)
+  }
+
+  prove archive.has_entry(mailboxes, head)
+
+  if mailboxes.first_where(mailbox => mailbox.chain is some(chain) and chain.has(head))
+        is some(mailbox)
+      and mailbox.chain is some(chain) {
+    prove every i in 0..head.number { original.entries[i] == chain.entries[i] } by {
+      same_head_same_history(original, chain, head, i)
+    }
+  }
 }
 
 fn summary(mailbox: Mailbox, chain: Chain) -> Text {
