@@ -23,6 +23,11 @@ pub fn add(edit holder: Chain, heads: [Head], now: Moment) {
     holder.entries[i].record is :anchor(head) and heads.has(head)
   }
 
+  // And it leaves none of them out.
+  claim every head in heads {
+    head.mailbox == holder.name or any entry in holder.entries { entry.record == :anchor(head) }
+  }
+
   for head in heads {
     if head.mailbox != holder.name and latest(holder, head.mailbox) != head {
       holder.add(:anchor(head), now)

@@ -5,7 +5,7 @@ import tasks
 import ./anchors
 import ./archive { Mailbox }
 import ./chain { Chain }
-import ./entry { Head }
+import ./entry { Digests, Head }
 import ./journal
 import ./mail
 import ./report
@@ -30,8 +30,12 @@ pub fn repeat(folders: [Path], peers: [Path], interval: Duration) {
 // Adds each mailbox's new mail to its chain, and then each chain's head to the others. Returns the
 // exit code.
 pub fn round(folders: [Path], peers: [Path]) -> u8 {
+  claim before journal.save(folder, chain) { may_save(folder, chain) }
+
   var locks = List<io.Lock>(), locked = List<Path>(), unavailable = List<Mailbox>()
   for folder in folders {
+    invariant every mailbox in unavailable { not mailbox.problems.is_empty() }
+
     lock = journal.lock(folder) catch e {
       if e.reason is :busy { fail Busy { folder: folder.display() } }
       unavailable.push(Mailbox.unreadable(folder, e))
@@ -47,12 +51,17 @@ pub fn round(folders: [Path], peers: [Path]) -> u8 {
   // Every chain is durable before any is anchored, so no anchor refers to an entry that a power cut
   // could lose.
   for edit mailbox in mailboxes {
+    invariant every one in mailboxes { is_stored(one) }
+
     sync(edit mailbox)
     add_mail(edit mailbox)
   }
 
   heads = if is_anchoring_due(mailboxes) { sound_heads(mailboxes) } else { [] }
   for edit mailbox in mailboxes {
+    invariant every one in mailboxes { is_stored(one) }
+    invariant every head in heads { exists(head) }
+
     anchor_count = add_anchors(edit mailbox, heads)
     if is_writable(mailbox) { report.say(mailbox, summary(mailbox, anchor_count)) }
     report.problems(mailbox)
@@ -60,6 +69,35 @@ pub fn round(folders: [Path], peers: [Path]) -> u8 {
 
   _ = take locks
   report.exit_code(mailboxes)
+}
+
+// Whether a journal that has been read or saved has this entry.
+spec fn exists(head: Head) -> Bool {
+  (any archive.read_journal(_, _) returned found { found.chain is some(chain) and chain.has(head) })
+    or any journal.save(_, chain) returned _ { chain.has(head) }
+}
+
+// Whether the chain begins with all that was read from this folder's journal, and each anchor after
+// that is of an entry that exists.
+pub spec fn may_save(folder: Path, chain: Chain) -> Bool {
+  any archive.read_journal(from, _) returned found {
+    identical(from, folder)
+      and found.problems.is_empty()
+      and found.chain is some(earlier)
+      and earlier.entries.is_prefix_of(chain.entries)
+      and every i in earlier.entries.size..chain.entries.size {
+        if chain.entries[i].record is :anchor(head) { exists(head) }
+      }
+  }
+}
+
+// Unless a mailbox has a problem, its chain isn't ahead of its journal.
+spec fn is_stored(mailbox: Mailbox) -> Bool {
+  if mailbox.problems.is_empty() {
+    mailbox.chain is some(chain) and may_save(mailbox.folder, chain) and every head: Head {
+      if chain.has(head) { exists(head) }
+    }
+  }
 }
 
 fn is_writable(mailbox: Mailbox) -> Bool { not mailbox.is_peer and mailbox.problems.is_empty() }
@@ -76,17 +114,53 @@ fn sync(edit mailbox: Mailbox) {
 }
 
 fn add_mail(edit mailbox: Mailbox) {
+  claim before journal.save(folder, chain) { is_next_version(old mailbox, folder, chain, []) }
+  claim is_extended(old mailbox, mailbox, [])
+
   now = Clock.now()
   new_mail = mailbox.new_mail
-  _ = extend(
-    edit mailbox,
-    (edit chain) => for digests in new_mail { chain.add(:message(digests), now) },
-  )
+  _ = extend(edit mailbox, (edit chain) => add_messages(edit chain, new_mail, now))
+}
+
+fn add_messages(edit chain: Chain, messages: [Digests], now: Moment) {
+  claim is_extension(old chain, chain, [])
+
+  for digests in messages { chain.add(:message(digests), now) }
 }
 
 fn add_anchors(edit mailbox: Mailbox, heads: [Head]) -> Size {
+  claim before journal.save(folder, chain) { is_next_version(old mailbox, folder, chain, heads) }
+  claim is_extended(old mailbox, mailbox, heads)
+
   now = Clock.now()
   extend(edit mailbox, (edit chain) => anchors.add(edit chain, heads, now))
+}
+
+// Whether `later` begins with `earlier`, and adds no anchor but of these heads.
+spec fn is_extension(earlier: Chain, later: Chain, heads: [Head]) -> Bool {
+  earlier.entries.is_prefix_of(later.entries)
+    and every i in earlier.entries.size..later.entries.size {
+      if later.entries[i].record is :anchor(head) { heads.has(head) }
+    }
+}
+
+spec fn is_next_version(mailbox: Mailbox, folder: Path, chain: Chain, heads: [Head]) -> Bool {
+  mailbox.problems.is_empty()
+    and identical(folder, mailbox.folder)
+    and mailbox.chain is some(earlier)
+    and is_extension(earlier, chain, heads)
+}
+
+// Unless the mailbox now has a problem, its chain is as it was, or was extended and then saved.
+spec fn is_extended(before: Mailbox, after: Mailbox, heads: [Head]) -> Bool {
+  if after.problems.is_empty() {
+    (before.problems.is_empty()
+        and identical(before.folder, after.folder)
+        and before.chain == after.chain)
+      or (after.chain is some(chain)
+        and is_next_version(before, after.folder, chain, heads)
+        and any journal.save(_, saved) returned _ { saved == chain })
+  }
 }
 
 // Lets `add` extend a writable mailbox's chain, and saves it. Returns the number of new entries.

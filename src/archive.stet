@@ -37,6 +37,14 @@ SameName is Shown {
 
 // Checks some of an archive's mailboxes. `peers` are others, of which only the journal is read.
 pub fn inspect_part(folders: [Path], peers: [Path]) -> List<Mailbox> {
+  claim if succeeds {
+    every mailbox in result {
+      if mailbox.problems.is_empty() {
+        mailbox.chain is some(chain) and was_read(mailbox.folder, chain)
+      }
+    }
+  }
+
   var mailboxes = read_journals(folders + peers)
   for edit peer in mailboxes[folders.size..] { peer.is_peer = true }
   check(edit mailboxes)
@@ -102,7 +110,12 @@ fn read_journals(folders: [Path]) -> List<Mailbox> {
 }
 
 fn read_journal(folder: Path, opened: Opened) -> Mailbox {
-  claim is_as_read(result, folder)
+  claim identical(result.folder, folder) and not result.is_peer
+  claim if result.problems.is_empty() {
+    result.chain is not none and any journal.read(_) returned found {
+      found.chain == result.chain and found.broken_by is none
+    }
+  }
 
   file = match opened {
     :file(file) => file

@@ -126,9 +126,11 @@ pub spec fn is_verified(before: Mailbox, after: Mailbox, mailboxes: [Mailbox]) -
 pub spec fn is_as_read(mailbox: Mailbox, folder: Path) -> Bool {
   identical(mailbox.folder, folder)
     and not mailbox.is_peer
-    and if mailbox.problems.is_empty() {
-      mailbox.chain is not none and any journal.read(_) returned found {
-        found.chain == mailbox.chain and found.broken_by is none
-      }
-    }
+    and if mailbox.problems.is_empty() { mailbox.chain is some(chain) and was_read(folder, chain) }
+}
+
+pub spec fn was_read(folder: Path, chain: Chain) -> Bool {
+  any read_journal(from, _) returned found {
+    identical(from, folder) and found.problems.is_empty() and found.chain == chain
+  }
 }

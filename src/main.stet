@@ -10,6 +10,23 @@ import ./mail
 import ./report
 import ./verify
 
+// Whatever command saves a journal, it keeps every entry that it read there, and each anchor that
+// it adds is of an entry that's in a journal already.
+claim before journal.save(folder, chain) inside append.round { append.may_save(folder, chain) }
+
+// There's no other way to change a file that exists.
+claim never uses files except [
+  files.read,
+  journal.save,
+  io.save_new,
+  io.make_folders,
+  io.lock,
+  io.File.lock,
+  io.File.unlock,
+  io.File.sync,
+  io.Folder.sync,
+]
+
 // Shows that archived mail hasn't been altered.
 type Command =
   | init(folder: cli.File, name: Name)  // start a mailbox's chain
