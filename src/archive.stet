@@ -255,7 +255,7 @@ fn Mailbox.check_mail(edit self) {
 
   if @is_peer { return }
   chain = @chain else return
-  found = mail.read(@folder) catch e {
+  found = mail.read(@folder, chain.entries) catch e {
     @problems.push(match e {
       io.Error { reason: :missing, .. } => :no_mail_file
       io.Error(error) => :unreadable(error.unquoted())

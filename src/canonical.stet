@@ -3,7 +3,8 @@
 // The form lists the message's sections depth first. Each is a line with its kind and its size,
 // then its bytes and an LF. So it shows how the message was parsed as well as what it says.
 //
-// Careful: any change to this form makes every existing journal fail verification.
+// Careful: journals hold digests of this form. If it changes for any message, `mail.digest` has to
+// go on accepting the form that the message had before.
 part canonical_proofs
 
 import system
@@ -21,15 +22,26 @@ const max_nesting = 100
 // No limit on a header's size, since folding changes that size.
 const limits = mime.Limits { max_depth: max_nesting, max_header_bytes: system.no_limit }
 
-pub fn form(message: [u8]) -> List<u8> { form_of_lines(normalize_line_endings(message)) }
+// How much of a message is copied at a time for the parser.
+const chunk_bytes = 64 << 10
 
-fn form_of_lines(take text: List<u8>) -> List<u8> {
+type Version = first | current
+
+pub fn form(message: [u8]) -> List<u8> { form_of_lines(normalize_line_endings(message), :current) }
+
+// The form as the program's first version made it, when the parser was given a message as it was.
+// For nearly all mail, it's the same.
+pub fn first_form(message: [u8]) -> List<u8> {
+  form_of_lines(normalize_line_endings(message), :first)
+}
+
+fn form_of_lines(take text: List<u8>, version: Version) -> List<u8> {
   // In an mbox file, empty lines at the end of a message can't be told from those between messages.
   drop_trailing(edit text, '\n')
   text.push('\n')
 
   var out = List<u8>()
-  add_message(edit out, text, max_nesting)
+  add_message(edit out, text, max_nesting, version)
   out
 }
 
@@ -75,14 +87,14 @@ fn unfold(header: [u8]) -> List<u8> {
   out
 }
 
-fn add_message(edit out: List<u8>, message: [u8], levels_left: Int) {
+fn add_message(edit out: List<u8>, message: [u8], levels_left: Int, version: Version) {
   var start: Size = 0
-  for section in sections(message) {
+  for section in sections(message, version) {
     bytes = message[start..section.end]
     start = section.end
     match section.kind {
       :header => add_section(edit out, "header", unfold(bytes))
-      :attached_message if levels_left > 0 => add_message(edit out, bytes, levels_left - 1)
+      :attached_message if levels_left > 0 => add_message(edit out, bytes, levels_left - 1, version)
       :attached_message | :body => add_section(edit out, "body", bytes)
       :delimiter => add_section(edit out, "delimiter", bytes)
     }
@@ -91,9 +103,9 @@ fn add_message(edit out: List<u8>, message: [u8], levels_left: Int) {
 
 // Cuts a message into sections. They're offsets, so that attached messages aren't held once for
 // each level of nesting.
-fn sections(message: [u8]) -> List<Section> {
+fn sections(message: [u8], version: Version) -> List<Section> {
   var reader = mime.Reader.new(limits)
-  reader.push(message)
+  if version is :first { reader.push(message) } else { push_for_parsing(edit reader, message) }
   reader.end_input()
 
   var found = List<Section>(), end: Size = 0
@@ -119,6 +131,18 @@ fn sections(message: [u8]) -> List<Section> {
 
   if found.last()?.end != message.size { panic("the MIME parser left out part of a message") }
   found
+}
+
+// Gives the parser a stand-in of the same size, since only its offsets are used. Each tab is a
+// space there, so that a boundary is still found after it's been folded with a tab as the indent.
+fn push_for_parsing(edit reader: mime.Reader, message: [u8]) {
+  for chunk in message.chunks(chunk_bytes) {
+    if chunk.has('\t') {
+      reader.push(chunk.map(byte => if byte == '\t' { ' ' } else { byte }))
+    } else {
+      reader.push(chunk)
+    }
+  }
 }
 
 // Whether the body under this header is an attached message, with a header of its own to unfold.

@@ -149,6 +149,32 @@ test "swapping two parts changes the form" {
     != form("{header}--b\n\nno\n--b\n\nyes\n--b--\n")
 }
 
+test "a boundary may be folded at a space, at any depth" {
+  above = each(
+    "",
+    "Content-Type: message/rfc822\n\n",
+    "Content-Type: multipart/mixed; boundary=outer\n\n--outer\n",
+  )
+
+  (boundary, folded) = each(
+    ("x y", "x\n\ty"),
+    ("x y", "x\n y"),
+    ("x  y", "x \n\ty"),
+    ("x  y", "x\n  y"),
+    ("x\ty", "x\n\ty"),
+  )
+
+  template = "{above}Content-Type: multipart/mixed; boundary=\"^\"\n\n--{boundary}\nA:~b\n\nHi\n--{boundary}--\n"
+  expect form(template.replace("^", folded).replace("~", "\n "))
+    == form(template.replace("^", boundary).replace("~", " "))
+}
+
+test "a tab isn't a space in a body or a boundary line" {
+  template =
+    "Content-Type: multipart/mixed; boundary=\"x y\"\n\n{each("--x~y\n\na b", "--x y\n\na~b")}\n"
+  expect form(template.replace("~", "\t")) != form(template.replace("~", " "))
+}
+
 test "spacing that hides a message's parts changes the form" {
   body = "\n\n--a b\n\nyes\n--a b--\n"
   expect form("Content-Type: multipart/mixed; boundary=\"a b\"{body}")

@@ -4,7 +4,7 @@ import sha256
 import system
 import extra/mbox
 import ./canonical
-import ./entry { Digests }
+import ./entry { Digests, Entry, Hash }
 
 // `is_last_unfinished` means that the last message may still have been arriving.
 pub data Mail { messages: List<Digests>, is_last_unfinished: Bool }
@@ -15,7 +15,8 @@ pub fn create(folder: Path) {
   io.save_new(path(folder), "") catch io.Error { reason: :exists, .. } {}
 }
 
-pub fn read(folder: Path) -> Mail {
+// `entries` are the mailbox's chain, which says in which form each message was archived.
+pub fn read(folder: Path, entries: [Entry]) -> Mail {
   file = io.open(path(folder))
 
   // This waits out a delivery that holds the lock. Mail that arrives later is left for another run.
@@ -30,10 +31,10 @@ pub fn read(folder: Path) -> Mail {
   // after it has been archived.
   reader.trusts_content_length = false
 
-  var messages = List<Digests>(), start: Size = 0
+  var messages = List<Digests>(), start: Size = 0, next_entry: Size = 0
   while reader.next(() => input.next()) is some(message) {
     messages.push(Digests {
-      message: sha256.sha256(canonical.form(message.bytes)),
+      message: digest(message.bytes, next_archived(entries, edit next_entry)),
       from_line: sha256.sha256(read_from_line(file, start)),
     })
 
@@ -45,6 +46,28 @@ pub fn read(folder: Path) -> Mail {
 }
 
 pub fn sync(folder: Path) { io.open(path(folder)).sync() }
+
+// The digest of a message's canonical form, unless it was archived in its first form.
+fn digest(message: [u8], archived: Hash?) -> Hash {
+  claim result == sha256.sha256(canonical.form(message))
+    or (result == archived and result == sha256.sha256(canonical.first_form(message)))
+
+  current = sha256.sha256(canonical.form(message))
+  expected = archived else return current
+  if expected == current { return current }
+  first = sha256.sha256(canonical.first_form(message))
+  if first == expected { first } else { current }
+}
+
+// Returns the first message's digest from the entry `at` on, and moves past it.
+fn next_archived(entries: [Entry], edit at: Size) -> Hash? {
+  while entries.get(at) is some(entry) {
+    at += 1
+    if entry.record is :message(digests) { return digests.message }
+  }
+
+  none
+}
 
 // Whether the file's first `size` bytes may stop in the middle of a message. Many programs make a
 // lock file while they deliver. If one was at work when the size was noted, then either that file

@@ -8,7 +8,7 @@ const bob = "From bob@example.com Thu Jan  7 10:00:00 2027"
 fn read_text(text: Str) -> Mail {
   io.make_folders("sales")
   io.save("sales/mail.mbox", text)
-  read("sales")
+  read("sales", [])
 }
 
 fn digests(from_line: Str, message: Str) -> Digests {

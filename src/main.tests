@@ -182,6 +182,36 @@ test "archived mail may be refolded, and its line endings changed" with scenario
   })
 }
 
+test "mail that was archived in its first form still verifies, and is protected" with scenarios {
+  // Each digest is from a journal that the first version wrote.
+  (message, digest) = each(
+    (
+      "Content-Type: multipart/mixed; boundary=\"x\n\ty\"\n\n--x y\n\nPay 100.\n--x y--\n",
+      "010065656792ee106693671a5845a3537c8abacbfb4ce02d35796196c8c68fec",
+    ),
+    (
+      ">>From a@b Thu Jan  7 09:00:00 2027\nSubject: a\n b\n\nPay 200.\n",
+      "76acbd4d7fb39b2b04bda2c288484f693766db24ec345c0b6dec25b7e37a0140",
+    ),
+  )
+
+  with_tool(() => {
+    start_mailboxes(["sales"])
+    write_file("sales/mail.mbox", "{mail_about(["a"])}From ann@example.com\n{message}\n")
+    expect_output("append sales", 0, ["sales: added 2 messages and 0 anchors"])
+    var entries = entries_of("sales")
+    entries[2][4] = digest
+    forge("sales", entries)
+
+    deliver("sales", ["b"])
+    expect_output("append sales", 0, ["sales: added 1 message and 0 anchors"])
+    replace_in("sales/mail.mbox", "Pay ", "Pay 1")
+    expect_output("verify sales", 1, [
+      "sales: ALTERED at entry 3: message 2 isn't the one that was archived",
+    ])
+  })
+}
+
 test "altered mail is reported, and append goes on without that mailbox" with scenarios {
   (before, after, expected) = each(
     ("See b.", "See B.", "entry 3: message 2 isn't the one that was archived"),
