@@ -133,10 +133,19 @@ fn sections(message: [u8], version: Version) -> List<Section> {
   found
 }
 
-// Gives the parser a stand-in of the same size, since only its offsets are used. Each tab is a
-// space there, so that a boundary is still found after it's been folded with a tab as the indent.
+// Gives the parser a stand-in of the same size, since only its offsets are used.
+// - A first line that's a quoted From line loses its quoting. Otherwise the parser would take the
+//   header below it for a body.
+// - Each tab is a space, so that a boundary is still found if it's folded with a tab as the indent.
 fn push_for_parsing(edit reader: mime.Reader, message: [u8]) {
-  for chunk in message.chunks(chunk_bytes) {
+  var rest = message
+  quotes = message.skip(0, ">")
+  if message[quotes..].strip_prefix("From ") is some(after) {
+    reader.push("From {" ".repeat(quotes)}")
+    rest = after
+  }
+
+  for chunk in rest.chunks(chunk_bytes) {
     if chunk.has('\t') {
       reader.push(chunk.map(byte => if byte == '\t' { ' ' } else { byte }))
     } else {

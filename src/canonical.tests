@@ -169,6 +169,15 @@ test "a boundary may be folded at a space, at any depth" {
     == form(template.replace("^", boundary).replace("~", " "))
 }
 
+test "a header below a From line may be folded, and that line counts" {
+  above = each("", "Content-Type: message/rfc822\n\n")
+  from_line = "{each("", ">", ">>")}From a@b Thu Jan  7 09:00:00 2027\n"
+  plain = above + from_line + plain_sample()
+  expect form(above + from_line + sample.replace("~", each(Gap.all).text)) == form(plain)
+  expect form(plain.replace("a@b", "c@d")) != form(plain)
+  expect form(plain.replace("\n Indented", " Indented")) != form(plain)
+}
+
 test "a tab isn't a space in a body or a boundary line" {
   template =
     "Content-Type: multipart/mixed; boundary=\"x y\"\n\n{each("--x~y\n\na b", "--x y\n\na~b")}\n"
