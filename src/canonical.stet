@@ -9,6 +9,7 @@ part canonical_proofs
 
 import system
 import extra/mime
+import ./stand_in
 
 // `delimiter` is a multipart's boundary line, with any text that's outside of its parts.
 type Kind = header | body | attached_message | delimiter
@@ -16,33 +17,33 @@ type Kind = header | body | attached_message | delimiter
 // A stretch of a message, which starts where the one before it ends.
 data Section { kind: Kind, end: Size }
 
+type Version = first | current
+
 // Parts and attached messages that nest deeper than this are kept whole, as a body.
 const max_nesting = 100
 
 // No limit on a header's size, since folding changes that size.
 const limits = mime.Limits { max_depth: max_nesting, max_header_bytes: system.no_limit }
 
-// How much of a message is copied at a time for the parser.
-const chunk_bytes = 64 << 10
-
-type Version = first | current
-
-pub fn form(message: [u8]) -> List<u8> { form_of_lines(normalize_line_endings(message), :current) }
+pub fn form(message: [u8]) -> List<u8> {
+  text = tidy_lines(message)
+  write(text, sections(text))
+}
 
 // The form as the program's first version made it, when the parser was given a message as it was.
 // For nearly all mail, it's the same.
 pub fn first_form(message: [u8]) -> List<u8> {
-  form_of_lines(normalize_line_endings(message), :first)
+  text = tidy_lines(message)
+  write(text, parse(text, :first))
 }
 
-fn form_of_lines(take text: List<u8>, version: Version) -> List<u8> {
+fn tidy_lines(message: [u8]) -> List<u8> {
+  var text = normalize_line_endings(message)
+
   // In an mbox file, empty lines at the end of a message can't be told from those between messages.
   drop_trailing(edit text, '\n')
   text.push('\n')
-
-  var out = List<u8>()
-  add_message(edit out, text, max_nesting, version)
-  out
+  text
 }
 
 // Drops the CRs before each LF. A CR anywhere else is content.
@@ -87,25 +88,61 @@ fn unfold(header: [u8]) -> List<u8> {
   out
 }
 
-fn add_message(edit out: List<u8>, message: [u8], levels_left: Int, version: Version) {
-  var start: Size = 0
-  for section in sections(message, version) {
-    bytes = message[start..section.end]
+fn sections(text: [u8]) -> List<Section> {
+  unfolded_text = stand_in.of(text)
+  parse(unfolded_text.bytes, :current).map(section => {
+    Section { kind: section.kind, end: unfolded_text.original_offset(section.end) }
+  })
+}
+
+fn write(text: [u8], found: [Section]) -> List<u8> {
+  var out = List<u8>(), start: Size = 0
+  for section in found {
+    bytes = text[start..section.end]
     start = section.end
     match section.kind {
       :header => add_section(edit out, "header", unfold(bytes))
-      :attached_message if levels_left > 0 => add_message(edit out, bytes, levels_left - 1, version)
       :attached_message | :body => add_section(edit out, "body", bytes)
       :delimiter => add_section(edit out, "delimiter", bytes)
     }
   }
+
+  out
 }
 
-// Cuts a message into sections. They're offsets, so that attached messages aren't held once for
+// Cuts a message into sections, and any that's attached to it too.
+fn parse(text: [u8], version: Version) -> List<Section> {
+  var found = List<Section>()
+  add_message(edit found, text, 0, max_nesting, version)
+  found
+}
+
+// Adds the sections of the message that begins at `start` and runs to the end of `text`.
+fn add_message(
+  edit found: List<Section>,
+  text: [u8],
+  start: Size,
+  levels_left: Int,
+  version: Version,
+) {
+  var done = start
+  for section in own_sections(text[start..], version) {
+    end = start + section.end
+    if section.kind is :attached_message and levels_left > 0 {
+      add_message(edit found, text[..end], done, levels_left - 1, version)
+    } else {
+      found.push(Section { kind: section.kind, end })
+    }
+
+    done = end
+  }
+}
+
+// Cuts one message into sections. They're offsets, so that attached messages aren't held once for
 // each level of nesting.
-fn sections(message: [u8], version: Version) -> List<Section> {
+fn own_sections(message: [u8], version: Version) -> List<Section> {
   var reader = mime.Reader.new(limits)
-  if version is :first { reader.push(message) } else { push_for_parsing(edit reader, message) }
+  if version is :first { reader.push(message) } else { push_unquoted(edit reader, message) }
   reader.end_input()
 
   var found = List<Section>(), end: Size = 0
@@ -133,24 +170,15 @@ fn sections(message: [u8], version: Version) -> List<Section> {
   found
 }
 
-// Gives the parser a stand-in of the same size, since only its offsets are used.
-// - A first line that's a quoted From line loses its quoting. Otherwise the parser would take the
-//   header below it for a body.
-// - Each tab is a space, so that a boundary is still found if it's folded with a tab as the indent.
-fn push_for_parsing(edit reader: mime.Reader, message: [u8]) {
-  var rest = message
+// If the first line is a quoted From line, the parser gets spaces in place of its quoting.
+// Otherwise it would take the header below that line for a body.
+fn push_unquoted(edit reader: mime.Reader, message: [u8]) {
   quotes = message.skip(0, ">")
-  if message[quotes..].strip_prefix("From ") is some(after) {
+  if message[quotes..].strip_prefix("From ") is some(rest) {
     reader.push("From {" ".repeat(quotes)}")
-    rest = after
-  }
-
-  for chunk in rest.chunks(chunk_bytes) {
-    if chunk.has('\t') {
-      reader.push(chunk.map(byte => if byte == '\t' { ' ' } else { byte }))
-    } else {
-      reader.push(chunk)
-    }
+    reader.push(rest)
+  } else {
+    reader.push(message)
   }
 }
 

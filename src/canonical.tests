@@ -104,6 +104,12 @@ table Piece     | text: Str {
   boundary      | "--b\n"
   last_boundary | "--b--\n"
   other         | "--c\n"
+  spaced        | "Content-Type:~multipart/mixed;~boundary=\"x~y\"\n"
+  spaced_line   | "--x y\n"
+  open_ended    | "Content-Type:~multipart/mixed;~\n"
+  parameter     | "boundary=b\n"
+  from_line     | "From a@b\n"
+  quoted_line   | ">From a@b\n"
 }
 
 // Reads a canonical form back, and joins its sections.
@@ -133,6 +139,45 @@ test "the header of malformed mail may be folded too" (
   rest = pieces.map(piece => piece.text).join("").replace("~", " ")
   template = Piece.field.text + Piece.multipart.text + rest
   expect form(rewrite(template, gaps, endings)) == form(template.replace("~", " "))
+}
+
+// Expects that a fold at any one ~ is ignored in a header, and counts anywhere else.
+fn expect_only_headers_fold(template: Str) {
+  plain = template.replace("~", " ").into_bytes()
+  for at, byte in template.bytes {
+    if byte != '~' { continue }
+    for indent in " \t".bytes {
+      folded = plain[..at] + ['\n', indent] + plain[at + 1..]
+      kind = sections(tidy_lines(plain)).first_where(section => at < section.end)?.kind
+      expect (form(folded) == form(plain)) == (kind == :header)
+    }
+  }
+}
+
+table Container | text: Str {
+  nothing       | ""
+  attached      | "Content-Type: message/rfc822\n\n"
+  multipart     | "Content-Type: multipart/mixed; boundary=c\n\n--c\n"
+}
+
+test "a fold is ignored in any header, and nowhere else" (
+  container: Container,
+  pieces: List<Piece>,
+) {
+  expect_only_headers_fold(container.text + pieces.map(piece => piece.text).join(""))
+}
+
+test "a fold is ignored in just the headers that any three lines make" {
+  container = each(Container.all)
+  for first in Piece.all {
+    for second in Piece.all {
+      for third in Piece.all {
+        expect_only_headers_fold(
+          "{container.text}{first.text}{second.text}{third.text}\n--b\nA:~b\n\nx~y\n"
+        )
+      }
+    }
+  }
 }
 
 test "changing or removing any one byte changes the form" {

@@ -1,0 +1,38 @@
+// What the MIME parser is given in place of a message. Folds are taken out and each tab is a space,
+// so how a header is folded can't affect where the parser finds a header's end or a boundary.
+//
+// Only the parser knows which lines are headers, so a body's lines are treated alike. That does no
+// harm, since just the parser's offsets are used.
+
+// `folds` has the offset in `bytes` of each indent whose LF was taken out.
+pub data StandIn { bytes: List<u8>, folds: List<Size> }
+
+// The lines of `message` have to end in LF alone.
+pub fn of(message: [u8]) -> StandIn {
+  var bytes = List<u8>(), folds = List<Size>(), start: Size = 0, may_fold = false
+  bytes.reserve(message.size)
+  while start < message.size {
+    end = start + message[start..].find_or_end('\n')
+    line = message[start..end]
+    if may_fold and line.first() is some(' ' | '\t') {
+      _ = bytes.pop()
+      folds.push(bytes.size)
+    }
+
+    // An empty line ends a header, and one that begins with two dashes may be a boundary.
+    may_fold = not line.is_empty() and not line.starts_with("--")
+    start = min(end + 1, message.size)
+    bytes.extend(message[end - line.size..start])
+  }
+
+  for edit byte in bytes {
+    byte = if byte == '\t' { ' ' } else { byte }
+  }
+
+  StandIn { bytes, folds }
+}
+
+// The offset in the message that corresponds to this one in `bytes`.
+pub fn StandIn.original_offset(self, offset: Size) -> Size {
+  offset + @folds.partition_point(fold => fold < offset)
+}
