@@ -38,6 +38,8 @@ pub fn first_form(message: [u8]) -> List<u8> {
 }
 
 fn tidy_lines(message: [u8]) -> List<u8> {
+  claim result == tidied(message)
+
   var text = normalize_line_endings(message)
 
   // In an mbox file, empty lines at the end of a message can't be told from those between messages.
@@ -96,8 +98,12 @@ fn sections(text: [u8]) -> List<Section> {
 }
 
 fn write(text: [u8], found: [Section]) -> List<u8> {
+  claim result == written(text, found)
+
   var out = List<u8>(), start: Size = 0
-  for section in found {
+  for index, section in found {
+    invariant out == written(text, found[..index]) and start == end_of(found[..index])
+
     bytes = text[start..section.end]
     start = section.end
     match section.kind {
@@ -107,6 +113,7 @@ fn write(text: [u8], found: [Section]) -> List<u8> {
     }
   }
 
+  if start != text.size { panic("the MIME parser left out part of a message") }
   out
 }
 
@@ -166,7 +173,6 @@ fn own_sections(message: [u8], version: Version) -> List<Section> {
     }
   }
 
-  if found.last()?.end != message.size { panic("the MIME parser left out part of a message") }
   found
 }
 

@@ -3,17 +3,29 @@
 //
 // Only the parser knows which lines are headers, so a body's lines are treated alike. That does no
 // harm, since just the parser's offsets are used.
+part stand_in_proofs
 
 // `folds` has the offset in `bytes` of each indent whose LF was taken out.
-pub data StandIn { bytes: List<u8>, folds: List<Size> }
+pub type StandIn { pub readonly bytes: List<u8>, pub readonly folds: List<Size> }
+  claim @folds.is_sorted()
 
 // The lines of `message` have to end in LF alone.
 pub fn of(message: [u8]) -> StandIn {
+  claim result.bytes == spaced(scanned(message).bytes)
+    and result.folds.map(fold => Int(fold)) == scanned(message).folds
+
   var bytes = List<u8>(), folds = List<Size>(), start: Size = 0, may_fold = false
   bytes.reserve(message.size)
   while start < message.size {
+    invariant start <= message.size and folds.is_sorted()
+    invariant bytes == scanned(message[..start]).bytes
+    invariant folds.map(fold => Int(fold)) == scanned(message[..start]).folds
+    invariant start == message.size
+      or scanned(message[..start]).line == if may_fold { :foldable_end } else { :empty }
+
     end = start + message[start..].find_or_end('\n')
     line = message[start..end]
+    proof if start < end { line_is_scanned(message, start, end) }
     if may_fold and line.first() is some(' ' | '\t') {
       _ = bytes.pop()
       folds.push(bytes.size)
@@ -34,5 +46,7 @@ pub fn of(message: [u8]) -> StandIn {
 
 // The offset in the message that corresponds to this one in `bytes`.
 pub fn StandIn.original_offset(self, offset: Size) -> Size {
+  claim result == original(@folds.map(fold => Int(fold)), offset)
+
   offset + @folds.partition_point(fold => fold < offset)
 }
