@@ -5,7 +5,7 @@
 //
 // Careful: journals hold digests of this form. If it changes for any message, `mail.digest` has to
 // go on accepting the form that the message had before.
-part canonical_proofs
+part canonical_differences, canonical_proofs
 
 import system
 import extra/mime
@@ -99,10 +99,13 @@ fn sections(text: [u8]) -> List<Section> {
 
 fn write(text: [u8], found: [Section]) -> List<u8> {
   claim result == written(text, found)
+  claim printable(joined(contents(text, found))) == printable(text)
 
   var out = List<u8>(), start: Size = 0
   for index, section in found {
     invariant out == written(text, found[..index]) and start == end_of(found[..index])
+    invariant start <= text.size
+      and printable(joined(contents(text, found[..index]))) == printable(text[..start])
 
     bytes = text[start..section.end]
     start = section.end

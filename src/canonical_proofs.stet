@@ -65,7 +65,7 @@ pub proof fn folding_is_ignored(folded: [u8], plain: [u8], before: [u8], indent:
 spec fn printable(text: [u8]) -> [u8] { text.filter(byte => byte is not ' ' | '\t' | '\r' | '\n') }
 
 spec fn without_trailing(text: [u8], byte: u8) -> [u8] {
-  claim if byte == '\r' { printable(result) == printable(text) }
+  claim if byte is '\r' | '\n' { printable(result) == printable(text) }
 
   if text.last() == byte { without_trailing(text[..text.size - 1], byte) } else { text }
 }
