@@ -273,4 +273,5 @@ fn Mailbox.check_mail(edit self) {
 
   @new_mail = found.messages[chain.message_count()..]
   if found.is_last_unfinished { @has_unfinished_mail = @new_mail.pop() is not none }
+  if found.has_partial_from_line { @has_unfinished_mail = true }
 }

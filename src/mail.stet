@@ -6,8 +6,16 @@ import extra/mbox
 import ./canonical
 import ./entry { Digests, Entry, Hash }
 
-// `is_last_unfinished` means that the last message may still have been arriving.
-pub data Mail { messages: List<Digests>, is_last_unfinished: Bool }
+// - `is_last_unfinished`: the last message may still have been arriving.
+// - `has_partial_from_line`: what may be the start of another's From line came after it.
+pub data Mail {
+  messages: List<Digests>,
+  is_last_unfinished: Bool,
+  has_partial_from_line: Bool = false,
+}
+
+// The longest line that mail may have, by RFC 5322, with its ending.
+const max_line_bytes = 1000
 
 // Creates an empty file, unless there's one already.
 pub fn create(folder: Path) {
@@ -24,7 +32,8 @@ pub fn read(folder: Path, entries: [Entry]) -> Mail {
   size = file.size()
   file.unlock()
 
-  var input = file.reader(max_bytes: size), reader = mbox.Reader.new()
+  partial = partial_from_line_size(folder, file, size)
+  var input = file.reader(max_bytes: size - partial), reader = mbox.Reader.new()
   reader.max_message_bytes = system.no_limit
 
   // A sender could choose a Content-Length that takes in later mail, and so changes their message
@@ -42,7 +51,7 @@ pub fn read(folder: Path, entries: [Entry]) -> Mail {
   }
 
   is_last_unfinished = not messages.is_empty() and was_in_mid_delivery(folder, file, size)
-  Mail { messages, is_last_unfinished }
+  Mail { messages, is_last_unfinished, has_partial_from_line: partial > 0 }
 }
 
 pub fn sync(folder: Path) { io.open(path(folder)).sync() }
@@ -69,13 +78,26 @@ fn next_archived(entries: [Entry], edit at: Size) -> Hash? {
   none
 }
 
-// Whether the file's first `size` bytes may stop in the middle of a message. Many programs make a
-// lock file while they deliver. If one was at work when the size was noted, then either that file
-// is still there, or the mail has grown since. So they have to be looked at in this order.
+// How many of the file's first `size` bytes are a From line that's still being written. Until that
+// line is whole, the reader would take it for more of the message above, which may be archived.
+fn partial_from_line_size(folder: Path, file: io.File, size: Size) -> Size {
+  count = min(size, max_line_bytes)
+  tail = file.read_exact(size - count, count) else fail file.error(:changed)
+  line = tail[(tail.find_last('\n') else -1) + 1..]
+  may_be_from_line = line.size < max_line_bytes and "From ".bytes.starts_with(line.first_items(5))
+  if may_be_from_line and was_delivery_seen(folder, file, size) { line.size } else { 0 }
+}
+
+// Whether the file's first `size` bytes may stop in the middle of a message.
 fn was_in_mid_delivery(folder: Path, file: io.File, size: Size) -> Bool {
-  file.read_exact(size - 1, 1) != ['\n']
-    or io.exists("{folder}/mail.mbox.lock")
-    or file.size() != size
+  file.read_exact(size - 1, 1) != ['\n'] or was_delivery_seen(folder, file, size)
+}
+
+// Many programs make a lock file while they deliver. If one was at work when the size was noted,
+// then either that file is still there, or the mail has grown since. So they have to be looked at
+// in this order.
+fn was_delivery_seen(folder: Path, file: io.File, size: Size) -> Bool {
+  io.exists("{folder}/mail.mbox.lock") or file.size() != size
 }
 
 fn path(folder: Path) -> Path { "{folder}/mail.mbox" }

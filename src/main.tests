@@ -169,6 +169,40 @@ test "a delivery under a lock file isn't archived in part, whenever it ends" wit
   })
 }
 
+test "a delivery under a lock file raises no false alarm, however far it has got" with scenarios {
+  archived = each(mail_about([]), mail_about(["a"]))
+  arriving = "From ann@example.com Thu Jan  7 09:00:00 2027\nFrom: ann\n\nHi\n\n"
+  with_tool(() => {
+    start_mailboxes(["sales"])
+    write_file("sales/mail.mbox", archived)
+    expect run_command("append sales").exit_code == 0
+    saved = text_of("sales/journal")
+
+    write_file("sales/mail.mbox.lock", "")
+    for size in 1..=arriving.size {
+      write_file("sales/mail.mbox", archived + arriving.first_bytes(size))
+      result = run_command("verify sales")
+      expect result.exit_code == 0 and result.stdout.ends_with(", 1 more not yet in the journal\n")
+      expect run_command("append sales").exit_code == 0
+      expect text_of("sales/journal") == saved
+    }
+  })
+}
+
+test "other text at the end of archived mail is an alteration" with scenarios {
+  (text, is_locked) = each(("Void.", true), ("From now on, void.\n", true), ("From now on", false))
+  with_tool(() => {
+    start_mailboxes(["sales"])
+    deliver("sales", ["a"])
+    expect run_command("append sales").exit_code == 0
+    if is_locked { write_file("sales/mail.mbox.lock", "") }
+    write_file("sales/mail.mbox", mail_about(["a"]) + text)
+    expect_output("verify sales", 1, [
+      "sales: ALTERED at entry 2: message 1 isn't the one that was archived",
+    ])
+  })
+}
+
 test "archived mail may be refolded, and its line endings changed" with scenarios {
   with_tool(() => {
     start_mailboxes(["sales"])
