@@ -131,7 +131,7 @@ spec fn is_first_mismatch(chain: Chain, anchors: [Anchor], first: Anchor) -> Boo
   }
 }
 
-spec fn vouches_for(anchor: Anchor, chain: Chain) -> Bool {
+pub spec fn vouches_for(anchor: Anchor, chain: Chain) -> Bool {
   anchor.holder != chain.name and chain.has(anchor.head)
 }
 

@@ -65,7 +65,9 @@ pub fn inspect_whole(folders: [Path]) -> List<Mailbox> {
   }
 
   var mailboxes = read_journals(folders)
+  spec unchecked = mailboxes
   check(edit mailboxes)
+  proof same_targets(unchecked, mailboxes)  // Without this step, the proof takes a long search.
   check_targets(edit mailboxes)
   mailboxes
 }
@@ -202,6 +204,10 @@ fn held_anchors(mailboxes: [Mailbox], with_peers: Bool) -> List<Anchor> {
 
 fn Mailbox.check_history(edit self, held: [Anchor]) {
   claim is_later_view(old self, self)
+  claim if @chain is some(chain) {
+    anchors.is_last_vouched_for(chain, held, @anchored_entries, chain.entries.size)
+  }
+
   claim if (old self).chain is some(chain)
       and any anchor in held { anchors.is_mismatch(chain, anchor) } {
     is_tampered(self)
@@ -234,7 +240,7 @@ fn check_targets(edit mailboxes: List<Mailbox>) {
 }
 
 fn Mailbox.check_targets(edit self, names: Set<Name>) {
-  claim is_later_view(old self, self)
+  claim is_later_view(old self, self) and @anchored_entries == old @anchored_entries
   claim if (old self).chain is some(chain) and any entry in chain.entries {
     entry.record is :anchor(head) and not names.has(head.mailbox)
   } {

@@ -41,13 +41,32 @@ pub spec fn is_held(anchor: Anchor, mailboxes: [Mailbox], with_peers: Bool) -> B
 
 // Whether some mailbox has anchored an entry of this one that its chain lacks.
 pub spec fn is_forked(mailbox: Mailbox, mailboxes: [Mailbox]) -> Bool {
+  opaque
   mailbox.chain is some(chain) and any anchor: Anchor {
     is_held(anchor, mailboxes, not mailbox.is_peer) and anchors.is_mismatch(chain, anchor)
   }
 }
 
+// Whether `count` is how many of this mailbox's entries the others vouch for.
+pub spec fn is_anchored_count(count: Int, mailbox: Mailbox, mailboxes: [Mailbox]) -> Bool {
+  opaque
+  if mailbox.chain is some(chain) {
+    (count == 0 or any anchor: Anchor {
+      is_held(anchor, mailboxes, not mailbox.is_peer)
+        and anchors.vouches_for(anchor, chain)
+        and anchor.head.number == count
+    })
+      and every anchor: Anchor {
+        if is_held(anchor, mailboxes, not mailbox.is_peer) and anchors.vouches_for(anchor, chain) {
+          anchor.head.number <= count
+        }
+      }
+  }
+}
+
 spec fn is_history_checked(before: Mailbox, after: Mailbox, mailboxes: [Mailbox]) -> Bool {
   is_later_view(before, after)
+    and is_anchored_count(after.anchored_entries, before, mailboxes)
     and if is_forked(before, mailboxes) {
       is_tampered(after)
     } else {
@@ -57,13 +76,24 @@ spec fn is_history_checked(before: Mailbox, after: Mailbox, mailboxes: [Mailbox]
 
 // Whether this mailbox has anchored one that isn't there.
 pub spec fn lacks_target(mailbox: Mailbox, mailboxes: [Mailbox]) -> Bool {
+  opaque
   mailbox.chain is some(chain) and any entry in chain.entries {
     entry.record is :anchor(head) and not has_name(mailboxes, head.mailbox)
   }
 }
 
+proof fn same_targets(before: [Mailbox], after: [Mailbox]) {
+  require before.size == after.size, every i in 0..before.size { after[i].chain == before[i].chain }
+  claim every i in 0..before.size {
+    lacks_target(after[i], after) == lacks_target(before[i], before)
+  }
+
+  prove every name: Name { has_name(after, name) == has_name(before, name) }
+}
+
 spec fn are_targets_checked(before: Mailbox, after: Mailbox, mailboxes: [Mailbox]) -> Bool {
   is_later_view(before, after)
+    and after.anchored_entries == before.anchored_entries
     and if lacks_target(before, mailboxes) {
       not after.problems.is_empty()
     } else {
@@ -92,6 +122,7 @@ pub spec fn mail_fails(mailbox: Mailbox) -> Bool {
 
 spec fn is_mail_checked(before: Mailbox, after: Mailbox) -> Bool {
   is_later_view(before, after)
+    and after.anchored_entries == before.anchored_entries
     and if after.problems == before.problems {
       before.is_peer or before.chain is none or mail_matches(before)
     } else {
@@ -101,6 +132,7 @@ spec fn is_mail_checked(before: Mailbox, after: Mailbox) -> Bool {
 
 spec fn is_checked(before: Mailbox, after: Mailbox, mailboxes: [Mailbox]) -> Bool {
   is_later_view(before, after)
+    and is_anchored_count(after.anchored_entries, before, mailboxes)
     and (if is_forked(before, mailboxes) { is_tampered(after) })
     and if after.problems.is_empty() {
       before.is_peer or before.chain is none or mail_matches(before)
@@ -111,6 +143,7 @@ spec fn is_checked(before: Mailbox, after: Mailbox, mailboxes: [Mailbox]) -> Boo
 
 pub spec fn is_verified(before: Mailbox, after: Mailbox, mailboxes: [Mailbox]) -> Bool {
   is_later_view(before, after)
+    and is_anchored_count(after.anchored_entries, before, mailboxes)
     and (if is_forked(before, mailboxes) { is_tampered(after) })
     and if after.problems.is_empty() {
       mail_matches(before) and not lacks_target(before, mailboxes)

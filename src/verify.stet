@@ -1,4 +1,5 @@
 // The verify command.
+import io
 import ./anchors { Anchor }
 import ./archive { Mailbox }
 import ./chain { Chain, has_no_collision, same_head_same_history }
@@ -6,6 +7,7 @@ import ./entry { Head }
 import ./report
 
 pub fn run(folders: [Path]) -> u8 {
+  claim never uses files except [files.read, io.File.lock, io.File.unlock]
   claim archive.read_journals.calls.size <= 1
 
   // It passes only an archive that's intact.
@@ -31,6 +33,15 @@ pub fn run(folders: [Path]) -> u8 {
         result == report.exit_tampered
       }
     }
+  }
+
+  // It calls a mailbox ok only if it has no problem, and counts just what's anchored as anchored.
+  claim before summary(mailbox, chain) {
+    mailbox.problems.is_empty()
+      and mailbox.chain == chain
+      and any archive.read_journals(_) returned found {
+        archive.is_anchored_count(mailbox.anchored_entries, mailbox, found)
+      }
   }
 
   mailboxes = archive.inspect_whole(folders)
