@@ -90,6 +90,7 @@ fn rewrite(template: Str, gaps: [Gap], endings: [Ending]) -> List<u8> {
 
 test "folding and line endings make no difference" (gaps: [Gap; 7], endings: [Ending; 5]) {
   expect form(rewrite(sample, gaps, endings)) == form(plain_sample())
+  expect first_form(rewrite(sample, gaps, endings)) == form(plain_sample())
 }
 
 // Pieces that make malformed mail as often as not.
@@ -214,6 +215,13 @@ test "a boundary may be folded at a space, at any depth" {
     == form(template.replace("^", boundary).replace("~", " "))
 }
 
+test "the first line of a part or a body isn't a fold, even if it's indented" {
+  template =
+    each("A: b\n\n~x\n", "Content-Type: multipart/mixed; boundary=b\n\n--b\n~x\n--b--\n~y\n")
+  expect form(template.replace("~", " ")) == first_form(template.replace("~", " "))
+  expect form(template.replace("~", " ")) != form(template.replace("~", "\t"))
+}
+
 test "a header below a From line may be folded, and that line counts" {
   above = each("", "Content-Type: message/rfc822\n\n")
   from_line = "{each("", ">", ">>")}From a@b Thu Jan  7 09:00:00 2027\n"
@@ -223,10 +231,24 @@ test "a header below a From line may be folded, and that line counts" {
   expect form(plain.replace("\n Indented", " Indented")) != form(plain)
 }
 
+// Older journals hold digests of these, so they must never change either.
+test "the first form still takes a message as it's written" {
+  expect first_form(">From a\nB: c\n d\n").utf8_lossy()
+    == "header 0\n\nbody 16\n>From a\nB: c\n d\n\n"
+  expect first_form("B: c;\n \nd=e\n").utf8_lossy() == "header 7\nB: c; \n\nbody 4\nd=e\n\n"
+}
+
 test "a tab isn't a space in a body or a boundary line" {
   template =
     "Content-Type: multipart/mixed; boundary=\"x y\"\n\n{each("--x~y\n\na b", "--x y\n\na~b")}\n"
   expect form(template.replace("~", "\t")) != form(template.replace("~", " "))
+}
+
+// A deeper indent is just how a boundary with two spaces is folded. See NOTES.md.
+test "a fold that adds a space to a boundary changes the form" {
+  template = "Content-Type: multipart/mixed; boundary=\"a~b\"\n\n--a b\n\nyes\n--a b--\n"
+  expect form(template.replace("~", "\n  ")) == form(template.replace("~", "  "))
+  expect form(template.replace("~", "\n  ")) != form(template.replace("~", " "))
 }
 
 test "spacing that hides a message's parts changes the form" {

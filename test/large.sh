@@ -20,6 +20,9 @@ repeat 200000 "$from_line\nSubject: Number\n %d\n\nHello.\n\n" > long/mail.mbox
   echo "$from_line"
   repeat 500000 'X-Field: %d\nstray\n'
 
+  printf '%s\nSubject: Long\n' "$from_line"
+  repeat 1000000 '\tfold\n \n'
+
   printf '%s\nContent-Type: multipart/mixed; boundary=' "$from_line"
   repeat 2000 'b'
   printf '\n\nThe end.\n'
@@ -29,7 +32,7 @@ repeat 200000 "$from_line\nSubject: Number\n %d\n\nHello.\n\n" > long/mail.mbox
 "$PROGRAM" verify long hostile > out
 diff - out <<END
 long: ok, 200,000 messages in 200,002 entries
-hostile: ok, 4 messages in 6 entries
+hostile: ok, 5 messages in 7 entries
 END
 
 sed 's/^ 0$/ 1/' long/mail.mbox > altered
