@@ -14,11 +14,12 @@ pub fn of(message: [u8]) -> StandIn {
   claim result.bytes == spaced(scanned(message).bytes)
     and result.folds.map(fold => Int(fold)) == scanned(message).folds
 
-  var bytes = List<u8>(), folds = List<Size>(), start: Size = 0, may_fold = false
+  var bytes = List<u8>(), folds = List<Size>(), copied: Size = 0, start: Size = 0, may_fold = false
   bytes.reserve(message.size)
   while start < message.size {
-    invariant start <= message.size and folds.is_sorted()
-    invariant bytes == scanned(message[..start]).bytes
+    invariant copied <= start <= message.size and folds.is_sorted()
+    invariant if may_fold { copied < start }
+    invariant bytes + message[copied..start] == scanned(message[..start]).bytes
     invariant folds.map(fold => Int(fold)) == scanned(message[..start]).folds
     invariant start == message.size
       or scanned(message[..start]).line == if may_fold { :foldable_end } else { :empty }
@@ -27,16 +28,17 @@ pub fn of(message: [u8]) -> StandIn {
     line = message[start..end]
     proof if start < end { line_is_scanned(message, start, end) }
     if may_fold and line.first() is some(' ' | '\t') {
-      _ = bytes.pop()
+      bytes.extend(message[copied..start - 1])
+      copied = start
       folds.push(bytes.size)
     }
 
     // An empty line ends a header, and one that begins with two dashes may be a boundary.
     may_fold = not line.is_empty() and not line.starts_with("--")
     start = min(end + 1, message.size)
-    bytes.extend(message[end - line.size..start])
   }
 
+  bytes.extend(message[copied..])
   for edit byte in bytes {
     byte = if byte == '\t' { ' ' } else { byte }
   }
