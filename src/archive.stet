@@ -150,11 +150,7 @@ fn check_all_mail(edit mailboxes: List<Mailbox>) {
   claim mailboxes.size == (old mailboxes).size
     and every i in 0..mailboxes.size { is_mail_checked((old mailboxes)[i], mailboxes[i]) }
 
-  for index, edit mailbox in mailboxes {
-    invariant every i in 0..index { is_mail_checked((old mailboxes)[i], mailboxes[i]) }
-
-    mailbox.check_mail()
-  }
+  for edit mailbox in mailboxes { mailbox.check_mail() }
 }
 
 fn check_names(mailboxes: [Mailbox]) {

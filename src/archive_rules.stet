@@ -87,8 +87,6 @@ proof fn same_targets(before: [Mailbox], after: [Mailbox]) {
   claim every i in 0..before.size {
     lacks_target(after[i], after) == lacks_target(before[i], before)
   }
-
-  prove every name: Name { has_name(after, name) == has_name(before, name) }
 }
 
 spec fn are_targets_checked(before: Mailbox, after: Mailbox, mailboxes: [Mailbox]) -> Bool {

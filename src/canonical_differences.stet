@@ -65,17 +65,12 @@ proof fn frame_reads_back(one: Content, one_rest: [u8], other: Content, other_re
   require one.kind is not :attached_message, other.kind is not :attached_message
   claim one == other and one_rest == other_rest
 
-  prove (framed(one.kind, one.bytes) + one_rest)[0]
-    == (framed(other.kind, other.bytes) + other_rest)[0]
-  prove one.kind == other.kind
-
   same_first_line(
     signed_decimal(one.bytes.size),
     one.bytes + ['\n'] + one_rest,
     signed_decimal(other.bytes.size),
     other.bytes + ['\n'] + other_rest,
   )
-  distinct_ints_print_differently(one.bytes.size, other.bytes.size)
 }
 
 proof fn same_first_line(one: [u8], one_rest: [u8], other: [u8], other_rest: [u8]) {
@@ -83,7 +78,4 @@ proof fn same_first_line(one: [u8], one_rest: [u8], other: [u8], other_rest: [u8
     not one.has('\n'),
     not other.has('\n')
   claim one == other and one_rest == other_rest
-
-  prove (one + ['\n'] + one_rest)[one.size] == '\n'
-    and (other + ['\n'] + other_rest)[other.size] == '\n'
 }

@@ -184,7 +184,6 @@ proof fn same_content(
     same_unfolded_start(before[start..] + ['\n', indent], before[start..] + [space], rest)
     prove (before + ['\n', indent] + after)[start..folded.end]
       == before[start..] + ['\n', indent] + rest
-    prove (before + [space] + after)[start..plain.end] == before[start..] + [space] + rest
   }
 }
 

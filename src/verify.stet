@@ -106,11 +106,10 @@ pub proof fn anchored_history_is_kept(mailboxes: [Mailbox], original: Chain, hea
       and original.entries[..head.number].is_prefix_of(chain.entries)
   }
 
-  prove archive.has_entry(mailboxes, head)
-
   if mailboxes.first_where(mailbox => mailbox.chain is some(chain) and chain.has(head))
         is some(mailbox)
       and mailbox.chain is some(chain) {
+    // The head's hash covers each link back to the start.
     prove every i in 0..head.number { original.entries[i] == chain.entries[i] } by {
       same_head_same_history(original, chain, head, i)
     }
