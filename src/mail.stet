@@ -60,12 +60,14 @@ pub fn sync(folder: Path) { io.open(path(folder)).sync() }
 fn digest(message: [u8], archived: Hash?) -> Hash {
   claim result == sha256.sha256(canonical.form(message))
     or (result == archived and result == sha256.sha256(canonical.first_form(message)))
+  claim if archived == sha256.sha256(canonical.form(message)) { result == archived }
 
-  current = sha256.sha256(canonical.form(message))
-  expected = archived else return current
-  if expected == current { return current }
-  first = sha256.sha256(canonical.first_form(message))
-  if first == expected { first } else { current }
+  // The first form is quicker and nearly always the same, and most of what's read is archived mail.
+  if archived is some(expected) and sha256.sha256(canonical.first_form(message)) == expected {
+    return expected
+  }
+
+  sha256.sha256(canonical.form(message))
 }
 
 // Returns the first message's digest from the entry `at` on, and moves past it.

@@ -23,6 +23,25 @@ test "each message is read with its From line" {
   }
 }
 
+test "each message is compared with its own entry's first form" {
+  odd = ">From a@b\nA: 1\n 2\n"
+  old_digests = Digests {
+    message: sha256.sha256(canonical.first_form(odd)),
+    from_line: sha256.sha256(ann),
+  }
+
+  records: List<entry.Record> = [
+    :start("sales"),
+    :message(digests(ann, odd)),
+    :anchor(entry.Head { mailbox: "legal", number: 1, hash: [0; 32] }),
+    :message(old_digests),
+  ]
+  entries = records.map(record => Entry.new([0; 32], Moment.epoch(), record))
+  _ = read_text("{ann}\n>{odd}\n".repeat(3))
+  expect old_digests != digests(ann, odd)
+  expect read("sales", entries).messages == [digests(ann, odd), old_digests, digests(ann, odd)]
+}
+
 test "later mail doesn't change a message, whatever its Content-Length says" {
   later = "{each("", "\n")}{bob}\n\nBye\n"
   first = "{ann}\nContent-Length: {later.size + each(2..8)}\n\nHi\n{each("", "\n")}"

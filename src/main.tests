@@ -216,6 +216,25 @@ test "archived mail may be refolded, and its line endings changed" with scenario
   })
 }
 
+test "archived mail may be refolded at a boundary, or below a quoted From line" with scenarios {
+  message = each(
+    "Content-Type: multipart/mixed; boundary=\"x~y\"\n\n--x y\n\nPay 100.\n--x y--\n",
+    ">From a@b Thu Jan  7 09:00:00 2027\nSubject: a~b\n\nPay 100.\n",
+    ">>From a@b Thu Jan  7 09:00:00 2027\nSubject: a~b\n\nPay 100.\n",
+  )
+
+  (before, after) = each((" ", "\n\t"), ("\n\t", " "), ("\n\t", "\n\t"))
+  with_tool(() => {
+    start_mailboxes(["sales"])
+    write_file("sales/mail.mbox", "From ann@example.com\n{message.replace("~", before)}")
+    expect_output("append sales", 0, ["sales: added 1 message and 0 anchors"])
+    write_file("sales/mail.mbox", "From ann@example.com\n{message.replace("~", after)}")
+    expect_output("verify sales", 0, [
+      "sales: ok, 1 message in 2 entries, 1 message not yet anchored",
+    ])
+  })
+}
+
 test "mail that was archived in its first form still verifies, and is protected" with scenarios {
   // Each digest is from a journal that the first version wrote.
   (message, digest) = each(
