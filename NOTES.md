@@ -1,6 +1,11 @@
 # Notes
 
 ## Open questions about the spec
+- **How much of the spacing inside a MIME boundary is just folding?** A tab there counts as a space,
+  but the number of spaces decides which lines mark the parts. So `boundary="x y"` may be folded with
+  one space or tab as the indent. A deeper indent is how `"x  y"` is folded, which hides the parts
+  from a reader, so it's reported as an alteration. A tab there can hide them from a strict reader
+  too, and isn't reported.
 - **Which fixed rule orders a message's parts?** They're taken depth first, in the order in which
   they were written. Sorting them would let someone swap two parts unnoticed, and their order can
   decide what a reader sees, as in multipart/alternative.
@@ -19,7 +24,13 @@
 6. An archive that nobody has tampered with always verifies, even after a crash or during a run.
 
 ## Other rules
-- In a header, any run of spaces and tabs counts as one space, since programs refold with either.
+- In a header, any run of spaces and tabs counts as one space, since programs refold with either. The
+  first open question has the one exception.
+- A message's header may have a From line above it, quoted or not, which counts as part of it. If a
+  message or a part begins with any other line that isn't a field, it's all body.
+- A message whose form has changed since the first version still verifies against the digest that
+  was archived then. Refolding it, in the way that the first version got wrong, shows as an
+  alteration.
 - A line ending is an LF with any CRs before it, even in a binary part. A CR alone is content.
 - Empty lines at the end of a message don't count, and nor does mboxrd's quoting of "From " lines.
 - Everything else counts, including the From line, the case and order of fields, and the Status
@@ -30,7 +41,8 @@
 - New mail has to go at the end of `mail.mbox`. Whatever delivers it has to hold an flock on that
   file, which is waited for, or make `mail.mbox.lock`. Otherwise half a message could be archived.
 - The last message is left for a later round while `mail.mbox.lock` exists, if its last line has no
-  ending, or if the file grew as it was read.
+  ending, or if the file grew as it was read. While there's a lock file or the file is growing, a
+  last line that has no ending and could be the start of a From line counts as new mail.
 - Mail that isn't in the journal yet is counted by `verify`, and isn't a failure.
 - A round anchors only if some mailbox is new, or has mail that another hasn't anchored. So an idle
   archive's journals don't grow.
