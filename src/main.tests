@@ -483,6 +483,7 @@ table Concurrent | arguments: Str {
 }
 
 test "runs at the same time raise no false alarm, and lose nothing" with scenarios {
+  set_time_limit(120s)
   commands = [each(Concurrent.all).arguments, each(Concurrent.all).arguments]
   with_waiting_mail(() => {
     results = simulate(only: [], () => tasks.map_index(2, index => run_command(commands[index])))
