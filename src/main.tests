@@ -294,6 +294,21 @@ test "altered mail is reported, and append goes on without that mailbox" with sc
   })
 }
 
+test "white space before the first From line doesn't let that line be changed" with scenarios {
+  indent = each(" ", "\t", "\r")
+  archived_indent = each("", indent)
+  text = mail_about(["a", "b"])
+  with_tool(() => {
+    start_mailboxes(["sales"])
+    write_file("sales/mail.mbox", "{archived_indent}{text}")
+    expect_output("append sales", 0, ["sales: added 2 messages and 0 anchors"])
+    write_file("sales/mail.mbox", "{indent}From eve{text.trim_prefix("From ann")}")
+    expect_output("verify sales", 1, [
+      "sales: ALTERED at entry 2: the From line of message 1 has changed",
+    ])
+  })
+}
+
 // The words of each line of a journal.
 fn entries_of(mailbox: Str) -> List<List<Text>> {
   text_of("{mailbox}/journal").lines().map(line => line.split(' ').map(word => copy word))
