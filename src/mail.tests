@@ -61,3 +61,31 @@ test "a file may be empty, or stop in the middle of a line" {
   expect read_text("{ann}\nSubject: Hal").is_last_unfinished
   expect read_text("Subject: Hi\n") fails mbox.FormatError {}
 }
+
+// Pieces of an mbox file, which is odd as often as not.
+table Piece | text: Str {
+  dated     | "From a@b Thu Jan  7 09:00:00 2027\n"
+  address   | "From c@d\r\n"
+  dash      | "From -\n"
+  sentence  | "From here\n"
+  quoted    | ">From a@b\n"
+  field     | "A: b\n"
+  word      | "x"
+  empty     | "\n"
+  space     | " "
+  tab       | "\t"
+  cr        | "\r"
+}
+
+type Pieces = List<Piece> where it.size <= 6
+
+test "every visible byte of a mail file is covered" (start: Pieces, rest: Pieces) {
+  blanks = start.map(piece => piece.text).filter(text => text.is_blank())
+  text = blanks.join("") + Piece.dated.text + rest.map(piece => piece.text).join("")
+  original = read_text(text).messages
+  for at, byte in text.bytes {
+    if byte.is_space() { continue }
+    changed = read_text("{text[..at]}#{text[at + 1..]}") catch mbox.FormatError(_) { continue }
+    expect changed.messages != original
+  }
+}
