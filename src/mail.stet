@@ -109,8 +109,8 @@ fn path(folder: Path) -> Path { "{folder}/mail.mbox" }
 fn read_from_line(file: io.File, start: Size) -> List<u8> {
   var lines = file.reader(at: start)
   while lines.read_until('\n') is some(line) {
-    // A file may begin with empty lines.
-    if line.starts_with("From ") { return line.trim_chars("\r") }
+    // A file may begin with white space, even on that line.
+    if not line.trim().is_empty() { return line.trim_end_chars("\r") }
   }
 
   fail file.error(:changed)
