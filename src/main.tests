@@ -189,6 +189,19 @@ test "a delivery under a lock file raises no false alarm, however far it has got
   })
 }
 
+test "a delivery under a lock file may have stopped between a CR and its LF" with scenarios {
+  with_tool(() => {
+    start_mailboxes(["sales"])
+    deliver("sales", ["a"])
+    expect run_command("append sales").exit_code == 0
+    write_file("sales/mail.mbox.lock", "")
+    write_file("sales/mail.mbox", mail_about(["a"]) + "\r")
+    expect_output("verify sales", 0, [
+      "sales: ok, 1 message in 2 entries, 1 message not yet anchored, 1 more not yet in the journal",
+    ])
+  })
+}
+
 test "other text at the end of archived mail is an alteration" with scenarios {
   (text, is_locked) = each(("Void.", true), ("From now on, void.\n", true), ("From now on", false))
   with_tool(() => {
