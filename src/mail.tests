@@ -89,3 +89,15 @@ test "every visible byte of a mail file is covered" (start: Pieces, rest: Pieces
     expect changed.messages != original
   }
 }
+
+test "no part of a delivery under a lock file changes the mail before it" (body: Pieces) {
+  ending = each("\n", "\r\n", "\r\r\n")
+  earlier = each("", "{ann}\nA: 1\n\nHi\n")
+  arriving =
+    "{each("", "\n")}{bob}\n{body.map(piece => piece.text).join("")}\n".replace("\n", ending)
+  archived = read_text(earlier).messages
+  io.save("sales/mail.mbox.lock", "")
+  for size in 1..=arriving.size {
+    expect read_text(earlier + arriving[..size]).messages.first_items(archived.size) == archived
+  }
+}
