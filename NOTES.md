@@ -42,7 +42,8 @@
   file, which is waited for, or make `mail.mbox.lock`. Otherwise half a message could be archived.
 - The last message is left for a later round while `mail.mbox.lock` exists, if its last line has no
   ending, or if the file grew as it was read. While there's a lock file or the file is growing, a
-  last line that has no ending and could be the start of a From line counts as new mail.
+  last line that has no ending and could be the start of a From line or of an empty line counts as
+  new mail.
 - Mail that isn't in the journal yet is counted by `verify`, and isn't a failure.
 - A round anchors only if some mailbox is new, or has mail that another hasn't anchored. So an idle
   archive's journals don't grow.

@@ -80,14 +80,16 @@ fn next_archived(entries: [Entry], edit at: Size) -> Hash? {
   none
 }
 
-// How many of the file's first `size` bytes are a From line that's still being written. Until that
-// line is whole, the reader would take it for more of the message above, which may be archived.
+// How many of the file's first `size` bytes are a From line that's still being written, or the
+// empty line before one. Until that line is whole, the reader would take it for more of the message
+// above, which may be archived.
 fn partial_from_line_size(folder: Path, file: io.File, size: Size) -> Size {
   count = min(size, max_line_bytes)
   tail = file.read_exact(size - count, count) else fail file.error(:changed)
   line = tail[(tail.find_last('\n') else -1) + 1..]
-  may_be_from_line = line.size < max_line_bytes and "From ".bytes.starts_with(line.first_items(5))
-  if may_be_from_line and was_delivery_seen(folder, file, size) { line.size } else { 0 }
+  may_begin_message = line.size < max_line_bytes
+    and ("From ".bytes.starts_with(line.first_items(5)) or line.all(byte => byte == '\r'))
+  if may_begin_message and was_delivery_seen(folder, file, size) { line.size } else { 0 }
 }
 
 // Whether the file's first `size` bytes may stop in the middle of a message.
