@@ -533,6 +533,18 @@ fn expect_finishes() {
   expect legal.starts_with("legal: ok, 2 messages in") and legal.ends_with("entries")
 }
 
+test "a round anchors every mailbox, even if nobody reads its output" with scenarios {
+  with_waiting_mail(() => {
+    process = start_command("append sales legal")
+    process.close_output()
+    expect process.wait_for_exit(1m) == 141
+    expect_output("verify sales legal", 0, [
+      "sales: ok, 3 messages in 7 entries",
+      "legal: ok, 2 messages in 6 entries",
+    ])
+  })
+}
+
 test "verify sees one moment's journals, whenever a round runs" with scenarios {
   with_tool(() => {
     start_mailboxes(["sales", "legal"])
