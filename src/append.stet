@@ -32,6 +32,9 @@ pub fn repeat(folders: [Path], peers: [Path], interval: Duration) {
 pub fn round(folders: [Path], peers: [Path]) -> u8 {
   claim before journal.save(folder, chain) { may_save(folder, chain) }
 
+  // Printing can end the program or hold it up, so none comes before a save.
+  claim before journal.save(_, _) { Console.print never called }
+
   var locks = List<io.Lock>(), locked = List<Path>(), unavailable = List<Mailbox>()
   for folder in folders {
     invariant every mailbox in unavailable { not mailbox.problems.is_empty() }
