@@ -61,16 +61,20 @@ pub fn round(folders: [Path], peers: [Path]) -> u8 {
   }
 
   heads = if is_anchoring_due(mailboxes) { sound_heads(mailboxes) } else { [] }
+  var anchor_counts = List<Size>()
   for edit mailbox in mailboxes {
     invariant every one in mailboxes { is_stored(one) }
     invariant every head in heads { exists(head) }
 
-    anchor_count = add_anchors(edit mailbox, heads)
-    if is_writable(mailbox) { report.say(mailbox, summary(mailbox, anchor_count)) }
-    report.problems(mailbox)
+    anchor_counts.push(add_anchors(edit mailbox, heads))
   }
 
   _ = take locks
+  for index, mailbox in mailboxes {
+    if is_writable(mailbox) { report.say(mailbox, summary(mailbox, anchor_counts[index])) }
+    report.problems(mailbox)
+  }
+
   report.exit_code(mailboxes)
 }
 
