@@ -53,6 +53,22 @@ if command -v flock > /dev/null; then
   expect_text out 'sales: ok, 2 messages'
 fi
 
+# A named pipe or a folder in place of any file is reported, and holds up no other mailbox.
+for make in mkfifo mkdir; do
+  for file in journal mail.mbox; do
+    rm -rf odd
+    expect_exit 0 "$PROGRAM" init odd odd
+    rm odd/$file
+    $make odd/$file
+    for command in 'verify odd' 'append odd' 'append --peer odd'; do
+      if [ "$file $command" = 'mail.mbox append --peer odd' ]; then continue; fi # It isn't read.
+      expect_exit 2 timeout 30 "$PROGRAM" $command sales legal
+      expect_text out "odd: NOT CHECKED: odd/$file"
+      expect_text out 'legal: '
+    done
+  done
+done
+
 sed 's/Pay 100/Pay 900/' sales/mail.mbox > altered
 mv altered sales/mail.mbox
 expect_exit 1 "$PROGRAM" verify sales legal
