@@ -2,6 +2,7 @@
 //
 // A journal is always replaced whole, so a crash or a reader never meets half of an entry, and
 // anything wrong with the file can be reported as damage.
+import file_details
 import io
 import ./chain { Break, Chain }
 
@@ -20,7 +21,8 @@ pub fn lock(folder: Path) -> io.Lock {
   io.lock("{folder}/journal.lock", wait: 0s)
 }
 
-pub fn open(folder: Path) -> io.File { io.open(path(folder)) }
+// Refuses a named pipe, which could keep its reader waiting forever.
+pub fn open(folder: Path) -> io.File { file_details.open_regular_file(path(folder)) }
 
 // Whether the folder is known to have a newer journal than this open one. A save always adds to it.
 pub fn is_replaced(folder: Path, file: io.File) -> Bool {

@@ -1,4 +1,5 @@
 // The mbox file in a mailbox's folder. This program only reads it.
+import file_details
 import io
 import sha256
 import system
@@ -25,7 +26,7 @@ pub fn create(folder: Path) {
 
 // `entries` are the mailbox's chain, which says in which form each message was archived.
 pub fn read(folder: Path, entries: [Entry]) -> Mail {
-  file = io.open(path(folder))
+  file = open(folder)
 
   // This waits out a delivery that holds the lock. Mail that arrives later is left for another run.
   file.lock(shared: true)
@@ -54,7 +55,7 @@ pub fn read(folder: Path, entries: [Entry]) -> Mail {
   Mail { messages, is_last_unfinished, has_partial_from_line: partial > 0 }
 }
 
-pub fn sync(folder: Path) { io.open(path(folder)).sync() }
+pub fn sync(folder: Path) { open(folder).sync() }
 
 // The digest of a message's canonical form, unless it was archived in its first form.
 fn digest(message: [u8], archived: Hash?) -> Hash {
@@ -103,6 +104,8 @@ fn was_in_mid_delivery(folder: Path, file: io.File, size: Size) -> Bool {
 fn was_delivery_seen(folder: Path, file: io.File, size: Size) -> Bool {
   io.exists("{folder}/mail.mbox.lock") or file.size() != size
 }
+
+fn open(folder: Path) -> io.File { file_details.open_regular_file(path(folder)) }
 
 fn path(folder: Path) -> Path { "{folder}/mail.mbox" }
 
