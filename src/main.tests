@@ -545,6 +545,25 @@ test "a round anchors every mailbox, even if nobody reads its output" with scena
   })
 }
 
+test "a mail file that stays locked holds up the others for only a minute" with scenarios {
+  (command, legal) = each(
+    ("append", "legal: added 1 message and 0 anchors"),
+    ("verify", "{legal_ok}, 1 more not yet in the journal"),
+  )
+
+  with_waiting_mail(() => {
+    lock = io.lock("sales/mail.mbox")
+    process = start_command("{command} sales legal")
+    expect process.wait_for_exit(59s) is none
+    expect process.wait_for_exit(2s) == 2
+    [first, second] = process.stdout().lines() else panic("expected two lines")
+    expect first.starts_with("sales: NOT CHECKED: sales/mail.mbox") and second == legal
+
+    _ = take lock
+    expect_finishes()
+  })
+}
+
 test "verify sees one moment's journals, whenever a round runs" with scenarios {
   with_tool(() => {
     start_mailboxes(["sales", "legal"])
