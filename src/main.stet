@@ -27,6 +27,10 @@ claim never uses files except [
   io.Folder.sync,
 ]
 
+// Whoever holds one mailbox's lock can't hold up the others for long.
+claim before io.lock(_, wait, _) { wait <= 1m }
+claim before io.File.lock(_, wait, _) { wait <= 1m }
+
 // Shows that archived mail hasn't been altered.
 type Command =
   | init(folder: cli.File, name: Name)  // start a mailbox's chain
