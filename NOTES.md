@@ -39,7 +39,8 @@
   quoted-printable, are kept as a body. Their headers aren't unfolded.
 - Malformed mail is archived as it is. Content-Length is never used to find where a message ends.
 - New mail has to go at the end of `mail.mbox`. Whatever delivers it has to hold an flock on that
-  file, which is waited for, or make `mail.mbox.lock`. Otherwise half a message could be archived.
+  file, or make `mail.mbox.lock`. Otherwise half a message could be archived. An flock is waited for,
+  but after a minute that mailbox is NOT CHECKED, and the others go on.
 - The last message is left for a later round while `mail.mbox.lock` exists, if its last line has no
   ending, or if the file grew as it was read. While there's a lock file or the file is growing, a
   last line that has no ending and could be the start of a From line or of an empty line counts as

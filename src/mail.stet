@@ -18,6 +18,9 @@ pub data Mail {
 // The longest line that mail may have, by RFC 5322, with its ending.
 const max_line_bytes = 1000
 
+// Far longer than a delivery takes. Every other mailbox of the run waits too.
+const max_lock_wait = 1m
+
 // Creates an empty file, unless there's one already.
 pub fn create(folder: Path) {
   if io.exists(path(folder)) { return }
@@ -29,7 +32,7 @@ pub fn read(folder: Path, entries: [Entry]) -> Mail {
   file = open(folder)
 
   // This waits out a delivery that holds the lock. Mail that arrives later is left for another run.
-  file.lock(shared: true)
+  file.lock(max_lock_wait, shared: true)
   size = file.size()
   file.unlock()
 
