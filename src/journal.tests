@@ -30,3 +30,11 @@ test "an empty journal has no chain" {
   io.save("sales/journal", "")
   expect read(open("sales")) == Journal { chain: none, broken_by: :no_start }
 }
+
+test "a line that's too long for an entry is damage, and isn't read to its end" {
+  chain = each(none, some(saved_chain()))
+  start = if chain is none { [] } else { io.read("sales/journal") }
+  Fs.files["sales/journal"] = start + List.filled(4 << 20, u8(0))
+  expect read(open("sales")) == Journal { chain, broken_by: :altered }
+  expect Disk.read_at_yielding.calls.map(call => call.args.at).max() is some(at) and at < 1 << 20
+}
