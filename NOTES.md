@@ -55,6 +55,6 @@
   reported, and the next one runs as usual.
 - A journal is replaced whole when it grows, so its folder has to be writable. Update a copy of a
   peer's journal in the same way, by renaming, as rsync does.
-- A mailbox's name is one word, is unique and never changes. Once it has been anchored, `verify`
-  always needs its folder.
+- A mailbox's name is one word of at most 128 KiB, is unique and never changes. Once it has been
+  anchored, `verify` always needs its folder.
 - `mail.mbox` can't be a symbolic link that leads out of its folder.

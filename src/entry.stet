@@ -11,6 +11,12 @@ import time
 
 pub type Hash = [u8; 32]
 
+// As long as Linux lets an argument be.
+const max_name_bytes = 128 << 10
+
+// No entry's line is longer. Without its name, it takes a few hundred bytes.
+pub const max_line_bytes = max_name_bytes + 1000
+
 // A mailbox's name, which is one word of a line.
 pub type Name = Text where is_name(it), "has to be one word"
 
@@ -55,7 +61,8 @@ pub fn parse(line: [u8]) -> Entry? {
 }
 
 fn is_name(text: Str) -> Bool {
-  not text.is_empty() and text.char_list().all(c => not c.is_space() and not c.is_unsafe_to_print())
+  1 <= text.size <= max_name_bytes
+    and text.char_list().all(c => not c.is_space() and not c.is_unsafe_to_print())
 }
 
 fn hashed_text(link: Hash, written_at: Moment, record: Record) -> Text {

@@ -5,6 +5,7 @@
 import file_details
 import io
 import ./chain { Break, Chain }
+import ./entry { max_line_bytes }
 
 // A journal, as far as its first break. `chain` is none if that's on the first line.
 pub data Journal { chain: Chain?, broken_by: Break? }
@@ -56,10 +57,14 @@ pub fn save(folder: Path, chain: Chain) {
 
 fn path(folder: Path) -> Path { "{folder}/journal" }
 
-// Returns a line with its LF, if it has one.
+// Returns a line with its LF, if it has one. One that's too long to be an entry comes back empty.
 fn next_line(edit lines: io.Reader) -> List<u8>? {
   start = lines.position()
-  var line = try lines.read_until('\n')
+  next = lines.read_until('\n', max_line_bytes) catch io.Error { reason: :too_large, .. } {
+    return []
+  }
+
+  var line = try next
   if lines.position() > start + line.size { line.push('\n') }
   line
 }

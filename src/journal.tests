@@ -38,3 +38,14 @@ test "a line that's too long for an entry is damage, and isn't read to its end" 
   expect read(open("sales")) == Journal { chain, broken_by: :altered }
   expect Disk.read_at_yielding.calls.map(call => call.args.at).max() is some(at) and at < 1 << 20
 }
+
+test "an anchor of a peer with the longest name reads back" {
+  name = "n".repeat(128 << 10)
+  expect entry.Name.of("{name}n") is none
+
+  var chain = saved_chain()
+  head = entry.Head { mailbox: name, number: Int.max_value(), hash: [1; 32] }
+  chain.add(:anchor(head), Moment.epoch())
+  save("sales", chain)
+  expect read(open("sales")) == Journal { chain, broken_by: none }
+}
