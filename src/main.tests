@@ -99,6 +99,8 @@ test "verify reports each mailbox that it can't vouch for" with scenarios {
   })
 }
 
+const same_name = "NOT CHECKED: another of the folders holds a mailbox of the same name"
+
 test "two mailboxes can't have one name" with scenarios {
   with_tool(() => {
     start_mailboxes(["sales"])
@@ -435,6 +437,35 @@ test "renaming an anchored mailbox doesn't get it past its anchors" with scenari
       renamed,
       legal_ok,
       "sales (new): CUT SHORT at entry 2: entry 2 of legal anchored its entry 2",
+    ])
+  })
+}
+
+test "a forger who takes another mailbox's name doesn't stop the report" with scenarios {
+  with_anchored_pair(() => {
+    var entries = entries_of("sales")
+    entries[1][2] = "2001-01-01T00:00:00.000Z"
+    forge("sales", entries)
+    start_mailboxes(["board"])
+    write_file("board/journal", text_of("legal/journal"))
+    expect_output("verify sales legal board", 1, [
+      "sales: FORKED between entries 1 and 2: entry 2 of legal anchored its entry 2 with another hash",
+      "legal: {same_name}",
+      "legal (board): {same_name}",
+      "legal (board): ALTERED at entry 3: message 1 is missing",
+    ])
+  })
+}
+
+test "two peers with one name don't stop a round" with scenarios {
+  with_waiting_mail(() => {
+    expect run_command("init board board") == CommandResult {}
+    expect run_command("init other board") == CommandResult {}
+    expect_output("append sales legal --peer board --peer other", 2, [
+      "sales: added 1 message and 1 anchor",
+      "legal: added 1 message and 1 anchor",
+      "board: {same_name}",
+      "board (other): {same_name}",
     ])
   })
 }
