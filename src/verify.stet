@@ -27,11 +27,9 @@ pub fn run(folders: [Path]) -> u8 {
   }
 
   // A fork counts as tampering, whatever else is wrong.
-  claim if succeeds {
-    any archive.read_journals(_) returned found {
-      if any mailbox in found { archive.is_forked(mailbox, found) } {
-        result == report.exit_tampered
-      }
+  claim any archive.read_journals(_) returned found {
+    if any mailbox in found { archive.is_forked(mailbox, found) } {
+      succeeds and result == report.exit_tampered
     }
   }
 
