@@ -28,20 +28,11 @@ pub data Mailbox {
   has_unfinished_mail: Bool = false,
 }
 
-// Two of the folders have the same mailbox's name, so an anchor could mean either.
-pub data SameName { name: Text }
-
-SameName is Shown {
-  fn text(self) -> LogLine { "more than one of the folders holds the mailbox {@name}" }
-}
-
 // Checks some of an archive's mailboxes. `peers` are others, of which only the journal is read.
 pub fn inspect_part(folders: [Path], peers: [Path]) -> List<Mailbox> {
-  claim if succeeds {
-    every mailbox in result {
-      if mailbox.problems.is_empty() {
-        mailbox.chain is some(chain) and was_read(mailbox.folder, chain)
-      }
+  claim every mailbox in result {
+    if mailbox.problems.is_empty() {
+      mailbox.chain is some(chain) and was_read(mailbox.folder, chain)
     }
   }
 
@@ -57,11 +48,8 @@ pub fn inspect_whole(folders: [Path]) -> List<Mailbox> {
     identical(paths, folders)
       and found.size == folders.size
       and (every i in 0..found.size { is_as_read(found[i], folders[i]) })
-      and succeeds == has_distinct_names(found)
-      and if succeeds {
-        result.size == found.size
-          and every i in 0..found.size { is_verified(found[i], result[i], found) }
-      }
+      and result.size == found.size
+      and every i in 0..found.size { is_verified(found[i], result[i], found) }
   }
 
   var mailboxes = read_journals(folders)
@@ -134,16 +122,13 @@ fn read_journal(folder: Path, opened: Opened) -> Mailbox {
 }
 
 fn check(edit mailboxes: List<Mailbox>) {
-  claim succeeds == has_distinct_names(old mailboxes)
-  claim if succeeds {
-    mailboxes.size == (old mailboxes).size and every i in 0..mailboxes.size {
-      is_checked((old mailboxes)[i], mailboxes[i], old mailboxes)
-    }
-  }
+  claim mailboxes.size == (old mailboxes).size
+    and every i in 0..mailboxes.size { is_checked((old mailboxes)[i], mailboxes[i], old mailboxes) }
 
-  check_names(mailboxes)
+  repeated = repeated_names(mailboxes)
   check_histories(edit mailboxes)
   check_all_mail(edit mailboxes)
+  check_names(edit mailboxes, repeated)
 }
 
 fn check_all_mail(edit mailboxes: List<Mailbox>) {
@@ -153,16 +138,30 @@ fn check_all_mail(edit mailboxes: List<Mailbox>) {
   for edit mailbox in mailboxes { mailbox.check_mail() }
 }
 
-fn check_names(mailboxes: [Mailbox]) {
-  claim succeeds == has_distinct_names(mailboxes)
+fn repeated_names(mailboxes: [Mailbox]) -> Set<Text> {
+  claim every name: Text { result.has(name) == is_repeated(mailboxes, name) }
 
-  var names = Set<Text>()
+  var names = Set<Text>(), repeated = Set<Text>()
   for index, mailbox in mailboxes {
-    invariant has_distinct_names(mailboxes[..index])
     invariant every name: Text { names.has(name) == has_name(mailboxes[..index], name) }
+    invariant every name: Text { repeated.has(name) == is_repeated(mailboxes[..index], name) }
 
     chain = mailbox.chain else continue
-    if not names.add(chain.name) { fail SameName { name: chain.name } }
+    if not names.add(chain.name) { repeated.add(chain.name) }
+  }
+
+  repeated
+}
+
+// An anchor could mean any of the mailboxes that have its name, so none of those is trusted.
+fn check_names(edit mailboxes: List<Mailbox>, repeated: Set<Text>) {
+  claim mailboxes.size == (old mailboxes).size
+    and every i in 0..mailboxes.size { is_name_checked((old mailboxes)[i], mailboxes[i], repeated) }
+
+  for edit mailbox in mailboxes {
+    if mailbox.chain is some(chain) and repeated.has(chain.name) {
+      mailbox.problems.push(:same_name)
+    }
   }
 }
 

@@ -31,6 +31,26 @@ pub spec fn has_distinct_names(mailboxes: [Mailbox]) -> Bool {
   }
 }
 
+spec fn is_repeated(mailboxes: [Mailbox], name: Text) -> Bool {
+  any i in 0..mailboxes.size {
+    mailboxes[i].chain is some(chain) and chain.name == name and has_name(mailboxes[..i], name)
+  }
+}
+
+pub spec fn shares_name(mailbox: Mailbox, mailboxes: [Mailbox]) -> Bool {
+  mailbox.chain is some(chain) and is_repeated(mailboxes, chain.name)
+}
+
+spec fn is_name_checked(before: Mailbox, after: Mailbox, repeated: Set<Text>) -> Bool {
+  is_later_view(before, after)
+    and after.anchored_entries == before.anchored_entries
+    and if before.chain is some(chain) and repeated.has(chain.name) {
+      not after.problems.is_empty()
+    } else {
+      after.problems == before.problems
+    }
+}
+
 pub spec fn is_held(anchor: Anchor, mailboxes: [Mailbox], with_peers: Bool) -> Bool {
   any holder in mailboxes {
     (with_peers or not holder.is_peer)
@@ -133,9 +153,13 @@ spec fn is_checked(before: Mailbox, after: Mailbox, mailboxes: [Mailbox]) -> Boo
     and is_anchored_count(after.anchored_entries, before, mailboxes)
     and (if is_forked(before, mailboxes) { is_tampered(after) })
     and if after.problems.is_empty() {
-      before.is_peer or before.chain is none or mail_matches(before)
+      (before.is_peer or before.chain is none or mail_matches(before))
+        and not shares_name(before, mailboxes)
     } else {
-      not before.problems.is_empty() or is_forked(before, mailboxes) or mail_fails(before)
+      not before.problems.is_empty()
+        or is_forked(before, mailboxes)
+        or shares_name(before, mailboxes)
+        or mail_fails(before)
     }
 }
 
@@ -144,11 +168,14 @@ pub spec fn is_verified(before: Mailbox, after: Mailbox, mailboxes: [Mailbox]) -
     and is_anchored_count(after.anchored_entries, before, mailboxes)
     and (if is_forked(before, mailboxes) { is_tampered(after) })
     and if after.problems.is_empty() {
-      mail_matches(before) and not lacks_target(before, mailboxes)
+      mail_matches(before)
+        and not lacks_target(before, mailboxes)
+        and not shares_name(before, mailboxes)
     } else {
       not before.problems.is_empty()
         or is_forked(before, mailboxes)
         or lacks_target(before, mailboxes)
+        or shares_name(before, mailboxes)
         or mail_fails(before)
     }
 }

@@ -96,11 +96,9 @@ fn main() -> u8 {
   // The verify command checks every folder that's named, and exits with the code of that check.
   claim after cli.read<Command>(_) returned command {
     if command is :verify(folders) {
-      (result != 0 and distinct_paths failed _)
-        or (result != 0 and verify.run failed _)
-        or any verify.run(paths) returned code {
-          code == result and identical(paths, folders.map(folder => folder.path()))
-        }
+      (result != 0 and distinct_paths failed _) or any verify.run(paths) returned code {
+        code == result and identical(paths, folders.map(folder => folder.path()))
+      }
     }
   }
 

@@ -105,10 +105,15 @@ test "two mailboxes can't have one name" with scenarios {
   with_tool(() => {
     start_mailboxes(["sales"])
     expect run_command("init other sales") == CommandResult {}
-    expect run_command("{each("append", "verify")} sales other") == CommandResult {
-      exit_code: 2,
-      stderr: "mail-journal: more than one of the folders holds the mailbox sales\n",
-    }
+    deliver("sales", ["a"])
+    saved = text_of("sales/journal")
+    expect_output(
+      each("append sales other", "append sales --peer other", "verify sales other"),
+      2,
+      ["sales: {same_name}", "sales (other): {same_name}"],
+    )
+
+    expect text_of("sales/journal") == saved
   })
 }
 

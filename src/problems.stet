@@ -8,6 +8,7 @@ pub type MailChange = altered | from_line_altered | missing
 pub type Problem =
   | unreadable(why: Text)
   | unsaved(why: Text)
+  | same_name
   | broken(at: Number, why: Break)
   | no_mail_file
   | not_mbox
@@ -20,7 +21,7 @@ pub type Problem =
 // reach.
 pub fn Problem.is_tampering(self) -> Bool {
   match self {
-    :unreadable(_) | :unsaved(_) | :unknown_mailbox(_) => false
+    :unreadable(_) | :unsaved(_) | :same_name | :unknown_mailbox(_) => false
     :broken(_, _) | :forked(_, _) | :cut_short(_, _) => true
     :no_mail_file | :not_mbox | :mail_changed(_, _, _) => true
   }
@@ -29,7 +30,7 @@ pub fn Problem.is_tampering(self) -> Bool {
 // The entry that the problem was found at. One with a whole file is at 0, so that it comes first.
 pub fn Problem.position(self) -> Int {
   match self {
-    :unreadable(_) | :unsaved(_) | :no_mail_file | :not_mbox => 0
+    :unreadable(_) | :unsaved(_) | :same_name | :no_mail_file | :not_mbox => 0
     :broken(at, _) | :mail_changed(at, _, _) | :forked(at, _) | :cut_short(at, _) => at
     :unknown_mailbox(anchor) => anchor.at
   }
@@ -39,6 +40,7 @@ pub fn Problem.describe(self) -> Text {
   match self {
     :unreadable(why) => "NOT CHECKED: {why}"
     :unsaved(why) => "NOT SAVED: {why}"
+    :same_name => "NOT CHECKED: another of the folders holds a mailbox of the same name"
     :broken(at, why) => "BROKEN at entry {at}: {why.message}"
     :no_mail_file => "ALTERED: its mail file is missing"
     :not_mbox => "ALTERED: its mail file isn't an mbox"

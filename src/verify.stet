@@ -11,7 +11,7 @@ pub fn run(folders: [Path]) -> u8 {
   claim archive.read_journals.calls.size <= 1
 
   // It passes only an archive that's intact.
-  claim if succeeds and result == 0 {
+  claim if result == 0 {
     any archive.read_journals(_) returned found {
       found.size == folders.size and is_intact(found) and every i in 0..found.size {
         archive.is_as_read(found[i], folders[i]) and archive.mail_matches(found[i])
@@ -21,16 +21,12 @@ pub fn run(folders: [Path]) -> u8 {
 
   // It raises no false alarm.
   claim any archive.read_journals(_) returned found {
-    not is_intact(found)
-      or (any mailbox in found { archive.mail_fails(mailbox) })
-      or (succeeds and result == 0)
+    not is_intact(found) or (any mailbox in found { archive.mail_fails(mailbox) }) or result == 0
   }
 
   // A fork counts as tampering, whatever else is wrong.
   claim any archive.read_journals(_) returned found {
-    if any mailbox in found { archive.is_forked(mailbox, found) } {
-      succeeds and result == report.exit_tampered
-    }
+    if any mailbox in found { archive.is_forked(mailbox, found) } { result == report.exit_tampered }
   }
 
   // It calls a mailbox ok only if it has no problem, and counts just what's anchored as anchored.
@@ -61,17 +57,17 @@ spec fn is_intact(mailboxes: [Mailbox]) -> Bool {
   }
 }
 
-// The checks for forks and for missing mailboxes together cover every anchor.
+// The checks for forks, repeated names and missing mailboxes together cover every anchor.
 proof fn checks_cover_every_anchor(mailboxes: [Mailbox]) {
   about is_intact
   claim if every mailbox in mailboxes { not mailbox.is_peer } {
-    is_intact(mailboxes)
-      == (archive.has_distinct_names(mailboxes) and every mailbox in mailboxes {
-        mailbox.problems.is_empty()
-          and mailbox.chain is not none
-          and not archive.is_forked(mailbox, mailboxes)
-          and not archive.lacks_target(mailbox, mailboxes)
-      })
+    is_intact(mailboxes) == (every mailbox in mailboxes {
+      mailbox.problems.is_empty()
+        and mailbox.chain is not none
+        and not archive.shares_name(mailbox, mailboxes)
+        and not archive.is_forked(mailbox, mailboxes)
+        and not archive.lacks_target(mailbox, mailboxes)
+    })
   }
 
   prove every holder in mailboxes {
