@@ -624,6 +624,18 @@ test "a peer never anchors an entry that a power cut could still lose" with scen
   })
 }
 
+test "mail that's in a journal survives a power cut, even if it wasn't synced" with scenarios {
+  with_tool(() => {
+    start_mailboxes(["sales"])
+    io.open_to_write("sales/mail.mbox").add(mail_about(["a"]))
+    expect_output("append sales", 0, ["sales: added 1 message and 0 anchors"])
+    power_loss()
+    expect_output("verify sales", 0, [
+      "sales: ok, 1 message in 2 entries, 1 message not yet anchored",
+    ])
+  })
+}
+
 test "init happens completely or not at all" with scenarios {
   with_tool(() => {
     write_file("sales/mail.mbox", mail_about(["a"]))
