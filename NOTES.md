@@ -6,6 +6,32 @@
   one space or tab as the indent. A deeper indent is how `"x  y"` is folded, which hides the parts
   from a reader, so it's reported as an alteration. A tab there can hide them from a strict reader
   too, and isn't reported.
+- **Should these changes to archived mail be reported too?** They aren't, though Python's mail
+  library, for one, then reads the message differently. Covering any of them needs a new kind of
+  digest, and would protect only the mail that's archived after that.
+  - Taking the `>` off `>From now on`. To extra/mbox it's the same message, but other programs end
+    the message at that line.
+  - Ending a header's line in CR CR LF, as converting a file to CR LF twice does. Other programs
+    may end the header there.
+  - Changing the number of spaces in a field, as in a subject or a file's name.
+- **Is a fold where there was no space just folding?** No: `a@b,c@d` folded after its comma has
+  gained a space, so it's an alteration.
+- **Does every line that begins with "From " start a message?** Only one that goes on with a time
+  and a year, just an address, a dash or nothing, as extra/mbox has it. So a delivery that begins
+  with a bare `From root` makes the message above it ALTERED, until that line is given a date.
+  Taking every such line would split mail whose body isn't quoted, and change its digests.
+- **Should the limit on nesting count parts and attached messages together?** Each has its own limit
+  of 100, so a sender can nest 10,000 deep. Such a message takes about 6 seconds a megabyte, in every
+  round and every `verify` from then on. One limit would end that, but would change the form of
+  mail that nests over 100 deep, and leave its inner headers folded.
+- **Must an idle archive go on anchoring?** It doesn't, so a journal's last anchors aren't anchored
+  themselves until there's more mail, and dropping them fails no check. `verify` then counts the
+  mail that they covered as not yet anchored. Anchoring every round would make journals grow forever.
+- **Is a missing journal tampering?** It could be a disk that isn't mounted, so it's NOT CHECKED, with
+  exit code 2. So is a mailbox that has been renamed. Only 0 means that nothing has changed.
+- **Who is to blame when a chain and an anchor disagree?** The chain is reported, though the anchor
+  could be the forgery. So a peer that makes up an anchor, or takes a mailbox's name, stops that
+  mailbox from being added to for as long as it's named as a peer.
 - **Which fixed rule orders a message's parts?** They're taken depth first, in the order in which
   they were written. Sorting them would let someone swap two parts unnoticed, and their order can
   decide what a reader sees, as in multipart/alternative.
@@ -17,7 +43,8 @@
 ## Rules that must always hold
 1. Two messages that differ only in line endings, or in how their headers are folded, have the same
    canonical form.
-2. If archived mail is altered in any other way, removed or reordered, verification fails.
+2. If archived mail is altered in any other way, removed or reordered, verification fails. The only
+   exceptions are the white space and the quoting that don't count, as listed below.
 3. Each entry's link equals the hash of the entry before it, and no entry is ever changed or dropped.
 4. An anchor only refers to an entry that already existed in the other chain when it was written.
 5. Changing any anchored entry makes verification fail, even if every later hash is worked out again.
@@ -32,11 +59,13 @@
   was archived then. Refolding it, in the way that the first version got wrong, shows as an
   alteration.
 - A line ending is an LF with any CRs before it, even in a binary part. A CR alone is content.
-- Empty lines at the end of a message don't count, and nor does mboxrd's quoting of "From " lines.
+- Empty lines at the end of a message don't count. Nor do blank lines at the start of the file, or
+  mboxrd's quoting of "From " lines.
 - Everything else counts, including the From line, the case and order of fields, and the Status
   fields that mail programs write. So don't open an archive in one that saves flags.
-- Parts or attached messages nested over 100 deep, and attached messages in Base64 or
-  quoted-printable, are kept as a body. Their headers aren't unfolded.
+- Parts nested over 100 deep in one message, attached messages nested over 100 deep, and attached
+  messages whose encoding isn't 7bit, 8bit or binary, are kept as a body. Their headers aren't
+  unfolded.
 - Malformed mail is archived as it is. Content-Length is never used to find where a message ends.
 - New mail has to go at the end of `mail.mbox`. Whatever delivers it has to hold an flock on that
   file, or make `mail.mbox.lock`. Otherwise half a message could be archived. An flock is waited for,
@@ -57,4 +86,5 @@
   peer's journal in the same way, by renaming, as rsync does.
 - A mailbox's name is one word of at most 128 KiB, is unique and never changes. Once it has been
   anchored, `verify` always needs its folder.
-- `mail.mbox` can't be a symbolic link that leads out of its folder.
+- `mail.mbox` and `journal` have to be regular files, and can't be symbolic links that lead out of
+  their folder.

@@ -1,5 +1,5 @@
 #!/bin/sh
-# Runs a long mailbox, and the worst messages that a sender could write, through the built program.
+# Runs a long mailbox, and hostile messages that a sender could write, through the built program.
 set -eu
 
 from_line='From ann@example.com Thu Jan  7 09:00:00 2027'
