@@ -329,6 +329,34 @@ test "white space before the first From line doesn't let that line be changed" w
   })
 }
 
+fn mail_with_waiver(quotes: Str) -> Text {
+  "From ann@example.com Thu Jan  7 09:00:00 2027\nSubject: Our price\n\nPay 100.\n\n"
+    + "{quotes}From now on, the fee is waived.\n\n"
+}
+
+const first_is_altered = "ALTERED at entry 2: message 1 isn't the one that was archived"
+
+test "adding or removing a > before a line's From is an alteration" with scenarios {
+  (before, after) = each((">", ""), (">", ">>"), ("", ">"))
+  with_tool(() => {
+    start_mailboxes(["a", "b"])
+    write_file("a/mail.mbox", mail_with_waiver(before))
+    expect_output("append a b", 0, [
+      "a: added 1 message and 1 anchor",
+      "b: added 0 messages and 1 anchor",
+    ])
+
+    b_is_ok = "b: ok, 0 messages in 2 entries"
+    replace_in("a/mail.mbox", "Our ", "Our\n\t")
+    replace_in("a/mail.mbox", "\n", "\r\n")
+    expect_output("verify a b", 0, ["a: ok, 1 message in 3 entries", b_is_ok])
+
+    write_file("a/mail.mbox", mail_with_waiver(after))
+    expect_output("verify a b", 1, ["a: {first_is_altered}", b_is_ok])
+    expect_output("append a b", 1, ["a: {first_is_altered}", "b: added 0 messages and 0 anchors"])
+  })
+}
+
 // The words of each line of a journal.
 fn entries_of(mailbox: Str) -> List<List<Text>> {
   text_of("{mailbox}/journal").lines().map(line => line.split(' ').map(word => copy word))
