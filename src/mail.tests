@@ -101,3 +101,60 @@ test "no part of a delivery under a lock file changes the mail before it" (body:
     expect read_text(earlier + arriving[..size]).messages.first_items(archived.size) == archived
   }
 }
+
+// The entries that a round would add for this mail file.
+fn archive(text: Str) -> List<Entry> {
+  read_text(text).messages.map(found => Entry.new([0; 32], Moment.epoch(), :message(found)))
+}
+
+fn verifies(text: Str, entries: [Entry]) -> Bool {
+  io.save("sales/mail.mbox", text, durable: false)
+  found = read("sales", entries).messages catch mbox.FormatError(_) { return false }
+  found.first_items(entries.size).map(digests => entry.Record.message(digests))
+    == entries.map(entry => entry.record)
+}
+
+test "no visible character can be added to archived mail, removed or changed" (pieces: Pieces) {
+  text = Piece.dated.text + pieces.map(piece => piece.text).join("")
+  entries = archive(text)
+  expect verifies(text, entries)
+  for at in 0..=text.size {
+    for added in ["", ">", "F", "-"] {
+      if added != "" {
+        expect not verifies("{text[..at]}{added}{text[at..]}", entries)
+      }
+
+      if text.get(at) is some(byte) and not byte.is_space() and text[at..=at] != added {
+        expect not verifies("{text[..at]}{added}{text[at + 1..]}", entries)
+      }
+    }
+  }
+}
+
+// Where a line may be in a message.
+table Place   | above: Str {
+  first_line  | ""
+  header      | "A: b\n"
+  body        | "A: b\n\n"
+  preamble    | "Content-Type: multipart/mixed; boundary=b\n\n"
+  part_header | "Content-Type: multipart/mixed; boundary=b\n\n--b\nA: b\n"
+  attached    | "Content-Type: message/rfc822\n\n"
+}
+
+// Ways to write the line `From : x`, which is also a field.
+fn spellings() -> List<Text> {
+  ["", ">", ">>"].flat_map(quotes => [" ", "\t", "\r\n "].map(gap => "{quotes}From{gap}: x\n"))
+}
+
+test "refolding doesn't hide a change of quoting, and nor does an opposite change" {
+  above = "{ann}\n{each(Place.all).above}"
+  texts = spellings().flat_map(first => spellings().map(second => above + first + second))
+  for archived in texts {
+    entries = archive(archived)
+    for text in texts {
+      if visible(text) != visible(archived) { expect not verifies(text, entries) }
+    }
+  }
+}
+
+fn visible(text: Str) -> List<u8> { text.bytes.filter(byte => not byte.is_space()) }
