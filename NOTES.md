@@ -9,8 +9,6 @@
 - **Should these changes to archived mail be reported too?** They aren't, though Python's mail
   library, for one, then reads the message differently. Covering any of them needs a new kind of
   digest, and would protect only the mail that's archived after that.
-  - Taking the `>` off `>From now on`. To extra/mbox it's the same message, but other programs end
-    the message at that line.
   - Ending a header's line in CR CR LF, as converting a file to CR LF twice does. Other programs
     may end the header there.
   - Changing the number of spaces in a field, as in a subject or a file's name.
@@ -44,7 +42,8 @@
 1. Two messages that differ only in line endings, or in how their headers are folded, have the same
    canonical form.
 2. If archived mail is altered in any other way, removed or reordered, verification fails. The only
-   exceptions are the white space and the quoting that don't count, as listed below.
+   exceptions are the white space that doesn't count, as listed below, and the quoting of mail that
+   was archived before quoting was covered.
 3. Each entry's link equals the hash of the entry before it, and no entry is ever changed or dropped.
 4. An anchor only refers to an entry that already existed in the other chain when it was written.
 5. Changing any anchored entry makes verification fail, even if every later hash is worked out again.
@@ -59,8 +58,10 @@
   was archived then. Refolding it, in the way that the first version got wrong, shows as an
   alteration.
 - A line ending is an LF with any CRs before it, even in a binary part. A CR alone is content.
-- Empty lines at the end of a message don't count. Nor do blank lines at the start of the file, or
-  mboxrd's quoting of "From " lines.
+- Empty lines at the end of a message don't count. Nor do blank lines at the start of the file.
+- Adding or removing a `>` before a line's "From " is an alteration, even if the line was stored
+  unquoted. In a message that has such a line, a change to its own From line is reported in the
+  same words: it "isn't the one that was archived".
 - Everything else counts, including the From line, the case and order of fields, and the Status
   fields that mail programs write. So don't open an archive in one that saves flags.
 - Parts nested over 100 deep in one message, attached messages nested over 100 deep, and attached

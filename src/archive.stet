@@ -267,7 +267,7 @@ fn Mailbox.check_mail(edit self) {
     return
   }
 
-  if coverage.first_change(chain, found.messages) is some(problem) {
+  if coverage.first_change(chain, found.messages, found.quotable) is some(problem) {
     @problems.push(problem)
     return
   }

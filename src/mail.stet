@@ -5,12 +5,15 @@ import sha256
 import system
 import extra/mbox
 import ./canonical
-import ./entry { Digests, Entry, Hash }
+import ./entry { Digests, Entry }
+import ./quoting
 
+// - `quotable`: the indexes of the messages that quoting applies to.
 // - `is_last_unfinished`: the last message may still have been arriving.
 // - `has_partial_from_line`: what may be the start of another's From line came after it.
 pub data Mail {
   messages: List<Digests>,
+  quotable: Set<Size> = Set(),
   is_last_unfinished: Bool,
   has_partial_from_line: Bool = false,
 }
@@ -27,7 +30,7 @@ pub fn create(folder: Path) {
   io.save_new(path(folder), "") catch io.Error { reason: :exists, .. } {}
 }
 
-// `entries` are the mailbox's chain, which says in which form each message was archived.
+// `entries` are the mailbox's chain, which says how each message was archived.
 pub fn read(folder: Path, entries: [Entry]) -> Mail {
   file = open(folder)
 
@@ -44,41 +47,75 @@ pub fn read(folder: Path, entries: [Entry]) -> Mail {
   // after it has been archived.
   reader.trusts_content_length = false
 
-  var messages = List<Digests>(), start: Size = 0, next_entry: Size = 0
+  var messages = List<Digests>(), quotable = Set<Size>(), start: Size = 0, next_entry: Size = 0
   while reader.next(() => input.next()) is some(message) {
-    messages.push(Digests {
-      message: digest(message.bytes, next_archived(entries, edit next_entry)),
-      from_line: sha256.sha256(read_from_line(file, start)),
-    })
+    end = reader.offset()
+    found = digest(
+      message.bytes,
+      read_from_line(file, start),
+      next_archived(entries, edit next_entry),
+      () => file.read_exact(start, end - start) else fail file.error(:changed),
+    )
 
-    start = reader.offset()
+    if found.is_quotable { quotable.add(messages.size) }
+    messages.push(found.digests)
+    start = end
   }
 
   is_last_unfinished = not messages.is_empty() and was_in_mid_delivery(folder, file, size)
-  Mail { messages, is_last_unfinished, has_partial_from_line: partial > 0 }
+  Mail { messages, quotable, is_last_unfinished, has_partial_from_line: partial > 0 }
 }
 
 pub fn sync(folder: Path) { open(folder).sync() }
 
-// The digest of a message's canonical form, unless it was archived in its first form.
-fn digest(message: [u8], archived: Hash?) -> Hash {
-  claim result == sha256.sha256(canonical.form(message))
-    or (result == archived and result == sha256.sha256(canonical.first_form(message)))
-  claim if archived == sha256.sha256(canonical.form(message)) { result == archived }
+data Digested { digests: Digests, is_quotable: Bool }
 
-  // The first form is quicker and nearly always the same, and most of what's read is archived mail.
-  if archived is some(expected) and sha256.sha256(canonical.first_form(message)) == expected {
-    return expected
+// Digests a message as a round would now, unless an earlier version archived it in another way.
+// `read_stored` returns it as it is in the file.
+fn digest<E>(
+  message: [u8],
+  from_line: [u8],
+  archived: Digests?,
+  read_stored: fn() -> List<u8> fails E,
+) -> Digested {
+  claim if succeeds {
+    result.digests.message == sha256.sha256(canonical.form(message))
+      or (result.digests.message == archived?.message
+        and result.digests.message == sha256.sha256(canonical.first_form(message)))
   }
 
-  sha256.sha256(canonical.form(message))
+  claim if succeeds and archived?.message == sha256.sha256(canonical.form(message)) {
+    result.digests.message == archived?.message
+  }
+
+  form = canonical.form(message)
+  is_quotable = quoting.applies_to(form)
+
+  // No From line has an LF, so a digest that covers quoting can't pass for one that doesn't.
+  covered = if is_quotable {
+    from_line + ['\n'] + quoting.of(read_stored())
+  } else {
+    copy from_line
+  }
+
+  var digests = Digests { message: sha256.sha256(form), from_line: sha256.sha256(covered) }
+
+  // Earlier versions digested the From line alone, and the first gave a few messages another form.
+  if archived is some(expected) and digests != expected {
+    if digests.message == expected.message
+        or sha256.sha256(canonical.first_form(message)) == expected.message {
+      digests = Digests { message: expected.message, from_line: sha256.sha256(from_line) }
+    }
+  }
+
+  Digested { digests, is_quotable }
 }
 
-// Returns the first message's digest from the entry `at` on, and moves past it.
-fn next_archived(entries: [Entry], edit at: Size) -> Hash? {
+// Returns the first message's digests from the entry `at` on, and moves past it.
+fn next_archived(entries: [Entry], edit at: Size) -> Digests? {
   while entries.get(at) is some(entry) {
     at += 1
-    if entry.record is :message(digests) { return digests.message }
+    if entry.record is :message(digests) { return digests }
   }
 
   none

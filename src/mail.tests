@@ -11,14 +11,18 @@ fn read_text(text: Str) -> Mail {
   read("sales", [])
 }
 
-fn digests(from_line: Str, message: Str) -> Digests {
-  Digests { message: sha256.sha256(canonical.form(message)), from_line: sha256.sha256(from_line) }
+fn digests(covered: Str, message: Str) -> Digests {
+  Digests { message: sha256.sha256(canonical.form(message)), from_line: sha256.sha256(covered) }
 }
 
 test "each message is read with its From line" {
   text = "{each("", "\n\n")}{ann}\nA: 1\n\n>From here\n\n{bob}\nB: 2\n\nBye\n{each("", "\n")}"
   expect read_text(text.replace("\n", each("\n", "\r\n", "\r\r\n"))) == Mail {
-    messages: [digests(ann, "A: 1\n\nFrom here\n"), digests(bob, "B: 2\n\nBye\n")],
+    messages: [
+      digests("{ann}\nFrom\n>From\n", "A: 1\n\nFrom here\n"),
+      digests(bob, "B: 2\n\nBye\n"),
+    ],
+    quotable: Set.of([0]),
     is_last_unfinished: false,
   }
 }
@@ -39,7 +43,8 @@ test "each message is compared with its own entry's first form" {
   entries = records.map(record => Entry.new([0; 32], Moment.epoch(), record))
   _ = read_text("{ann}\n>{odd}\n".repeat(3))
   expect old_digests != digests(ann, odd)
-  expect read("sales", entries).messages == [digests(ann, odd), old_digests, digests(ann, odd)]
+  expect read("sales", entries).messages
+    == [digests(ann, odd), old_digests, digests("{ann}\nFrom\n>>From\n", odd)]
 }
 
 test "later mail doesn't change a message, whatever its Content-Length says" {
@@ -155,6 +160,12 @@ test "refolding doesn't hide a change of quoting, and nor does an opposite chang
       if visible(text) != visible(archived) { expect not verifies(text, entries) }
     }
   }
+}
+
+test "a header may be refolded at the space after From" {
+  text = "{ann}\nA: b\nFrom~: x\n\n>From here\n"
+  entries = archive(text.replace("~", each(" ", "\t", "\r\n ")))
+  expect verifies(text.replace("~", each(" ", "\t", "\r\n ")), entries)
 }
 
 fn visible(text: Str) -> List<u8> { text.bytes.filter(byte => not byte.is_space()) }

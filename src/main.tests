@@ -274,6 +274,7 @@ test "mail that was archived in its first form still verifies, and is protected"
     expect_output("append sales", 0, ["sales: added 2 messages and 0 anchors"])
     var entries = entries_of("sales")
     entries[2][4] = digest
+    entries[2][5] = codec.hex(sha256.sha256("From ann@example.com"))
     forge("sales", entries)
 
     deliver("sales", ["b"])
@@ -354,6 +355,27 @@ test "adding or removing a > before a line's From is an alteration" with scenari
     write_file("a/mail.mbox", mail_with_waiver(after))
     expect_output("verify a b", 1, ["a: {first_is_altered}", b_is_ok])
     expect_output("append a b", 1, ["a: {first_is_altered}", "b: added 0 messages and 0 anchors"])
+  })
+}
+
+test "mail that was archived before quoting was covered verifies as it did" with scenarios {
+  with_tool(() => {
+    start_mailboxes(["a"])
+    write_file("a/mail.mbox", mail_with_waiver(each("", ">")))
+    expect run_command("append a").exit_code == 0
+
+    // These are from a journal that the second version wrote.
+    var entries = entries_of("a")
+    expect entries[1][4] == "95a0b34a6ea6ada976fd84a30bd60c2a3024b2e037998a02ed03e02f3a51139f"
+    entries[1][5] = "e4926a6a55443039a9d736e56641e6031e2ffd0b42a02094d8d58b994d3f537a"
+    forge("a", entries)
+
+    write_file("a/mail.mbox", mail_with_waiver(each("", ">")))
+    expect_output("verify a", 0, ["a: ok, 1 message in 2 entries, 1 message not yet anchored"])
+
+    (before, after) = each(("From now", ">>From now"), ("From ann", "From eve"), ("100", "900"))
+    replace_in("a/mail.mbox", before, after)
+    expect_output("verify a", 1, ["a: {first_is_altered}"])
   })
 }
 

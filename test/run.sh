@@ -42,6 +42,13 @@ done < sales/journal
 expect_text sales/journal \
   "message $("$PROGRAM" canonical message | digest) $(printf %s "$from_line" | digest)"
 
+expect_exit 0 "$PROGRAM" init quoted quoted
+printf '%s\nFrom: ann\n\n>From now on.\n' "$from_line" > quoted/mail.mbox
+expect_exit 0 "$PROGRAM" append quoted
+expect_text quoted/journal "message $(
+  printf 'From: ann\n\nFrom now on.\n' | "$PROGRAM" canonical - | digest
+) $({ echo "$from_line"; grep -o '^>*From' quoted/mail.mbox; } | digest)"
+
 # A delivery that holds the mail file's lock is never archived in part.
 if command -v flock > /dev/null; then
   flock sales/mail.mbox sh -c 'printf "%s\nA: b\n\n" "$1"; : > started; sleep 1; echo "Done."' \
