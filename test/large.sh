@@ -35,6 +35,32 @@ long: ok, 200,000 messages in 200,002 entries
 hostile: ok, 5 messages in 7 entries
 END
 
+# Prints a message that's inside $1 attached messages, each of which is inside $2 multiparts.
+nested() {
+  echo "$from_line"
+  awk -v messages="$1" -v parts="$2" 'BEGIN {
+    for (level = 0; level < messages * parts; level++) {
+      printf "Content-Type: multipart/mixed; boundary=b%d\n\n--b%d\n", level, level
+      if (level % parts == parts - 1) printf "Content-Type: message/rfc822\n\n"
+    }
+  }'
+  echo
+  repeat 250000 '--x\n'
+}
+
+# Expects a mail file to be added, and then checked, in a second of CPU time for each run.
+expect_quick() {
+  rm -rf deep
+  "$PROGRAM" init deep deep
+  cat > deep/mail.mbox
+  for command in append append verify; do
+    (ulimit -t 1; "$PROGRAM" $command deep > out) || { echo "$command was slow or failed"; exit 1; }
+  done
+  grep -qF 'deep: ok, 1 message in 2 entries' out
+}
+
+nested 99 99 | expect_quick
+
 sed 's/^ 0$/ 1/' long/mail.mbox > altered
 mv altered long/mail.mbox
 if "$PROGRAM" verify long hostile > out; then exit 1; fi
