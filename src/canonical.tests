@@ -270,3 +270,94 @@ test "mail that nests very deeply is kept" {
   message.add("\nThe end.\n")
   expect section_bytes(form(message)) == message.bytes
 }
+
+// The start of a multipart, as far as its first part's header.
+fn multipart(boundary: Str, subtype: Str = "mixed") -> Text {
+  "Content-Type: multipart/{subtype}; boundary=\"{boundary}\"\n\n--{boundary}\n"
+}
+
+const attached = "Content-Type: message/rfc822\n\n"
+
+test "parts and attached messages count together, up to 100 levels" (is_part: [Bool; 7]) {
+  levels = each(99, 100, 101, 300)
+  var message = ""
+  for level in 0..levels {
+    message.add(if is_part[level % 7] { multipart("b{level}") } else { attached })
+  }
+
+  folded = form("{message}Subject: Deep\n inside\n\nHi\n")
+  expect (folded == form("{message}Subject: Deep inside\n\nHi\n")) == (levels <= 100)
+  expect folded.lines().count(line => line.starts_with("header ")) == min(levels, 100) + 1
+}
+
+// They repeat, look like each other's closing lines, or aren't what the header seems to say.
+table Boundary | text: Str {
+  a            | "a"
+  b            | "b"
+  dashed       | "a--"
+  encoded      | "=?utf-8?q?a?="
+  with_colon   | "a:b"
+}
+
+// The parser takes a boundary line for text once it has 1,000 spaces.
+table Padding | size: Size {
+  unpadded    | 0
+  most        | 999
+  too_much    | 1000
+}
+
+type Move =
+  | open(Boundary)
+  | open_digest(Boundary)
+  | header_only(Boundary)
+  | attach
+  | next_part(Boundary, Padding)
+  | close(Boundary, Padding)
+  | empty_line
+
+fn Move.text(self) -> Text {
+  match self {
+    :open(boundary) => multipart(boundary.text)
+    :open_digest(boundary) => multipart(boundary.text, "digest")
+    :header_only(boundary) => "Content-Type: multipart/mixed; boundary=\"{boundary.text}\"\n"
+    :attach => attached
+    :next_part(boundary, padding) => "--{boundary.text}{" ".repeat(padding.size)}\n"
+    :close(boundary, padding) => "--{boundary.text}--{" ".repeat(padding.size)}\n"
+    :empty_line => "\n"
+  }
+}
+
+fn header_ends(part: mime.Part) -> List<Size> {
+  [part.body_start] + part.parts.flat_map(inner => header_ends(inner))
+}
+
+// mime.parse counts levels by the same rule. Attached messages after each part's first line show
+// how many levels are left there.
+fn expect_same_depth_as_parser(moves: [Move]) {
+  for count in 0..=moves.size {
+    start = attached.repeat(90) + moves[..count].map(move => move.text()).join("")
+    text = tidy_lines(start + attached.repeat(12))
+    (tree, _) = mime.parse(text, mime.Limits { max_depth: 100 })
+    headers = sections(text).filter(section => section.kind is :header)
+    expect headers.map(section => section.end) == header_ends(tree)
+  }
+}
+
+test "however parts open and close, just the headers of 100 levels are found" (moves: List<Move>) {
+  expect_same_depth_as_parser(moves)
+}
+
+test "a boundary line leads to the right level, whichever two lines come before it" {
+  outer: [Move; 2] = [:open(each(Boundary.all)), :open(each(Boundary.all))]
+  for inner in Boundary.all {
+    for closed in Boundary.all {
+      for padding in Padding.all {
+        for next in Boundary.all {
+          expect_same_depth_as_parser(
+            outer + [:header_only(inner), :close(closed, padding), :next_part(next, :unpadded)]
+          )
+        }
+      }
+    }
+  }
+}

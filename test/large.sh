@@ -60,6 +60,14 @@ expect_quick() {
 }
 
 nested 99 99 | expect_quick
+nested 2000 5 | expect_quick
+nested 50 200 | expect_quick
+
+# The current form takes this one to end at once, but the first would follow it all the way down.
+{
+  printf '%s\nContent-Type: multipart/mixed; boundary="x y"\n\n--x\ty--\n--x y\n' "$from_line"
+  nested 99 98 | sed 1d
+} | expect_quick
 
 sed 's/^ 0$/ 1/' long/mail.mbox > altered
 mv altered long/mail.mbox
