@@ -18,10 +18,6 @@
   and a year, just an address, a dash or nothing, as extra/mbox has it. So a delivery that begins
   with a bare `From root` makes the message above it ALTERED, until that line is given a date.
   Taking every such line would split mail whose body isn't quoted, and change its digests.
-- **Should the limit on nesting count parts and attached messages together?** Each has its own limit
-  of 100, so a sender can nest 10,000 deep. Such a message takes about 6 seconds a megabyte, in every
-  round and every `verify` from then on. One limit would end that, but would change the form of
-  mail that nests over 100 deep, and leave its inner headers folded.
 - **Must an idle archive go on anchoring?** It doesn't, so a journal's last anchors aren't anchored
   themselves until there's more mail, and dropping them fails no check. `verify` then counts the
   mail that they covered as not yet anchored. Anchoring every round would make journals grow forever.
@@ -40,7 +36,7 @@
 
 ## Rules that must always hold
 1. Two messages that differ only in line endings, or in how their headers are folded, have the same
-   canonical form.
+   canonical form, as long as they nest no more than 100 levels deep.
 2. If archived mail is altered in any other way, removed or reordered, verification fails. The only
    exceptions are the white space that doesn't count, as listed below, and the quoting of mail that
    was archived before quoting was covered.
@@ -64,9 +60,10 @@
   same words: it "isn't the one that was archived".
 - Everything else counts, including the From line, the case and order of fields, and the Status
   fields that mail programs write. So don't open an archive in one that saves flags.
-- Parts nested over 100 deep in one message, attached messages nested over 100 deep, and attached
-  messages whose encoding isn't 7bit, 8bit or binary, are kept as a body. Their headers aren't
-  unfolded.
+- Each multipart and each attached message is a level, and they count together. What's over 100
+  levels deep is kept as a body, and so is an attached message whose encoding isn't 7bit, 8bit or
+  binary. Their headers aren't unfolded. A deeper message that was archived when each kind had a
+  limit of its own is still checked in that way, which can be slow.
 - Malformed mail is archived as it is. Content-Length is never used to find where a message ends.
 - New mail has to go at the end of `mail.mbox`. Whatever delivers it has to hold an flock on that
   file, or make `mail.mbox.lock`. Otherwise half a message could be archived. An flock is waited for,

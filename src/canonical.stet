@@ -9,29 +9,41 @@ part canonical_differences, canonical_proofs
 
 import system
 import extra/mime
+import ./nesting { Nesting }
 import ./stand_in
 
 // `delimiter` is a multipart's boundary line, with any text that's outside of its parts.
-type Kind = header | body | attached_message | delimiter
+// `too_deep` is a body whose parts or attached message are past the limit on nesting.
+type Kind = header | body | too_deep | delimiter
 
 // A stretch of a message, which starts where the one before it ends.
 data Section { kind: Kind, end: Size }
 
-type Version = first | current
+type Version = first | second | current
 
-// Parts and attached messages that nest deeper than this are kept whole, as a body.
+// Parts and attached messages that nest deeper than this, counted together, are kept whole, as a
+// body. Each level may read all that's inside it, so this limits what one message can cost.
 const max_nesting = 100
 
-// No limit on a header's size, since folding changes that size.
-const limits = mime.Limits { max_depth: max_nesting, max_header_bytes: system.no_limit }
+pub data Reduced { form: List<u8>, is_too_deep: Bool }
 
-pub fn form(message: [u8]) -> List<u8> {
+pub fn reduce(message: [u8]) -> Reduced {
   text = tidy_lines(message)
-  write(text, sections(text))
+  found = sections(text)
+  Reduced { form: write(text, found), is_too_deep: found.any(section => section.kind is :too_deep) }
+}
+
+pub fn form(message: [u8]) -> List<u8> { reduce(message).form }
+
+// The form as it was when parts and attached messages each had a limit of their own. It's the same
+// unless the message is too deep, and then it can be very slow.
+pub fn second_form(message: [u8]) -> List<u8> {
+  text = tidy_lines(message)
+  write(text, sections(text, :second))
 }
 
 // The form as the program's first version made it, when the parser was given a message as it was.
-// For nearly all mail, it's the same.
+// For nearly all mail, it's the same as the second, and it can be as slow.
 pub fn first_form(message: [u8]) -> List<u8> {
   text = tidy_lines(message)
   write(text, parse(text, :first))
@@ -90,9 +102,9 @@ fn unfold(header: [u8]) -> List<u8> {
   out
 }
 
-fn sections(text: [u8]) -> List<Section> {
+fn sections(text: [u8], version: Version = :current) -> List<Section> {
   unfolded_text = stand_in.of(text)
-  parse(unfolded_text.bytes, :current).map(section => {
+  parse(unfolded_text.bytes, version).map(section => {
     Section { kind: section.kind, end: unfolded_text.original_offset(section.end) }
   })
 }
@@ -111,7 +123,7 @@ fn write(text: [u8], found: [Section]) -> List<u8> {
     start = section.end
     match section.kind {
       :header => add_section(edit out, "header", unfold(bytes))
-      :attached_message | :body => add_section(edit out, "body", bytes)
+      :too_deep | :body => add_section(edit out, "body", bytes)
       :delimiter => add_section(edit out, "delimiter", bytes)
     }
   }
@@ -136,10 +148,10 @@ fn add_message(
   version: Version,
 ) {
   var done = start
-  for section in own_sections(text[start..], version) {
+  for section in own_sections(text[start..], levels_left, version) {
     end = start + section.end
-    if section.kind is :attached_message and levels_left > 0 {
-      add_message(edit found, text[..end], done, levels_left - 1, version)
+    if section.attached_levels is some(levels) {
+      add_message(edit found, text[..end], done, levels, version)
     } else {
       found.push(Section { kind: section.kind, end })
     }
@@ -148,30 +160,49 @@ fn add_message(
   }
 }
 
+// If the section is an attached message, `attached_levels` is how many levels are left inside it.
+data OwnSection { kind: Kind, end: Size, attached_levels: Size? = none }
+
 // Cuts one message into sections. They're offsets, so that attached messages aren't held once for
 // each level of nesting.
-fn own_sections(message: [u8], version: Version) -> List<Section> {
-  var reader = mime.Reader.new(limits)
+fn own_sections(message: [u8], levels_left: Int, version: Version) -> List<OwnSection> {
+  // No limit on a header's size, since folding changes that size.
+  max_depth = if version is :current { levels_left } else { max_nesting }
+  var reader = mime.Reader.new(mime.Limits { max_depth, max_header_bytes: system.no_limit })
   if version is :first { reader.push(message) } else { push_unquoted(edit reader, message) }
   reader.end_input()
 
-  var found = List<Section>(), end: Size = 0
+  var found = List<OwnSection>(), end: Size = 0, nesting = Nesting.new(), body_kind = Kind.body
   loop {
     // Malformed mail is archived too. The reader goes on, and its events still cover every byte.
-    next = reader.next() catch mime.RecoverableError(_) { continue }
+    next = reader.next() catch mime.RecoverableError(error) {
+      if error is :too_deep { body_kind = :too_deep }
+      continue
+    }
+
     event = next else break
     size = reader.event_bytes().size
     end += size
     match event {
-      :headers => found.push(Section { kind: :header, end })
+      :headers => {
+        if reader.is_multipart() { nesting.open_multipart(reader.event_bytes()) }
+        found.push(OwnSection { kind: :header, end })
+      }
       :body => {}
       :body_end => {
-        kind: Kind = if holds_message(reader.headers()) { :attached_message } else { :body }
-        found.push(Section { kind, end })
+        var section = OwnSection { kind: replace(edit body_kind, :body), end }
+        if holds_message(reader.headers()) {
+          parts_above = if version is :current { nesting.depth() } else { 0 }
+          section.attached_levels = Size.of(levels_left - parts_above - 1)
+          if section.attached_levels is none { section.kind = :too_deep }
+        }
+
+        found.push(section)
       }
       :other => if size > 0 {
+        nesting.follow(message[end - size..], size)
         if found.last()?.kind == :delimiter { _ = found.pop() }
-        found.push(Section { kind: :delimiter, end })
+        found.push(OwnSection { kind: :delimiter, end })
       }
     }
   }

@@ -331,20 +331,18 @@ fn header_ends(part: mime.Part) -> List<Size> {
   [part.body_start] + part.parts.flat_map(inner => header_ends(inner))
 }
 
-// mime.parse counts levels by the same rule. Attached messages after each part's first line show
-// how many levels are left there.
+// mime.parse counts levels by the same rule. The attached messages at the end show how many are
+// left after the moves.
 fn expect_same_depth_as_parser(moves: [Move]) {
-  for count in 0..=moves.size {
-    start = attached.repeat(90) + moves[..count].map(move => move.text()).join("")
-    text = tidy_lines(start + attached.repeat(12))
-    (tree, _) = mime.parse(text, mime.Limits { max_depth: 100 })
-    headers = sections(text).filter(section => section.kind is :header)
-    expect headers.map(section => section.end) == header_ends(tree)
-  }
+  start = attached.repeat(94) + moves.map(move => move.text()).join("")
+  text = tidy_lines(start + attached.repeat(8))
+  (tree, _) = mime.parse(text, mime.Limits { max_depth: 100 })
+  headers = sections(text).filter(section => section.kind is :header)
+  expect headers.map(section => section.end) == header_ends(tree)
 }
 
 test "however parts open and close, just the headers of 100 levels are found" (moves: List<Move>) {
-  expect_same_depth_as_parser(moves)
+  for count in 0..=moves.size { expect_same_depth_as_parser(moves[..count]) }
 }
 
 test "a boundary line leads to the right level, whichever two lines come before it" {

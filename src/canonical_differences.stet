@@ -22,11 +22,11 @@ pub proof fn other_changes_count(one: [u8], other: [u8]) {
 
 spec data Content { kind: Kind, bytes: List<u8> }
 
-// An attached message that's kept whole is a body like any other.
+// What's too deep is a body like any other.
 spec fn contents(text: [u8], found: [Section]) -> [Content] {
   last = found.last() else return []
   earlier = found[..found.size - 1]
-  kind: Kind = if last.kind is :attached_message { :body } else { last.kind }
+  kind: Kind = if last.kind is :too_deep { :body } else { last.kind }
   contents(text, earlier) + [Content { kind, bytes: content(text, end_of(earlier), last) }]
 }
 
@@ -36,14 +36,14 @@ spec fn frames(all: [Content]) -> [u8] { all.flat_map(one => framed(one.kind, on
 
 proof fn written_is_framed(text: [u8], found: [Section]) {
   claim written(text, found) == frames(contents(text, found))
-  claim every one in contents(text, found) { one.kind is not :attached_message }
+  claim every one in contents(text, found) { one.kind is not :too_deep }
 
   if found.size > 0 { written_is_framed(text, found[..found.size - 1]) }
 }
 
 proof fn frames_read_back(one: [Content], other: [Content]) {
   require frames(one) == frames(other)
-  require every item in one + other { item.kind is not :attached_message }
+  require every item in one + other { item.kind is not :too_deep }
   claim one == other
 
   if one.size > 0 {
@@ -62,7 +62,7 @@ proof fn frames_read_back(one: [Content], other: [Content]) {
 
 proof fn frame_reads_back(one: Content, one_rest: [u8], other: Content, other_rest: [u8]) {
   require framed(one.kind, one.bytes) + one_rest == framed(other.kind, other.bytes) + other_rest
-  require one.kind is not :attached_message, other.kind is not :attached_message
+  require one.kind is not :too_deep, other.kind is not :too_deep
   claim one == other and one_rest == other_rest
 
   same_first_line(

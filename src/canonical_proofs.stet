@@ -111,7 +111,7 @@ spec fn content(text: [u8], start: Int, section: Section) -> [u8] {
 spec fn framed(kind: Kind, bytes: [u8]) -> [u8] {
   label = match kind {
     :header => "header "
-    :attached_message | :body => "body "
+    :too_deep | :body => "body "
     :delimiter => "delimiter "
   }
 

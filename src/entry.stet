@@ -26,8 +26,8 @@ pub type Number = Int where it >= 1
 // The last entry that a mailbox's chain had at some time.
 pub data Head { mailbox: Name, number: Number, hash: Hash }
 
-// The SHA-256 of a message's canonical form, and of the From line above it in the mbox file. If
-// the message has lines that such a file quotes, `from_line` covers their quoting too.
+// The SHA-256 of a message's canonical form, and of the From line above it in the mbox file. For
+// some messages, `from_line` covers the file's quoting too (see `mail.digest`).
 pub data Digests { message: Hash, from_line: Hash }
 
 pub type Record = start(Name) | message(Digests) | anchor(Head)

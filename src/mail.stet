@@ -5,7 +5,7 @@ import sha256
 import system
 import extra/mbox
 import ./canonical
-import ./entry { Digests, Entry }
+import ./entry { Digests, Entry, Hash }
 import ./quoting
 
 // - `quotable`: the indexes of the messages that quoting applies to.
@@ -80,35 +80,66 @@ fn digest<E>(
 ) -> Digested {
   claim if succeeds {
     result.digests.message == sha256.sha256(canonical.form(message))
+      or (archived is not none
+        and result.digests.message == sha256.sha256(canonical.second_form(message)))
       or (result.digests.message == archived?.message
         and result.digests.message == sha256.sha256(canonical.first_form(message)))
   }
 
-  claim if succeeds and archived?.message == sha256.sha256(canonical.form(message)) {
-    result.digests.message == archived?.message
+  claim if succeeds and archived is some(expected) {
+    if canonical.reduce(message).is_too_deep and expected.from_line == sha256.sha256(from_line) {
+      if expected.message == sha256.sha256(canonical.second_form(message)) {
+        result.digests == expected
+      }
+    } else if expected.message == sha256.sha256(canonical.form(message)) {
+      result.digests.message == expected.message
+    }
   }
 
-  form = canonical.form(message)
-  is_quotable = quoting.applies_to(form)
+  reduced = canonical.reduce(message)
+  is_quotable = quoting.applies_to(reduced.form)
 
-  // No From line has an LF, so a digest that covers quoting can't pass for one that doesn't.
-  covered = if is_quotable {
+  // Earlier versions digested the From line alone, and it has no LF, so this can't pass for that.
+  // A message that's too deep gets it too, so that its new form can't match one of their entries.
+  covers_quoting = is_quotable or reduced.is_too_deep
+  covered = if covers_quoting {
     from_line + ['\n'] + quoting.of(read_stored())
   } else {
     copy from_line
   }
 
-  var digests = Digests { message: sha256.sha256(form), from_line: sha256.sha256(covered) }
+  var digests = Digests { message: sha256.sha256(reduced.form), from_line: sha256.sha256(covered) }
 
-  // Earlier versions digested the From line alone, and the first gave a few messages another form.
-  if archived is some(expected) and digests != expected {
-    if digests.message == expected.message
-        or sha256.sha256(canonical.first_form(message)) == expected.message {
-      digests = Digests { message: expected.message, from_line: sha256.sha256(from_line) }
+  // The earlier forms are a last resort, since a sender can make them slow.
+  if archived is some(expected)
+      and digests != expected
+      and not (covers_quoting and digests.from_line == expected.from_line) {
+    earlier = Digests {
+      message: earlier_digest(message, reduced, expected.message),
+      from_line: sha256.sha256(from_line),
+    }
+
+    if earlier.message == expected.message or earlier.from_line == expected.from_line {
+      digests = earlier
     }
   }
 
   Digested { digests, is_quotable }
+}
+
+// The digest of a message's second form, unless it was archived in its first.
+fn earlier_digest(message: [u8], reduced: canonical.Reduced, archived: Hash) -> Hash {
+  second = if reduced.is_too_deep {
+    sha256.sha256(canonical.second_form(message))
+  } else {
+    sha256.sha256(reduced.form)
+  }
+
+  if second == archived or sha256.sha256(canonical.first_form(message)) == archived {
+    archived
+  } else {
+    second
+  }
 }
 
 // Returns the first message's digests from the entry `at` on, and moves past it.

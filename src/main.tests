@@ -379,6 +379,96 @@ test "mail that was archived before quoting was covered verifies as it did" with
   })
 }
 
+// Puts `inner` in this many attached messages, each of which is in a multipart.
+fn nest(count: Size, inner: Str) -> Text {
+  var text = copy inner
+  for level in reverse 0..count {
+    text = "Content-Type: multipart/mixed; boundary=b{level}_\n\n--b{level}_\n"
+      + "Content-Type: message/rfc822\n\n{text}--b{level}_--\n"
+  }
+
+  text
+}
+
+const deep_note = "Subject: Deep\n inside\n\nPay 100.\n"
+
+test "a message of 100 levels keeps its form" with scenarios {
+  with_tool(() => {
+    form = run_command("canonical -", input: nest(50, deep_note)).stdout
+    expect form.contains("Subject: Deep inside\n")
+    expect codec.hex(sha256.sha256(form))
+      == "141605641dc35113cdf8ab2f105d1ed390e8cebd07174c432d2b247d1c6cc786"
+  })
+}
+
+// Archives a message in the mailbox "a". With a digest, its entry is as the second version wrote
+// it.
+fn archive_message(message: Str, second_digest: Str? = none) {
+  start_mailboxes(["a"])
+  write_file("a/mail.mbox", "From ann@example.com\n{message}\n")
+  expect_output("append a", 0, ["a: added 1 message and 0 anchors"])
+  if second_digest is some(digest) {
+    var entries = entries_of("a")
+    entries[1][4] = digest
+    entries[1][5] = codec.hex(sha256.sha256("From ann@example.com"))
+    forge("a", entries)
+  }
+
+  expect_output("verify a", 0, [one_is_ok])
+}
+
+const one_is_ok = "a: ok, 1 message in 2 entries, 1 message not yet anchored"
+const first_from_line_is_altered = "ALTERED at entry 2: the From line of message 1 has changed"
+
+test "a deeper message is protected, and its inner headers are kept as they are" with scenarios {
+  (before, after, exit_code, expected) = each(
+    ("mixed; boundary=b50_", "mixed;\r\n\tboundary=b50_", 0, one_is_ok),
+    ("Deep\n inside", "Deep inside", 1, "a: {first_is_altered}"),
+    ("Pay 100", "Pay 900", 1, "a: {first_is_altered}"),
+    ("From ann", "From eve", 1, "a: {first_from_line_is_altered}"),
+  )
+
+  with_tool(() => {
+    archive_message(nest(60, deep_note))
+    replace_in("a/mail.mbox", before, after)
+    expect_output("verify a", exit_code, [expected])
+  })
+}
+
+test "a deeper message that was archived under two limits verifies as it did" with scenarios {
+  (before, after, exit_code, expected) = each(
+    ("Deep\n inside", "Deep inside", 0, one_is_ok),
+    ("Pay 100", "Pay 900", 1, "a: {first_is_altered}"),
+    ("From ann", "From eve", 1, "a: {first_from_line_is_altered}"),
+  )
+
+  with_tool(() => {
+    archive_message(
+      nest(60, deep_note),
+      "0b439c05f24c0626ecbcddaec6eb690f508f713104873299e37825f96e7b934c",
+    )
+
+    replace_in("a/mail.mbox", before, after)
+    expect_output("verify a", exit_code, [expected])
+  })
+}
+
+// With two spaces the boundary is too long, so there's just a body. With one there's a 101st level,
+// which the current form keeps as that same body.
+test "the limit on nesting doesn't hide a change to mail that was archived before it"
+    with scenarios {
+  start = "b".repeat(996)
+  inner = "Content-Type: multipart/mixed; boundary=\"{start}  c\"\n\n--{start} c\n\nPay 100.\n"
+  with_tool(() => {
+    archive_message(
+      nest(50, inner),
+      "d9e6d9f23d7d8c03e228ba4faea0dba9e85767ddfa605f4202ea33934dcc9beb",
+    )
+    replace_in("a/mail.mbox", "  c", " c")
+    expect_output("verify a", 1, ["a: {first_is_altered}"])
+  })
+}
+
 // The words of each line of a journal.
 fn entries_of(mailbox: Str) -> List<List<Text>> {
   text_of("{mailbox}/journal").lines().map(line => line.split(' ').map(word => copy word))

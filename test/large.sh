@@ -60,6 +60,10 @@ expect_quick() {
 }
 
 nested 99 99 | expect_quick
+echo 'More.' >> deep/mail.mbox
+(ulimit -t 1; "$PROGRAM" verify deep > out) || true
+grep -qF "deep: ALTERED at entry 2: message 1 isn't" out
+
 nested 2000 5 | expect_quick
 nested 50 200 | expect_quick
 

@@ -1,0 +1,60 @@
+// Follows a mime.Reader's events to tell how many multiparts it's inside, which it doesn't say.
+// mime.parse does, but its tree can take 80 times a hostile message's size.
+//
+// Careful: this has to take just the same lines for boundaries as the reader does. If it counts too
+// many levels, forms change, and if it counts too few, a sender can get past the limit on them.
+import system
+import extra/mime
+
+// The most that the reader allows after a boundary, in spaces and a line ending.
+const max_padding_bytes = 1000
+
+// `boundaries` are those of the open multiparts, from the outermost in. `header` is that of one
+// inside them all, whose first boundary line hasn't come yet.
+pub type Nesting { boundaries: List<List<u8>> = [], header: List<u8>? = none }
+
+pub fn Nesting.new() -> Nesting { Nesting {} }
+
+// How many multiparts the latest part is inside.
+pub fn Nesting.depth(self) -> Size { @boundaries.size }
+
+pub fn Nesting.open_multipart(edit self, header: [u8]) { @header = copy header }
+
+// Takes in an `other` event of `size` bytes. `rest` is the message from that event on.
+pub fn Nesting.follow(edit self, rest: [u8], size: Size) {
+  start = if rest.starts_with("\n") { 1 } else { 0 }
+  if size <= start or not rest[start..].starts_with("--") { return }
+  line = rest[start..].first_items(rest[start..].find_or_end('\n') + 1)
+  text = without_suffix(without_suffix(line[2..], "\n"), "\r").trim_end_chars(" ")
+  if line.size - 2 - text.size > max_padding_bytes { return }
+
+  if @header is some(header) and first_effect(header, line) is some(effect) {
+    if effect is :opens { @boundaries.push(copy text) }
+    @header = none
+    return
+  }
+
+  closed = text.strip_suffix("--")
+  level = @boundaries.find_last_where(one => one == text or closed == one) else return
+  @boundaries.truncate(if @boundaries[level] == text { level + 1 } else { level })
+  @header = none
+}
+
+fn without_suffix(text: [u8], suffix: Str) -> [u8] { text.strip_suffix(suffix) else text }
+
+type Effect = opens | closes
+
+// What this line does as the first in a multipart, if it's one of that multipart's own. Only a
+// reader can tell, since a header gives its boundary parameter decoded.
+fn first_effect(header: [u8], line: [u8]) -> Effect? {
+  var reader = mime.Reader.new(mime.Limits { max_header_bytes: system.no_limit })
+  reader.push(header)
+  reader.push("\n\n")
+  reader.push(line)
+  reader.end_input()
+  loop {
+    next = reader.next() catch mime.RecoverableError(_) { return none }
+    event = next else return :closes
+    if event is :body_end { return :opens }
+  }
+}
