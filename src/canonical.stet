@@ -185,14 +185,14 @@ fn own_sections(message: [u8], levels_left: Int, version: Version) -> List<OwnSe
     end += size
     match event {
       :headers => {
-        if reader.is_multipart() { nesting.open_multipart(reader.event_bytes()) }
+        if reader.is_multipart() { nesting.note_multipart(reader.event_bytes()) }
         found.push(OwnSection { kind: :header, end })
       }
       :body => {}
       :body_end => {
         var section = OwnSection { kind: replace(edit body_kind, :body), end }
         if holds_message(reader.headers()) {
-          parts_above = if version is :current { nesting.depth() } else { 0 }
+          parts_above = if version is :current { nesting.depth(message) } else { 0 }
           section.attached_levels = Size.of(levels_left - parts_above - 1)
           if section.attached_levels is none { section.kind = :too_deep }
         }
@@ -200,7 +200,7 @@ fn own_sections(message: [u8], levels_left: Int, version: Version) -> List<OwnSe
         found.push(section)
       }
       :other => if size > 0 {
-        nesting.follow(message[end - size..], size)
+        nesting.note_other(reader.event_bytes(), end - size)
         if found.last()?.kind == :delimiter { _ = found.pop() }
         found.push(OwnSection { kind: :delimiter, end })
       }

@@ -9,22 +9,41 @@ import extra/mime
 // The most that the reader allows after a boundary, in spaces and a line ending.
 const max_padding_bytes = 1000
 
-// `boundaries` are those of the open multiparts, from the outermost in. `header` is that of one
-// inside them all, whose first boundary line hasn't come yet.
-pub type Nesting { boundaries: List<List<u8>> = [], header: List<u8>? = none }
+// A multipart's header, or the offset of a line that may be a boundary.
+type Event = multipart(header: List<u8>) | line(start: Size)
+
+// - `boundaries`: those of the open multiparts, from the outermost in.
+// - `header`: that of one inside them all, whose first boundary line hasn't come yet.
+// - `waiting`: the events since the depth was last needed, which for most mail it never is.
+pub type Nesting {
+  boundaries: List<List<u8>> = [],
+  header: List<u8>? = none,
+  waiting: List<Event> = [],
+}
 
 pub fn Nesting.new() -> Nesting { Nesting {} }
 
-// How many multiparts the latest part is inside.
-pub fn Nesting.depth(self) -> Size { @boundaries.size }
+pub fn Nesting.note_multipart(edit self, header: [u8]) { @waiting.push(:multipart(header)) }
 
-pub fn Nesting.open_multipart(edit self, header: [u8]) { @header = copy header }
+// Notes an `other` event, whose bytes are at `start` in the message.
+pub fn Nesting.note_other(edit self, bytes: [u8], start: Size) {
+  if bytes.starts_with("--") { @waiting.push(:line(start)) }
+  if bytes.starts_with("\n--") { @waiting.push(:line(start + 1)) }
+}
 
-// Takes in an `other` event of `size` bytes. `rest` is the message from that event on.
-pub fn Nesting.follow(edit self, rest: [u8], size: Size) {
-  start = if rest.starts_with("\n") { 1 } else { 0 }
-  if size <= start or not rest[start..].starts_with("--") { return }
-  line = rest[start..].first_items(rest[start..].find_or_end('\n') + 1)
+// How many multiparts the latest part of `message` is inside.
+pub fn Nesting.depth(edit self, message: [u8]) -> Size {
+  for event in replace(edit @waiting, []) {
+    match event {
+      :multipart(header) => @header = header
+      :line(start) => @follow(message[start..].first_items(message[start..].find_or_end('\n') + 1))
+    }
+  }
+
+  @boundaries.size
+}
+
+fn Nesting.follow(edit self, line: [u8]) {
   text = without_suffix(without_suffix(line[2..], "\n"), "\r").trim_end_chars(" ")
   if line.size - 2 - text.size > max_padding_bytes { return }
 
