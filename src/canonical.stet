@@ -64,7 +64,13 @@ fn tidy_lines(message: [u8]) -> List<u8> {
 fn normalize_line_endings(text: [u8]) -> List<u8> {
   claim result == normalized(text) and printable(result) == printable(text)
 
+  if not text.has('\r') {
+    proof without_cr_is_normalized(text)
+    return copy text
+  }
+
   var out = List<u8>(), done: Size = 0
+  out.reserve(text.size)
   while text[done..].find('\n') is some(size) {
     proof line_is_kept(text, done, done + size)
     out.extend(text[done..done + size])
@@ -90,6 +96,7 @@ fn unfold(header: [u8]) -> List<u8> {
   claim result == unfolded(header) and printable(result) == printable(header)
 
   var out = List<u8>()
+  out.reserve(header.size)
   for byte in header {
     if byte is ' ' | '\t' {
       if out.last() == '\n' { _ = out.pop() }
@@ -114,6 +121,7 @@ fn write(text: [u8], found: [Section]) -> List<u8> {
   claim printable(joined(contents(text, found))) == printable(text)
 
   var out = List<u8>(), start: Size = 0
+  out.reserve(text.size)
   for index, section in found {
     invariant out == written(text, found[..index]) and start == end_of(found[..index])
     invariant start <= text.size

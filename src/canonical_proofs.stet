@@ -125,6 +125,13 @@ proof fn line_is_kept(text: [u8], start: Int, end: Int) {
   if start < end { line_is_kept(text, start, end - 1) }
 }
 
+proof fn without_cr_is_normalized(text: [u8]) {
+  require not text.has('\r')
+  claim normalized(text) == text
+
+  if text.size > 0 { without_cr_is_normalized(text[..text.size - 1]) }
+}
+
 proof fn same_normalized_start(one: [u8], other: [u8], rest: [u8]) {
   require normalized(one) == normalized(other)
   claim normalized(one + rest) == normalized(other + rest)
