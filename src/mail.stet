@@ -99,28 +99,22 @@ fn digest<E>(
   reduced = canonical.reduce(message)
   is_quotable = quoting.applies_to(reduced.form)
 
-  // Earlier versions digested the From line alone, and it has no LF, so this can't pass for that.
-  // A message that's too deep gets it too, so that its new form can't match one of their entries.
-  covers_quoting = is_quotable or reduced.is_too_deep
-  covered = if covers_quoting {
-    from_line + ['\n'] + quoting.of(read_stored())
-  } else {
-    copy from_line
+  // Earlier versions digested the From line alone. It has no LF, so neither digest can pass for the
+  // other. A message that's too deep gets the new one too, so its new form matches no old entry.
+  line_alone = sha256.sha256(from_line)
+  var digests = Digests { message: sha256.sha256(reduced.form), from_line: line_alone }
+  if is_quotable or reduced.is_too_deep {
+    digests.from_line = sha256.sha256(from_line + ['\n'] + quoting.of(read_stored()))
   }
 
-  var digests = Digests { message: sha256.sha256(reduced.form), from_line: sha256.sha256(covered) }
-
   // The earlier forms are a last resort, since a sender can make them slow.
-  if archived is some(expected)
-      and digests != expected
-      and not (covers_quoting and digests.from_line == expected.from_line) {
-    earlier = Digests {
-      message: earlier_digest(message, reduced, expected.message),
-      from_line: sha256.sha256(from_line),
-    }
-
-    if earlier.message == expected.message or earlier.from_line == expected.from_line {
-      digests = earlier
+  if archived is some(expected) and digests != expected {
+    is_new_entry = expected.from_line == digests.from_line and expected.from_line != line_alone
+    if not is_new_entry {
+      earlier = earlier_digest(message, reduced, expected.message)
+      if earlier == expected.message or line_alone == expected.from_line {
+        digests = Digests { message: earlier, from_line: line_alone }
+      }
     }
   }
 
