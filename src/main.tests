@@ -223,6 +223,19 @@ test "other text at the end of archived mail is an alteration" with scenarios {
   })
 }
 
+test "the false alarm from a bare From root is cleared by giving it a date" with scenarios {
+  with_tool(() => {
+    start_mailboxes(["a"])
+    deliver("a", ["a"])
+    expect run_command("append a").exit_code == 0
+    write_file("a/mail.mbox", mail_about(["a"]) + "From root\nSubject: Cron\n\nDone.\n\n")
+    expect_output("verify a", 1, ["a: {first_is_altered}"])
+
+    replace_in("a/mail.mbox", "From root\n", "From root Thu Jan  7 09:00:00 2027\n")
+    expect_output("append a", 0, ["a: added 1 message and 0 anchors"])
+  })
+}
+
 test "archived mail may be refolded, and its line endings changed" with scenarios {
   with_tool(() => {
     start_mailboxes(["sales"])
