@@ -4,18 +4,30 @@
 
 // Whether a message with this canonical form could be stored with different quoting. The message
 // itself wouldn't do, since unfolding a header can make such a line.
-pub fn applies_to(form: [u8]) -> Bool { not line_starts(form, "From ").is_empty() }
+pub fn applies_to(form: [u8]) -> Bool { find_line(form, "From ") is not none }
 
 // How a stored message is quoted, as `grep -o '^>*From'` prints it. The space is left out, since a
 // header may be folded there.
 pub fn of(stored: [u8]) -> List<u8> {
-  line_starts(stored, "From").flat_map(start => start + ['\n'])
+  var out = List<u8>(), rest = stored
+  while find_line(rest, "From") is some((start, end)) {
+    out.extend(rest[start..end])
+    out.push('\n')
+    rest = rest[end + rest[end..].find_or_end('\n')..]
+  }
+
+  out
 }
 
-// The start of each line that begins with `word` after any number of >, as far as that word's end.
-fn line_starts(text: [u8], word: Str) -> List<List<u8>> {
-  text.find_all_bytes(word).filter_map(at => {
-    above = text[..at].trim_end_chars(">")
-    if above.last() is none | some('\n') { copy text[above.size..at + word.size] } else { none }
-  })
+// Finds the first line that begins with `word` after any number of >. Returns where the line starts
+// and where that word ends.
+fn find_line(text: [u8], word: Str) -> (Size, Size)? {
+  var end: Size = 0
+  while text[end..].find_bytes(word) is some(skipped) {
+    above = text[..end + skipped].trim_end_chars(">")
+    end += skipped + word.size
+    if above.last() is none | some('\n') { return (above.size, end) }
+  }
+
+  none
 }

@@ -23,6 +23,9 @@ repeat 200000 "$from_line\nSubject: Number\n %d\n\nHello.\n\n" > long/mail.mbox
   printf '%s\nSubject: Long\n' "$from_line"
   repeat 1000000 '\tfold\n \n'
 
+  printf '%s\n\n' "$from_line"
+  repeat 1000000 '>From here, From there\n'
+
   printf '%s\nContent-Type: multipart/mixed; boundary=' "$from_line"
   repeat 2000 'b'
   printf '\n\nThe end.\n'
@@ -32,7 +35,7 @@ repeat 200000 "$from_line\nSubject: Number\n %d\n\nHello.\n\n" > long/mail.mbox
 "$PROGRAM" verify long hostile > out
 diff - out <<END
 long: ok, 200,000 messages in 200,002 entries
-hostile: ok, 5 messages in 7 entries
+hostile: ok, 6 messages in 8 entries
 END
 
 # Prints a message that's inside $1 attached messages, each of which is inside $2 multiparts.
