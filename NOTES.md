@@ -8,15 +8,23 @@ None.
    folded, have the same canonical form.
 2. If archived mail is altered in any other way, removed or reordered, verification fails. That
    includes adding, removing or changing any visible character. The only exceptions are the white
-   space that doesn't count, as listed below, and the quoting of mail that an earlier version
-   archived.
+   space that doesn't count, as listed below, the quoting of mail that an earlier version archived,
+   and a disposed message's own placeholder.
 3. Each entry's link equals the hash of the entry before it, and no entry is ever changed or dropped.
 4. An anchor only refers to an entry that already existed in the other chain when it was written.
 5. Changing any anchored entry makes verification fail, even if every later hash is worked out again.
-6. An archive that nobody has tampered with always verifies, even after a crash or during a run.
+6. An archive that nobody has tampered with always verifies, even after a crash or during a run,
+   including one of `dispose`.
 7. That holds whichever version wrote it, and every change that an earlier version would report is
    still reported. Where those clash, the report wins: if `mail.mbox` has white space on the line of
    its first "From ", early versions digested the wrong From line, and that entry shows as ALTERED.
+8. An anchored message can't leave the archive unnoticed: either verification fails, or `list` shows
+   its disposal.
+9. Each disposal is of a message that's earlier in its chain, and no message has two.
+10. Once a real `dispose` exits with 0, nothing that the program keeps holds a disposed message's
+    text.
+11. `dispose` never loses or changes other mail, even if it arrives meanwhile, so long as its
+    delivery locks the file as README.md says.
 
 ## Other rules
 - In a header, any run of spaces and tabs counts as one space, since programs refold with either. So
@@ -57,12 +65,13 @@ None.
 - Mail that isn't in the journal yet is counted by `verify`, and isn't a failure.
 - The set intervals are times. Each round of `append` ends by anchoring, and `--every` or a scheduler
   sets how often a round runs.
-- A round anchors only if some mailbox is new, or has mail that another hasn't anchored. So an idle
-  archive's journals don't grow. Its last anchors aren't anchored themselves, and dropping them
-  fails no check. `verify` then counts the mail that they covered as not yet anchored.
+- A round anchors only if some mailbox is new, or has mail or a disposal that another hasn't
+  anchored. So an idle archive's journals don't grow. Its last anchors aren't anchored themselves,
+  and dropping them fails no check. `verify` then counts what they covered as not yet anchored.
 - Machines meet through files: a mount or a copy of the other's folder. The program opens no
   connections.
-- A journal's lines keep their shape, so that a machine with an earlier version can anchor its peers.
+- A journal's lines keep their shape, so that a machine with an earlier version can anchor its peers
+  until they record a disposal.
 - A missing journal or a renamed mailbox is NOT CHECKED, with exit code 2, since it could be a disk
   that isn't mounted.
 - When a chain and an anchor disagree, the chain is reported, though the anchor could be the forgery.
@@ -71,11 +80,24 @@ None.
 - `append` checks what it's given as `verify` does, but doesn't need every mailbox, and doesn't check
   one peer against another. A mailbox with a problem is reported, and is neither added to nor
   anchored. The others go on.
-- A second `append` to a folder exits with 2 rather than wait. With `--every`, a round that fails is
-  reported, and the next one runs as usual.
+- A second `append` or `dispose` in a folder exits with 2 rather than wait. With `--every`, a round
+  that fails is reported, and the next one runs as usual. `list` and `--dry-run` work at any time.
 - A journal is replaced whole when it grows, so its folder has to be writable. Update a copy of a
   peer's journal in the same way, by renaming, as rsync does.
 - A mailbox's name is one word of at most 128 KiB, is unique and never changes. Once it has been
   anchored, `verify` always needs its folder.
 - `mail.mbox` and `journal` have to be regular files, and can't be symbolic links that lead out of
   their folder.
+- A reason is kept exactly as it's given. Its length is in Unicode code points. Line separators,
+  marks that change the direction of text and bytes that aren't UTF-8 count as control characters.
+- `dispose` takes numbers in any order, and passes over one that's repeated or disposed of already.
+  If it chooses nothing, it still erases what earlier runs left.
+- `dispose` and `list` check their one mailbox as `append` does with no peers, so they don't see a
+  fork. A problem is reported before a number that no message has.
+- A message is erased from the start of its From line to the start of the next, so the empty lines
+  after it go too. A placeholder is written with LF endings, whatever the file has.
+- Mail that merely reads like a placeholder is archived like any other. If it's its own placeholder
+  and is disposed of, there's nothing to erase.
+- `dispose` records nothing if it gives up on a lock, or can't make a new mail file with the old
+  one's owner and permissions. If `mail.mbox` is a symbolic link, the file that it leads to is
+  replaced.
