@@ -1,4 +1,4 @@
-import ./entry { Digests }
+import ./entry { Digests, Disposal }
 
 const now = Moment.epoch()
 
@@ -24,6 +24,15 @@ test "a new mailbox or new mail makes an anchor due, but a new anchor doesn't" {
   add(edit legal, [sales.head()], now)
   expect not is_due(sales, legal)
   add_message(edit legal, 1)
+  expect is_due(sales, legal)
+}
+
+test "a disposal makes an anchor due" {
+  var sales = Chain.new("sales", now), legal = Chain.new("legal", now)
+  add_message(edit legal, 1)
+  add(edit sales, [legal.head()], now)
+  expect not is_due(sales, legal)
+  legal.add(:dispose(Disposal { message: 1, reason: "Expired" }), now)
   expect is_due(sales, legal)
 }
 

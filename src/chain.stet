@@ -3,7 +3,12 @@ import ./entry { Entry, Hash, Head, Name, Record }
 
 const first_link: Hash = [0; 32]
 
-pub type Chain { pub readonly name: Name, pub readonly entries: List<Entry> }
+// `is_disposed` has an item for each message, in order.
+pub type Chain {
+  pub readonly name: Name,
+  pub readonly entries: List<Entry>,
+  pub readonly is_disposed: List<Bool> = [],
+}
   claim @entries.size > 0
 
   // The name is the one in the first entry, so every later hash covers it. There's no other start.
@@ -13,15 +18,28 @@ pub type Chain { pub readonly name: Name, pub readonly entries: List<Entry> }
   // Each entry's link equals the hash of the entry before it.
   claim every i in 1..@entries.size { @entries[i].link == @entries[i - 1].hash }
 
+  claim @is_disposed.size == count_messages(@entries)
+  claim every i in 0..@is_disposed.size { @is_disposed[i] == has_disposal(@entries, i + 1) }
+
+  // Each disposal is of a message that's earlier in the chain, and isn't disposed of already.
+  claim every i in 0..@entries.size {
+    if @entries[i].record is :dispose(disposal) {
+      disposal.message <= count_messages(@entries[..i])
+        and not has_disposal(@entries[..i], disposal.message)
+    }
+  }
+
   // No entry is ever changed or dropped.
   claim every method { @name == old @name and (old @entries).is_prefix_of(@entries) }
 
 // Why a line of a journal can't be the chain's next entry.
-pub table Break | message: Str {
-  altered       | "the entry is damaged, or doesn't match its own hash"
-  unlinked      | "its link isn't the hash of the entry before it"
-  no_start      | "the journal doesn't begin with a start entry"
-  second_start  | "it's a second start entry"
+pub table Break   | message: Str {
+  altered         | "the entry is damaged, or doesn't match its own hash"
+  unlinked        | "its link isn't the hash of the entry before it"
+  no_start        | "the journal doesn't begin with a start entry"
+  second_start    | "it's a second start entry"
+  no_message      | "it disposes of a message that isn't earlier in the chain"
+  second_disposal | "it disposes of a message that's disposed of already"
 }
 
 pub fn Chain.new(name: Name, now: Moment) -> Chain {
@@ -45,11 +63,11 @@ pub fn Chain.has(self, head: Head) -> Bool {
 }
 
 pub fn Chain.add(edit self, take record: Record, now: Moment) {
-  require record is not :start(_)
+  require @refusal(record) is none
   claim @entries.size == (old @entries).size + 1
     and @entries[@entries.size - 1].record == old record
 
-  @entries.push(Entry.new(@head().hash, now, record))
+  @push(Entry.new(@head().hash, now, record))
 }
 
 // Begins a chain from a journal's first line.
@@ -71,11 +89,44 @@ pub fn Chain.add_line(edit self, line: [u8]) {
 
   next = entry.parse(line) else fail Break.altered
   if next.link != @head().hash { fail Break.unlinked }
-  if next.record is :start(_) { fail Break.second_start }
+  if @refusal(next.record) is some(why) { fail why }
+  @push(next)
+}
+
+// Why this record can't be the chain's next, if it can't.
+pub fn Chain.refusal(self, record: Record) -> Break? {
+  match record {
+    :start(_) => :second_start
+    :message(_) | :anchor(_) => none
+    :dispose(disposal) if disposal.message > @message_count() => :no_message
+    :dispose(disposal) => if @is_disposed[disposal.message - 1] { :second_disposal } else { none }
+  }
+}
+
+fn Chain.push(edit self, take next: Entry) {
+  proved require next.link == @head().hash and @refusal(next.record) is none
+  claim @entries == old @entries + [old next]
+
+  match next.record {
+    :message(_) => @is_disposed.push(false)
+    :dispose(disposal) => @is_disposed[disposal.message - 1] = true
+    :start(_) | :anchor(_) => {}
+  }
+
   @entries.push(next)
 }
 
-pub fn Chain.message_count(self) -> Size { @entries.count(entry => entry.record is :message(_)) }
+pub fn Chain.message_count(self) -> Size { @is_disposed.size }
+
+pub spec fn count_messages(entries: [Entry]) -> Int {
+  entries.count(entry => entry.record is :message(_))
+}
+
+pub spec fn has_disposal(entries: [Entry], message: Int) -> Bool {
+  any entry in entries {
+    entry.record is :dispose(disposal) and disposal.message == message
+  }
+}
 
 // Whether no entry of one chain has the same hash as a different entry at that place in the other.
 pub spec fn has_no_collision(one: Chain, other: Chain) -> Bool {

@@ -35,3 +35,19 @@ test "a chain has one start, which links to nothing" {
 }
 
 expect Chain.from_line("nonsense\n") fails Break.altered
+
+// The line that would come next in this chain, to dispose of a message.
+fn disposal_line(chain: Chain, message: entry.Number) -> Text {
+  record = Record.dispose(entry.Disposal { message, reason: "Expired" })
+  Entry.new(chain.head().hash, Moment.epoch(), record).line()
+}
+
+test "a disposal is of an earlier message, and is its only one" {
+  var chain = chain_of([[1; 32], [2; 32]])
+  expect chain.add_line(disposal_line(chain, each(3, Int.max_value()))) fails Break.no_message
+
+  chain.add_line(disposal_line(chain, 2))
+  expect chain.is_disposed == [false, true] and chain.message_count() == 2
+  expect chain.add_line(disposal_line(chain, 2)) fails Break.second_disposal
+  expect read_back(chain.entries) == chain
+}

@@ -3,6 +3,7 @@
 //     HASH LINK TIME start NAME
 //     HASH LINK TIME message DIGEST DIGEST
 //     HASH LINK TIME anchor NAME NUMBER HASH
+//     HASH LINK TIME dispose NUMBER REASON
 //
 // The first HASH is the SHA-256 of the rest of the line, after the space and without the LF.
 import codec
@@ -14,13 +15,18 @@ pub type Hash = [u8; 32]
 // As long as Linux lets an argument be.
 const max_name_bytes = 128 << 10
 
-// No entry's line is longer. Without its name, it takes a few hundred bytes.
+// No entry's line is longer. Without a name, it takes about a thousand bytes at most.
 pub const max_line_bytes = max_name_bytes + 1000
 
 // A mailbox's name, which is one word of a line.
 pub type Name = Text where is_name(it), "has to be one word"
 
-// An entry's place in its chain, which is also its line in the journal.
+// Why a message was disposed of, which is the rest of a line.
+pub type Reason = Text
+  where is_reason(it), "has to be 1 to 200 characters, not blank, and with no control character"
+
+// An entry's place in its chain, which is also its line in the journal, or a message's place in its
+// mailbox.
 pub type Number = Int where it >= 1
 
 // The last entry that a mailbox's chain had at some time.
@@ -30,7 +36,9 @@ pub data Head { mailbox: Name, number: Number, hash: Hash }
 // some messages, `from_line` covers the file's quoting too (see `mail.digest`).
 pub data Digests { message: Hash, from_line: Hash }
 
-pub type Record = start(Name) | message(Digests) | anchor(Head)
+pub data Disposal { message: Number, reason: Reason }
+
+pub type Record = start(Name) | message(Digests) | anchor(Head) | dispose(Disposal)
 
 pub type Entry {
   pub readonly hash: Hash,
@@ -66,11 +74,18 @@ fn is_name(text: Str) -> Bool {
     and text.char_list().all(c => not c.is_space() and not c.is_unsafe_to_print())
 }
 
+fn is_reason(text: Str) -> Bool {
+  not text.is_blank()
+    and text.char_count() <= 200
+    and text.char_list().all(c => not c.is_unsafe_to_print())
+}
+
 fn hashed_text(link: Hash, written_at: Moment, record: Record) -> Text {
   details = match record {
     :start(name) => "start {name}"
     :message(digests) => "message {codec.hex(digests.message)} {codec.hex(digests.from_line)}"
     :anchor(head) => "anchor {head.mailbox} {head.number} {codec.hex(head.hash)}"
+    :dispose(disposal) => "dispose {disposal.message} {disposal.reason}"
   }
 
   "{codec.hex(link)} {time.format(written_at)} {details}"
@@ -85,6 +100,10 @@ fn parse_record(words: [Str]) -> Record? {
       mailbox: try Name.of(name),
       number: try Number.of(try number.to_int()),
       hash: try parse_hash(hash),
+    })
+    ["dispose", number, ..] => :dispose(Disposal {
+      message: try Number.of(try number.to_int()),
+      reason: try Reason.of(words[2..].join(" ")),
     })
     else => none
   }

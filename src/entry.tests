@@ -12,7 +12,13 @@ test "an entry reads back" (link: Hash, seconds: u32, micros: u16, record: Recor
 test "a line with any one byte changed, added or removed is refused" {
   head = Head { mailbox: "légal", number: 12, hash: [0xcd; 32] }
   digests = Digests { message: [0xab; 32], from_line: [0xba; 32] }
-  record = each(Record.start("sales"), Record.message(digests), Record.anchor(head))
+  disposal = Disposal { message: 12, reason: "Erasure request" }
+  record = each(
+    Record.start("sales"),
+    Record.message(digests),
+    Record.anchor(head),
+    Record.dispose(disposal),
+  )
   line = Entry.new([0xef; 32], Moment.epoch(), record).line().into_bytes()
   for at in 0..line.size {
     expect parse(line[..at] + line[at + 1..]) is none
@@ -25,3 +31,13 @@ test "a line with any one byte changed, added or removed is refused" {
 
 expect Name.of("ann@example.com") is not none
 expect Name.of(each("", "a b", "a\nb", "a\tb", "\u{1b}[2J", "a\u{202e}b")) is none
+
+test "a reason reads back exactly as it was given" {
+  reason = each(" two  spaces ", "dispose 1 x", "🗑".repeat(200))
+  entry = Entry.new([0; 32], Moment.epoch(), :dispose(Disposal { message: 1200, reason }))
+  expect entry.line().ends_with("Z dispose 1200 {reason}\n")
+  expect parse(entry.line()) == entry
+}
+
+expect Reason.of(each("", " ", "\u{a0}\u{200b}", "é".repeat(201))) is none
+expect Reason.of("a{each("\n", "\r", "\t", "\u{1b}", "\u{7f}", "\u{85}", "\u{202e}")}b") is none
