@@ -6,7 +6,7 @@ import extra/mbox
 import ./anchors { Anchor }
 import ./chain { Chain }
 import ./coverage
-import ./entry { Digests, Head, Name }
+import ./entry { Digests, Head, Name, Number }
 import ./journal
 import ./mail
 import ./problems { Problem }
@@ -16,6 +16,7 @@ import ./problems { Problem }
 // - `chain`: its entries as far as the first break, if it has any.
 // - `problems`: the first of each kind.
 // - `anchored_entries`: how many of its entries the other mailboxes vouch for.
+// - `unerased`: the disposed messages that are still in the mail file.
 // - `new_mail`: the whole messages that follow those in the chain.
 // - `has_unfinished_mail`: there's another after those, which may still be arriving.
 pub data Mailbox {
@@ -24,6 +25,7 @@ pub data Mailbox {
   chain: Chain? = none,
   problems: List<Problem> = [],
   anchored_entries: Size = 0,
+  unerased: List<Number> = [],
   new_mail: List<Digests> = [],
   has_unfinished_mail: Bool = false,
 }
@@ -272,6 +274,7 @@ fn Mailbox.check_mail(edit self) {
     return
   }
 
+  @unerased = coverage.unerased(chain, found.messages)
   @new_mail = found.messages[chain.message_count()..]
   if found.is_last_unfinished { @has_unfinished_mail = @new_mail.pop() is not none }
   if found.has_partial_from_line { @has_unfinished_mail = true }

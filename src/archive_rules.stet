@@ -119,12 +119,13 @@ spec fn are_targets_checked(before: Mailbox, after: Mailbox, mailboxes: [Mailbox
     }
 }
 
-// Whether the mail in this mailbox's folder was read, and begins with all that its chain archived.
+// Whether the mail in this mailbox's folder was read, and begins with all that its chain archived,
+// or the placeholders of those that it disposed of.
 pub spec fn mail_matches(mailbox: Mailbox) -> Bool {
   any mail.read(folder) returned found {
     identical(folder, mailbox.folder)
       and mailbox.chain is some(chain)
-      and coverage.archived(chain.entries).is_prefix_of(found.messages)
+      and coverage.is_covered(chain, found.messages)
   }
 }
 
@@ -134,7 +135,7 @@ pub spec fn mail_fails(mailbox: Mailbox) -> Bool {
     or any mail.read(folder) returned found {
       identical(folder, mailbox.folder)
         and mailbox.chain is some(chain)
-        and not coverage.archived(chain.entries).is_prefix_of(found.messages)
+        and not coverage.is_covered(chain, found.messages)
     }
 }
 

@@ -1,21 +1,24 @@
 // Compares a mail file with the chain that covers it. The chain's messages have to be the file's
-// first ones, in the same order.
-import ./chain { Chain }
-import ./entry { Digests, Entry }
+// first ones, in the same order. One that's disposed of may have its placeholder there instead.
+import ./chain { Chain, has_disposal }
+import ./entry { Digests, Entry, Number }
+import ./placeholder
 import ./problems { MailChange, Problem }
 
 // Returns the first archived message that isn't in its place in `found`. `quotable` has the indexes
 // of those that quoting applies to.
 pub fn first_change(chain: Chain, found: [Digests], quotable: Set<Size>) -> Problem? {
-  claim (result is none) == archived(chain.entries).is_prefix_of(found)
+  claim (result is none) == is_covered(chain, found)
   claim if result is some(problem) { problem is :mail_changed(_, _, _) }
 
   var count: Size = 0
   for index, entry in chain.entries {
-    invariant count <= found.size and archived(chain.entries[..index]) == found[..count]
+    invariant count <= found.size and count == archived(chain.entries[..index]).size
+    invariant every i in 0..count { may_be_at(i, chain, found[i]) }
 
     :message(digests) = entry.record else continue
-    if change(digests, found.get(count), quotable.has(count)) is some(how) {
+    if change(digests, found.get(count), quotable.has(count)) is some(how)
+        and not (chain.is_disposed[count] and found.get(count) == placeholder.digests(count + 1)) {
       return :mail_changed(index + 1, count + 1, how)
     }
 
@@ -23,6 +26,30 @@ pub fn first_change(chain: Chain, found: [Digests], quotable: Set<Size>) -> Prob
   }
 
   none
+}
+
+// The disposed messages whose places in `found` don't hold their placeholders yet.
+pub fn unerased(chain: Chain, found: [Digests]) -> List<Number> {
+  var numbers = List<Number>()
+  for index, is_disposed in chain.is_disposed {
+    if is_disposed and found.get(index) != placeholder.digests(index + 1) {
+      numbers.push(index + 1)
+    }
+  }
+
+  numbers
+}
+
+pub spec fn is_covered(chain: Chain, found: [Digests]) -> Bool {
+  archived(chain.entries).size <= found.size
+    and every i in 0..archived(chain.entries).size { may_be_at(i, chain, found[i]) }
+}
+
+// Whether `found` is the message with this index, or its placeholder once it has a disposal.
+spec fn may_be_at(index: Int, chain: Chain, found: Digests) -> Bool {
+  0 <= index < archived(chain.entries).size
+    and (found == archived(chain.entries)[index]
+      or (has_disposal(chain.entries, index + 1) and found == placeholder.digests(index + 1)))
 }
 
 pub spec fn archived(entries: [Entry]) -> [Digests] {

@@ -886,3 +886,123 @@ test "any order of deliveries and rounds keeps the rules" (steps: Steps) with sc
     expect_output("verify sales legal board", 0, lines.map(line => line[..]))
   })
 }
+
+// Disposals. The archive in these tests is the one in the ticket's cases.
+
+const price = "From ann@example.com Sat Jun  1 08:59:00 2019\nSubject: Price\n\nPay 100.\n\n"
+
+const address = "From bob@example.com Tue Dec 31 23:58:00 2019\nSubject: My address\n\n"
+  + "12 High Street.\n\n>From now on, write to me there.\n\n"
+
+const terms = "From cy@example.com Tue Dec 31 23:59:00 2019\n"
+  + "Date: Mon, 1 Jan 2001 09:00:00 +0000\nSubject: Terms\n\nAgreed.\n\n"
+
+const unarchived =
+  "From di@example.com Wed Jan  6 10:00:00 2027\nSubject: New\n\nNot archived yet.\n\n"
+
+fn placeholder_of(number: Int) -> Text {
+  "From MAILER-DAEMON Thu Jan  1 00:00:00 1970\nSubject: Message {number} was disposed of\n\n"
+}
+
+// Adds entries to a journal. Each is given from its time on.
+fn add_entries(mailbox: Str, entries: [Str]) {
+  earlier = if read_file("{mailbox}/journal") is none { [] } else { entries_of(mailbox) }
+  forge(
+    mailbox,
+    earlier + entries.map(entry => "HASH LINK {entry}".split(' ').map(word => copy word)),
+  )
+}
+
+// Mailbox a has archived three messages, which b has anchored, and a fourth is waiting.
+fn with_old_mail(scene: fn()) {
+  with_tool(() => {
+    add_entries("a", [
+      "2019-06-01T09:00:00.000Z start a",
+      "2019-06-01T09:00:00.000Z message 474ef122ca8feac951e868622ad8c493c86f25fc104cbc04ee179bec009e36e6 621e589cfbfe89b4d575372749111fd8512d1df648b3068bb64c28d77ec34b24",
+      "2019-12-31T23:59:59.999Z message fdd8ab0b1a460c931eb1c2ab03ac26c318e2bf44ae9745c9265dde50f0cc5a66 f80638f7f33d19b13ab3fcfebbc92b1d58d3b920e071f303a7e91a386e495556",
+      "2020-01-01T00:00:00.000Z message 6bdcddc7c47ec452f5b4f3b3a70191aece7b9dfe0e75069f3979320ba5de1a90 d75f3270a5097ff44bb21448fc49e6e2dad1e39f6796c56cb066f7e9583bd081",
+      "2020-01-01T00:00:00.000Z anchor b 1 8150e2bb65e1d66be5324f57f721b850825d68973255e11521fc6a0029537eb8",
+    ])
+    add_entries("b", [
+      "2019-06-01T09:00:00.000Z start b",
+      "2020-01-01T00:00:00.000Z anchor a 4 46581bbf0949e56899426519c234abbb6d094dad26e049c561d57a68f42fa0f6",
+    ])
+    write_file("a/mail.mbox", price + address + terms + unarchived)
+    write_file("b/mail.mbox", "")
+    scene()
+  })
+}
+
+const refolded_placeholder =
+  "From MAILER-DAEMON Thu Jan  1 00:00:00 1970\r\nSubject: Message 2\r\n\twas disposed of\r\n\r\n"
+
+// Message 2's disposal is anchored, and it's erased. Message 1's is only recorded.
+fn with_disposals(scene: fn()) {
+  with_old_mail(() => {
+    add_entries("a", [
+      "2027-01-06T09:00:00.000Z dispose 2 Erasure request 17",
+      "2027-01-06T09:30:00.000Z dispose 1 Retention ended",
+    ])
+    add_entries("b", [
+      "2027-01-06T09:00:00.000Z anchor a 6 6f8541a3d01b600a0303dd4a03001743741c08c8be567998f79e50ba92915d68",
+    ])
+    write_file("a/mail.mbox", price + refolded_placeholder + terms)
+    scene()
+  })
+}
+
+const b_has_anchored = "b: ok, 0 messages in 3 entries"
+
+test "verify counts disposals, and append anchors them and goes on archiving" with scenarios {
+  with_disposals(() => {
+    expect_output("verify a b", 0, [
+      "a: ok, 3 messages in 7 entries; 2 disposed of, 1 not yet anchored, 1 still in the file",
+      b_has_anchored,
+    ])
+
+    expect_output("append b --peer a", 0, ["b: added 0 messages and 1 anchor"])
+    replace_in("a/mail.mbox", price, placeholder_of(1))
+    deliver("a", ["d"])
+    expect_output("append a", 0, ["a: added 1 message and 0 anchors"])
+    expect_output("verify a b", 0, [
+      "a: ok, 4 messages in 8 entries, 1 message not yet anchored; 2 disposed of",
+      "b: ok, 0 messages in 4 entries",
+    ])
+  })
+}
+
+test "a message's place holds it, or its own placeholder if it's disposed of" with scenarios {
+  second_is_altered = "entry 3: message 2 isn't the one that was archived"
+  (before, after, expected) = each(
+    ("Pay 100", "Pay 900", "entry 2: message 1 isn't the one that was archived"),
+    ("From ann", "From eve", "entry 2: the From line of message 1 has changed"),
+    ("Message 2", "Message 1", second_is_altered),
+    ("Message 2", "Message 02", second_is_altered),
+    ("1970", "1971", second_is_altered),
+    ("disposed of\r\n", "disposed of\r\n\r\nPay 900.\r\n", second_is_altered),
+    (refolded_placeholder, "", second_is_altered),
+    (refolded_placeholder + terms, "", "entry 3: message 2 is missing"),
+    (terms, placeholder_of(3), "entry 4: message 3 isn't the one that was archived"),
+  )
+
+  with_disposals(() => {
+    replace_in("a/mail.mbox", before, after)
+    expect_output("verify a b", 1, ["a: ALTERED at {expected}", b_has_anchored])
+    expect_output("append a", 1, ["a: ALTERED at {expected}"])
+  })
+}
+
+test "a disposal of no earlier message, or a second of one, breaks the chain" with scenarios {
+  (disposal, why) = each(
+    ("4 Expired", "it disposes of a message that isn't earlier in the chain"),
+    ("2 Expired", "it disposes of a message that's disposed of already"),
+    ("0 Expired", "the entry is damaged, or doesn't match its own hash"),
+    ("3", "the entry is damaged, or doesn't match its own hash"),
+    ("3 \u{1b}[2K", "the entry is damaged, or doesn't match its own hash"),
+  )
+
+  with_disposals(() => {
+    add_entries("a", ["2027-01-06T10:00:00.000Z dispose {disposal}"])
+    expect_output("verify a b", 1, ["a: BROKEN at entry 8: {why}", b_has_anchored])
+  })
+}

@@ -123,5 +123,19 @@ fn summary(mailbox: Mailbox, chain: Chain) -> Text {
     text.add(", {waiting.with_commas()} more not yet in the journal")
   }
 
+  text + disposal_summary(mailbox, chain)
+}
+
+fn disposal_summary(mailbox: Mailbox, chain: Chain) -> Text {
+  disposed = chain.entries.count(entry => entry.record is :dispose(_))
+  if disposed == 0 { return "" }
+
+  var text = "; {disposed.with_commas()} disposed of"
+  exposed = chain.entries[mailbox.anchored_entries..].count(entry => entry.record is :dispose(_))
+  if exposed > 0 { text.add(", {exposed.with_commas()} not yet anchored") }
+  if not mailbox.unerased.is_empty() {
+    text.add(", {mailbox.unerased.size.with_commas()} still in the file")
+  }
+
   text
 }
