@@ -13,6 +13,7 @@ import ./problems { Problem }
 
 // What was found in one mailbox's folder.
 // - `is_peer`: it's kept by another machine, so its mail isn't read and nothing is written there.
+// - `is_listed`: its messages' From lines are kept, in `from_lines`.
 // - `chain`: its entries as far as the first break, if it has any.
 // - `problems`: the first of each kind.
 // - `anchored_entries`: how many of its entries the other mailboxes vouch for.
@@ -22,9 +23,11 @@ import ./problems { Problem }
 pub data Mailbox {
   folder: Path,
   is_peer: Bool = false,
+  is_listed: Bool = false,
   chain: Chain? = none,
   problems: List<Problem> = [],
   anchored_entries: Size = 0,
+  from_lines: List<List<u8>> = [],
   unerased: List<Number> = [],
   new_mail: List<Digests> = [],
   has_unfinished_mail: Bool = false,
@@ -42,6 +45,19 @@ pub fn inspect_part(folders: [Path], peers: [Path]) -> List<Mailbox> {
   for edit peer in mailboxes[folders.size..] { peer.is_peer = true }
   check(edit mailboxes)
   mailboxes
+}
+
+// Checks one mailbox, as `inspect_part` does with no peers.
+pub fn inspect_one(folder: Path, is_listed: Bool) -> Mailbox {
+  claim identical(result.folder, folder)
+  claim if result.problems.is_empty() {
+    result.chain is some(chain) and was_read(folder, chain) and mail_matches(result)
+  }
+
+  var mailboxes = read_journals([folder])
+  mailboxes[0].is_listed = is_listed
+  check(edit mailboxes)
+  mailboxes.remove(0)
 }
 
 // Checks a whole archive, in which every mailbox that's anchored has to be present.
@@ -258,7 +274,7 @@ fn Mailbox.check_mail(edit self) {
 
   if @is_peer { return }
   chain = @chain else return
-  found = mail.read(@folder, chain.entries) catch e {
+  found = mail.read(@folder, chain.entries, keeps_from_lines: @is_listed) catch e {
     @problems.push(match e {
       io.Error { reason: :missing, .. } => :no_mail_file
       io.Error(error) => :unreadable(error.unquoted())
@@ -274,6 +290,7 @@ fn Mailbox.check_mail(edit self) {
     return
   }
 
+  @from_lines = take found.from_lines
   @unerased = coverage.unerased(chain, found.messages)
   @new_mail = found.messages[chain.message_count()..]
   if found.is_last_unfinished { @has_unfinished_mail = @new_mail.pop() is not none }

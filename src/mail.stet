@@ -9,11 +9,13 @@ import ./entry { Digests, Entry, Hash }
 import ./quoting
 
 // - `quotable`: the indexes of the messages that quoting applies to.
+// - `from_lines`: each message's, if they were asked for.
 // - `is_last_unfinished`: the last message may still have been arriving.
 // - `has_partial_from_line`: what may be the start of another's From line came after it.
 pub data Mail {
   messages: List<Digests>,
   quotable: Set<Size> = Set(),
+  from_lines: List<List<u8>> = [],
   is_last_unfinished: Bool,
   has_partial_from_line: Bool = false,
 }
@@ -31,7 +33,7 @@ pub fn create(folder: Path) {
 }
 
 // `entries` are the mailbox's chain, which says how each message was archived.
-pub fn read(folder: Path, entries: [Entry]) -> Mail {
+pub fn read(folder: Path, entries: [Entry], keeps_from_lines: Bool = false) -> Mail {
   file = open(folder)
 
   // This waits out a delivery that holds the lock. Mail that arrives later is left for another run.
@@ -48,22 +50,25 @@ pub fn read(folder: Path, entries: [Entry]) -> Mail {
   reader.trusts_content_length = false
 
   var messages = List<Digests>(), quotable = Set<Size>(), start: Size = 0, next_entry: Size = 0
+  var from_lines = List<List<u8>>()
   while reader.next(() => input.next()) is some(message) {
     end = reader.offset()
+    from_line = read_from_line(file, start)
     found = digest(
       message.bytes,
-      read_from_line(file, start),
+      from_line,
       next_archived(entries, edit next_entry),
       () => file.read_exact(start, end - start) else fail file.error(:changed),
     )
 
     if found.is_quotable { quotable.add(messages.size) }
     messages.push(found.digests)
+    if keeps_from_lines { from_lines.push(from_line) }
     start = end
   }
 
   is_last_unfinished = not messages.is_empty() and was_in_mid_delivery(folder, file, size)
-  Mail { messages, quotable, is_last_unfinished, has_partial_from_line: partial > 0 }
+  Mail { messages, quotable, from_lines, is_last_unfinished, has_partial_from_line: partial > 0 }
 }
 
 pub fn sync(folder: Path) { open(folder).sync() }

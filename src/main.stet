@@ -1,11 +1,14 @@
 // mail-journal: keeps mailboxes in hash chains that vouch for each other.
 import cli
 import io
+import time
 import ./append
 import ./canonical
 import ./chain { Chain }
-import ./entry { Name }
+import ./dispose
+import ./entry { Name, Number, Reason }
 import ./journal
+import ./listing
 import ./mail
 import ./report
 import ./verify
@@ -34,8 +37,10 @@ claim before io.File.lock(_, wait, _) { wait <= 1m }
 // Shows that archived mail hasn't been altered.
 type Command =
   | init(folder: cli.File, name: Name)  // start a mailbox's chain
-  | append(folders: Folders, Append)    // add new mail to the chains, and cross-anchor them
-  | verify(folders: Folders)            // check every chain, its mail and its anchors
+  | append(folders: Folders, Append)  // add new mail to the chains, and cross-anchor them
+  | verify(folders: Folders)  // check every chain, its mail and its anchors
+  | dispose(folder: cli.File, numbers: List<Number>, Dispose)  // erase messages, on the record
+  | list(folder: cli.File)  // print a line for each archived message
   | canonical(message: cli.FileOrDash)  // print one message's canonical form
 
 type Folders = List<cli.File> where it.size > 0
@@ -47,8 +52,15 @@ data Append {
   peers: List<cli.File>,  // another machine's mailbox, which is anchored but not written to
 }
 
+data Dispose {
+  before: time.Date?,  // in place of numbers, choose all that were archived before this day, in UTC
+  reason: Reason,      // why, for the journal
+  dry_run: Bool,       // only list the messages that would be disposed of
+}
+
 Command is cli.Cli
 Append is cli.Cli { interval as "--every TIME", peers as "--peer FOLDER" }
+Dispose is cli.Cli { before as "--before DAY", reason as "--reason TEXT" }
 
 fn init(folder: Path, name: Name) {
   io.make_folders(folder)
@@ -77,6 +89,28 @@ fn run_append(folders: Folders, options: Append) -> u8 {
   0
 }
 
+fn run_dispose(folder: Path, numbers: [Number], options: Dispose) -> u8 {
+  if numbers.is_empty() == (options.before is none) {
+    fail cli.invalid("mail-journal", "dispose needs either numbers or --before, and not both")
+  }
+
+  if options.before is some(day) and day.start_of_day() > Clock.now() {
+    fail cli.invalid("mail-journal", "--before can't be a day after today")
+  }
+
+  choice: dispose.Choice = if options.before is some(day) {
+    :before(day)
+  } else {
+    :numbers(Set.of(numbers))
+  }
+
+  if options.dry_run {
+    dispose.dry_run(folder, choice)
+  } else {
+    dispose.run(folder, choice, options.reason)
+  }
+}
+
 fn run(command: Command) -> u8 {
   match command {
     :init(folder, name) => {
@@ -85,6 +119,8 @@ fn run(command: Command) -> u8 {
     }
     :append(folders, options) => run_append(folders, options)
     :verify(folders) => verify.run(distinct_paths(folders))
+    :dispose(folder, numbers, options) => run_dispose(folder.path(), numbers, options)
+    :list(folder) => listing.run(folder.path())
     :canonical(message) => {
       io.write_stdout(canonical.form(io.reader_or_stdin(message.path()).read_all()))
       0

@@ -16,6 +16,12 @@ pub fn problems(mailbox: Mailbox) {
   }
 }
 
+// Ends a command that needs its one mailbox to have no problem. Returns the exit code.
+pub fn refuse(mailbox: Mailbox) -> u8 {
+  problems(mailbox)
+  exit_code([mailbox])
+}
+
 pub fn exit_code(mailboxes: [Mailbox]) -> u8 {
   claim (result == 0) == mailboxes.all(mailbox => mailbox.problems.is_empty())
   claim (result == exit_tampered) == any mailbox in mailboxes { archive.is_tampered(mailbox) }

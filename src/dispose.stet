@@ -1,0 +1,80 @@
+// The dispose command.
+import io
+import time
+import ./append { Busy }
+import ./archive { Mailbox }
+import ./chain { Chain }
+import ./entry { Disposal, Number, Reason }
+import ./journal
+import ./listing
+import ./report
+
+// Which messages to dispose of: these, or all whose entries are from before this day, in UTC.
+pub type Choice = numbers(Set<Number>) | before(time.Date)
+
+pub data NoSuchMessage { number: Number }
+
+NoSuchMessage is Shown {
+  fn text(self) -> LogLine { "no archived message has the number {@number}" }
+}
+
+// Records a disposal for each chosen message that has none. Returns the exit code.
+pub fn run(folder: Path, choice: Choice, reason: Reason) -> u8 {
+  lock = journal.lock(folder) catch e {
+    if e.reason is :busy { fail Busy { folder: folder.display() } }
+    return report.refuse(Mailbox.unreadable(folder, e))
+  }
+
+  var mailbox = archive.inspect_one(folder, is_listed: false)
+  chain = mailbox.sound_chain() else return report.refuse(mailbox)
+  chosen = choose(listing.rows(chain), choice)
+  record(folder, chain, chosen, reason) catch e {
+    mailbox.problems.push(:unsaved(e.unquoted()))
+    return report.refuse(mailbox)
+  }
+
+  _ = take lock
+  report.say(mailbox, "recorded {chosen.size.with_noun("disposal", "disposals")}")
+  0
+}
+
+// Lists the messages that `run` would record a disposal for. Returns the exit code.
+pub fn dry_run(folder: Path, choice: Choice) -> u8 {
+  claim never uses files except [files.read, io.File.lock, io.File.unlock]
+
+  mailbox = archive.inspect_one(folder, is_listed: true)
+  chain = mailbox.sound_chain() else return report.refuse(mailbox)
+  rows = listing.rows(chain)
+  for number in choose(rows, choice) { listing.print(mailbox, number, rows[number - 1]) }
+  0
+}
+
+// The chosen messages that aren't disposed of yet, lowest first.
+fn choose(rows: [listing.Row], choice: Choice) -> List<Number> {
+  if choice is :numbers(numbers) {
+    for number in numbers {
+      if number > rows.size { fail NoSuchMessage { number } }
+    }
+  }
+
+  var chosen = List<Number>()
+  for index, row in rows {
+    is_chosen = match choice {
+      :numbers(numbers) => numbers.has(index + 1)
+      :before(day) => row.archived_at < day.start_of_day()
+    }
+
+    if is_chosen and row.disposal is none { chosen.push(index + 1) }
+  }
+
+  chosen
+}
+
+fn record(folder: Path, chain: Chain, messages: [Number], reason: Reason) {
+  if messages.is_empty() { return }
+
+  now = Clock.now()
+  var extended = copy chain
+  for message in messages { extended.add(:dispose(Disposal { message, reason }), now) }
+  journal.save(folder, extended)
+}
