@@ -4,9 +4,11 @@ import time
 import ./append { Busy }
 import ./archive { Mailbox }
 import ./chain { Chain }
+import ./deliveries
 import ./entry { Disposal, Number, Reason }
 import ./journal
 import ./listing
+import ./mail
 import ./report
 
 // Which messages to dispose of: these, or all whose entries are from before this day, in UTC.
@@ -20,15 +22,26 @@ NoSuchMessage is Shown {
 
 // Records a disposal for each chosen message that has none. Returns the exit code.
 pub fn run(folder: Path, choice: Choice, reason: Reason) -> u8 {
+  claim never uses files except [
+    files.read,
+    journal.save,
+    deliveries.make_lock_file,
+    deliveries.remove_lock_file,
+    io.lock,
+    io.File.lock,
+    io.File.unlock,
+  ]
+
   lock = journal.lock(folder) catch e {
     if e.reason is :busy { fail Busy { folder: folder.display() } }
     return report.refuse(Mailbox.unreadable(folder, e))
   }
 
+  wait = wait_for_flock(folder) catch e { return report.refuse(Mailbox.unreadable(folder, e)) }
   var mailbox = archive.inspect_one(folder, is_listed: false)
   chain = mailbox.sound_chain() else return report.refuse(mailbox)
   chosen = choose(listing.rows(chain), choice)
-  record(folder, chain, chosen, reason) catch e {
+  deliveries.keep_out(folder, wait, _ => record(folder, chain, chosen, reason)) catch e {
     mailbox.problems.push(:unsaved(e.unquoted()))
     return report.refuse(mailbox)
   }
@@ -47,6 +60,17 @@ pub fn dry_run(folder: Path, choice: Choice) -> u8 {
   rows = listing.rows(chain)
   for number in choose(rows, choice) { listing.print(mailbox, number, rows[number - 1]) }
   0
+}
+
+// Waits as reading the mail would, and returns how much is left of the time that's allowed for
+// locks. Any other trouble with the file is reported when it's read.
+fn wait_for_flock(folder: Path) -> Duration {
+  started = Clock.monotonic()
+  _ = mail.settled_size(mail.open(folder)) catch e {
+    if e.reason is :busy { fail e }
+  }
+
+  mail.max_lock_wait - (Clock.monotonic() - started)
 }
 
 // The chosen messages that aren't disposed of yet, lowest first.

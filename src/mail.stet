@@ -24,7 +24,7 @@ pub data Mail {
 const max_line_bytes = 1000
 
 // Far longer than a delivery takes. Every other mailbox of the run waits too.
-const max_lock_wait = 1m
+pub const max_lock_wait = 1m
 
 // Creates an empty file, unless there's one already.
 pub fn create(folder: Path) {
@@ -35,12 +35,7 @@ pub fn create(folder: Path) {
 // `entries` are the mailbox's chain, which says how each message was archived.
 pub fn read(folder: Path, entries: [Entry], keeps_from_lines: Bool = false) -> Mail {
   file = open(folder)
-
-  // This waits out a delivery that holds the lock. Mail that arrives later is left for another run.
-  file.lock(max_lock_wait, shared: true)
-  size = file.size()
-  file.unlock()
-
+  size = settled_size(file)  // Mail that arrives later is left for another run.
   partial = partial_from_line_size(folder, file, size)
   var input = file.reader(max_bytes: size - partial), reader = mbox.Reader.new()
   reader.max_message_bytes = system.no_limit
@@ -72,6 +67,14 @@ pub fn read(folder: Path, entries: [Entry], keeps_from_lines: Bool = false) -> M
 }
 
 pub fn sync(folder: Path) { open(folder).sync() }
+
+// The file's size, once any delivery that holds its flock has finished.
+pub fn settled_size(file: io.File) -> Size {
+  file.lock(max_lock_wait, shared: true)
+  size = file.size()
+  file.unlock()
+  size
+}
 
 data Digested { digests: Digests, is_quotable: Bool }
 
@@ -172,12 +175,14 @@ fn was_in_mid_delivery(folder: Path, file: io.File, size: Size) -> Bool {
 // then either that file is still there, or the mail has grown since. So they have to be looked at
 // in this order.
 fn was_delivery_seen(folder: Path, file: io.File, size: Size) -> Bool {
-  io.exists("{folder}/mail.mbox.lock") or file.size() != size
+  io.exists(lock_path(folder)) or file.size() != size
 }
 
-fn open(folder: Path) -> io.File { file_details.open_regular_file(path(folder)) }
+pub fn open(folder: Path) -> io.File { file_details.open_regular_file(path(folder)) }
 
 fn path(folder: Path) -> Path { "{folder}/mail.mbox" }
+
+pub fn lock_path(folder: Path) -> Path { "{folder}/mail.mbox.lock" }
 
 // Returns the From line of the message at `start`, without its ending. The mbox reader only gives
 // the parts of it that it understands, and all of it has to be covered.

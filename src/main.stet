@@ -13,12 +13,13 @@ import ./mail
 import ./report
 import ./verify
 
-// Whatever command saves a journal, it keeps every entry that it read there, and each anchor that
+// Whenever a round saves a journal, it keeps every entry that it read there, and each anchor that
 // it adds is of an entry that's in a journal already.
 claim before journal.save(folder, chain) inside append.round { append.may_save(folder, chain) }
 
-// There's no other way to change a file that exists.
+// Only `dispose`, which has claims of its own, has another way to change a file that exists.
 claim never uses files except [
+  dispose.run,
   files.read,
   journal.save,
   io.save_new,

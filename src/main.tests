@@ -1134,3 +1134,53 @@ test "dispose refuses a wrong command line, and changes nothing" with scenarios 
     expect files_of_a() == before
   })
 }
+
+const dispose_second = "dispose a 2 --reason 'Erasure request 17'"
+
+test "dispose gives up after a minute in all, and leaves a delivery's locks alone" with scenarios {
+  (flock_time, has_lock_file) = each((0s, true), (40s, true), (59s, true), (2m, true), (2m, false))
+  with_old_mail(() => {
+    if has_lock_file { write_file("a/mail.mbox.lock", "1234") }
+    before = files_of_a()
+    flock = io.lock("a/mail.mbox")
+    process = start_command(dispose_second)
+    expect process.wait_for_exit(min(flock_time, 59s)) is none
+    if flock_time < 1m { _ = take flock }
+
+    expect process.wait_for_exit(59s - min(flock_time, 59s)) is none
+    expect process.wait_for_exit(2s) == 2
+    expect process.stdout().contains("a/mail.mbox") and files_of_a() == before
+  })
+}
+
+test "dispose holds neither kind of lock while it waits for the other" with scenarios {
+  with_old_mail(() => {
+    write_file("a/mail.mbox.lock", "")
+    process = start_command(dispose_second)
+    wait(10s)
+    flock = io.lock("a/mail.mbox", wait: 1s)
+    remove_file("a/mail.mbox.lock")
+    expect scenarios.consistently(10s, () => not io.exists("a/mail.mbox.lock"))
+
+    _ = take flock
+    expect process.wait_for_exit(10s) == 0
+    expect later_records() == ["dispose 2 Erasure request 17"] and not io.exists("a/mail.mbox.lock")
+  })
+}
+
+test "dispose works between rounds, and exits with 2 during one" with scenarios {
+  with_old_mail(() => {
+    flock = io.lock("a/mail.mbox")
+    process = start_command("append a b --every 10m")
+    wait(10s)
+    expect run_command(dispose_second)
+      == CommandResult { exit_code: 2, stderr: "mail-journal: another run is appending to a\n" }
+
+    _ = take flock
+    wait(1m)
+    expect run_command(dispose_second).exit_code == 0
+    wait(10m)
+    expect entries_of("b")[3][3..6].join(" ") == "anchor a 8"
+    process.signal(:kill)
+  })
+}
