@@ -6,6 +6,7 @@ import ./archive { Mailbox }
 import ./chain { Chain }
 import ./deliveries
 import ./entry { Disposal, Number, Reason }
+import ./erasure
 import ./journal
 import ./listing
 import ./mail
@@ -20,13 +21,17 @@ NoSuchMessage is Shown {
   fn text(self) -> LogLine { "no archived message has the number {@number}" }
 }
 
-// Records a disposal for each chosen message that has none. Returns the exit code.
+// Records a disposal for each chosen message that has none, and erases every disposed message.
+// Returns the exit code.
 pub fn run(folder: Path, choice: Choice, reason: Reason) -> u8 {
   claim never uses files except [
     files.read,
     journal.save,
     deliveries.make_lock_file,
     deliveries.remove_lock_file,
+    erasure.write_draft,
+    erasure.commit_draft,
+    erasure.discard_draft,
     io.lock,
     io.File.lock,
     io.File.unlock,
@@ -41,13 +46,32 @@ pub fn run(folder: Path, choice: Choice, reason: Reason) -> u8 {
   var mailbox = archive.inspect_one(folder, is_listed: false)
   chain = mailbox.sound_chain() else return report.refuse(mailbox)
   chosen = choose(listing.rows(chain), choice)
-  deliveries.keep_out(folder, wait, _ => record(folder, chain, chosen, reason)) catch e {
+  to_erase = Set.of(mailbox.unerased + chosen)
+  erased_count = deliveries.keep_out(folder, wait, file => {
+    erasure.discard_draft(folder)
+    spans = mail.find(file, chain.entries, to_erase)
+    {
+      // The draft comes first, so that nothing is recorded if it can't be written.
+      if not spans.is_empty() { erasure.write_draft(folder, file, spans) }
+      record(folder, chain, chosen, reason)
+      if not spans.is_empty() { erasure.commit_draft(folder, file) }
+    } catch e {
+      erasure.discard_draft(folder) catch _ {}  // `e` is the failure to report.
+      fail e
+    }
+
+    spans.size
+  }) catch e {
     mailbox.problems.push(:unsaved(e.unquoted()))
     return report.refuse(mailbox)
   }
 
   _ = take lock
-  report.say(mailbox, "recorded {chosen.size.with_noun("disposal", "disposals")}")
+  recorded = chosen.size.with_noun("disposal", "disposals")
+  report.say(
+    mailbox,
+    "recorded {recorded} and erased {erased_count.with_noun("message", "messages")}",
+  )
   0
 }
 

@@ -1,11 +1,12 @@
-// The mbox file in a mailbox's folder. This program only reads it.
+// The mbox file in a mailbox's folder. This module only creates and reads it.
 import file_details
 import io
 import sha256
 import system
 import extra/mbox
 import ./canonical
-import ./entry { Digests, Entry, Hash }
+import ./entry { Digests, Entry, Hash, Number }
+import ./placeholder
 import ./quoting
 
 // - `quotable`: the indexes of the messages that quoting applies to.
@@ -19,6 +20,9 @@ pub data Mail {
   is_last_unfinished: Bool,
   has_partial_from_line: Bool = false,
 }
+
+// Where a message is in the file, from the start of its From line to the start of the next one.
+pub data Span { number: Number, start: Size, end: Size }
 
 // The longest line that mail may have, by RFC 5322, with its ending.
 const max_line_bytes = 1000
@@ -37,18 +41,12 @@ pub fn read(folder: Path, entries: [Entry], keeps_from_lines: Bool = false) -> M
   file = open(folder)
   size = settled_size(file)  // Mail that arrives later is left for another run.
   partial = partial_from_line_size(folder, file, size)
-  var input = file.reader(max_bytes: size - partial), reader = mbox.Reader.new()
-  reader.max_message_bytes = system.no_limit
-
-  // A sender could choose a Content-Length that takes in later mail, and so changes their message
-  // after it has been archived.
-  reader.trusts_content_length = false
-
+  var input = file.reader(max_bytes: size - partial), reader = new_reader()
   var messages = List<Digests>(), quotable = Set<Size>(), start: Size = 0, next_entry: Size = 0
   var from_lines = List<List<u8>>()
   while reader.next(() => input.next()) is some(message) {
     end = reader.offset()
-    from_line = read_from_line(file, start)
+    (_, from_line) = read_from_line(file, start)
     found = digest(
       message.bytes,
       from_line,
@@ -66,6 +64,42 @@ pub fn read(folder: Path, entries: [Entry], keeps_from_lines: Bool = false) -> M
   Mail { messages, quotable, from_lines, is_last_unfinished, has_partial_from_line: partial > 0 }
 }
 
+// Finds these archived messages, other than any that are erased already. It checks each against its
+// entry again, so that no other mail is erased if the file has changed since it was read.
+pub fn find(file: io.File, entries: [Entry], numbers: Set<Number>) -> List<Span> {
+  var input = file.reader(), reader = new_reader()
+  var spans = List<Span>(), next_entry: Size = 0
+  for number in 1..=(numbers.keys().max() else 0) {
+    start = reader.offset()
+    next = reader.next(() => input.next()) catch e {
+      match e {
+        io.Error(error) => fail error
+        mbox.FormatError(_) => none
+        mbox.TooLargeError(_) => panic("messages are read without a limit")
+      }
+    }
+
+    message = next else fail file.error(:changed)
+    archived = next_archived(entries, edit next_entry)
+    if not numbers.has(number) { continue }
+
+    end = reader.offset()
+    (from_line_start, from_line) = read_from_line(file, start)
+    found = digest(
+      message.bytes,
+      from_line,
+      archived,
+      () => file.read_exact(start, end - start) else fail file.error(:changed),
+    )
+
+    if found.digests == placeholder.digests(number) { continue }
+    if found.digests != archived { fail file.error(:changed) }
+    spans.push(Span { number, start: from_line_start, end })
+  }
+
+  spans
+}
+
 pub fn sync(folder: Path) { open(folder).sync() }
 
 // The file's size, once any delivery that holds its flock has finished.
@@ -74,6 +108,16 @@ pub fn settled_size(file: io.File) -> Size {
   size = file.size()
   file.unlock()
   size
+}
+
+fn new_reader() -> mbox.Reader {
+  var reader = mbox.Reader.new()
+  reader.max_message_bytes = system.no_limit
+
+  // A sender could choose a Content-Length that takes in later mail, and so changes their message
+  // after it has been archived.
+  reader.trusts_content_length = false
+  reader
 }
 
 data Digested { digests: Digests, is_quotable: Bool }
@@ -182,16 +226,20 @@ pub fn open(folder: Path) -> io.File { file_details.open_regular_file(path(folde
 
 fn path(folder: Path) -> Path { "{folder}/mail.mbox" }
 
+// The file itself, if its name is a symbolic link. Replacing the link would leave the old mail.
+pub fn real_path(folder: Path) -> Path { file_details.resolve_inside(folder, "mail.mbox", :follow) }
+
 pub fn lock_path(folder: Path) -> Path { "{folder}/mail.mbox.lock" }
 
-// Returns the From line of the message at `start`, without its ending. The mbox reader only gives
-// the parts of it that it understands, and all of it has to be covered.
-fn read_from_line(file: io.File, start: Size) -> List<u8> {
+// Returns where the From line of the message at `start` begins, and that line without its ending.
+// The mbox reader only gives the parts of it that it understands, and all of it has to be covered.
+fn read_from_line(file: io.File, start: Size) -> (Size, List<u8>) {
   var lines = file.reader(at: start)
-  while lines.read_until('\n') is some(line) {
-    // A file may begin with white space, even on that line.
-    if not line.trim().is_empty() { return line.trim_end_chars("\r") }
-  }
+  loop {
+    line_start = lines.position()
+    line = lines.read_until('\n') else fail file.error(:changed)
 
-  fail file.error(:changed)
+    // A file may begin with white space, even on that line.
+    if not line.trim().is_empty() { return (line_start, line.trim_end_chars("\r")) }
+  }
 }

@@ -1,5 +1,6 @@
 // These tests run the real main on a simulated machine.
 import codec
+import file_details
 import sha256
 import tasks
 import time
@@ -1182,5 +1183,133 @@ test "dispose works between rounds, and exits with 2 during one" with scenarios 
     wait(10m)
     expect entries_of("b")[3][3..6].join(" ") == "anchor a 8"
     process.signal(:kill)
+  })
+}
+
+test "dispose erases a message, and the archive still verifies" with scenarios {
+  with_old_mail(() => {
+    expect_output(dispose_second, 0, ["a: recorded 1 disposal and erased 1 message"])
+    expect text_of("a/mail.mbox") == price + placeholder_of(2) + terms + unarchived
+    expect io.list_names("a") == ["journal", "journal.lock", "mail.mbox"]
+    expect_output("append b --peer a", 0, ["b: added 0 messages and 1 anchor"])
+    expect_output("verify a b", 0, [
+      "a: ok, 3 messages in 6 entries, 1 more not yet in the journal; 1 disposed of",
+      b_has_anchored,
+    ])
+
+    expect_output(dispose_second, 0, ["a: recorded 0 disposals and erased 0 messages"])
+  })
+}
+
+test "dispose also erases what an earlier run chose, and removes its draft" with scenarios {
+  with_disposals(() => {
+    write_file("a/mail.mbox.disposing", terms)
+    expect_output("dispose a --before 2020-01-02 --reason 'Retention ended'", 0, [
+      "a: recorded 1 disposal and erased 2 messages",
+    ])
+
+    expect text_of("a/mail.mbox") == placeholder_of(1) + refolded_placeholder + placeholder_of(3)
+    expect io.list_names("a") == ["journal", "journal.lock", "mail.mbox"]
+    power_loss()
+    expect scenarios.count_files_containing("Agreed.") == 0
+  })
+}
+
+test "mail that reads like a placeholder is archived and disposed of like any other"
+    with scenarios {
+  with_tool(() => {
+    start_mailboxes(["a"])
+    write_file("a/mail.mbox", placeholder_of(1) + placeholder_of(1))
+    expect_output("append a", 0, ["a: added 2 messages and 0 anchors"])
+    expect_output("verify a", 0, ["a: ok, 2 messages in 3 entries, 2 messages not yet anchored"])
+    expect_output("dispose a 1 2 --reason Spam", 0, [
+      "a: recorded 2 disposals and erased 1 message",
+    ])
+    expect text_of("a/mail.mbox") == placeholder_of(1) + placeholder_of(2)
+  })
+}
+
+test "the mail file keeps its owner and permissions, and a link to it stays" with scenarios {
+  with_old_mail(() => {
+    io.make_folders("a/store")
+    io.rename("a/mail.mbox", "a/store/2019")
+    file_details.make_symlink("store/2019", "a/mail.mbox")
+    file_details.chown("a/store/2019", 8, 12)
+    file_details.chmod("a/store/2019", 0o2660)
+    expect run_command(dispose_second).exit_code == 0
+
+    expect file_details.link_target("a/mail.mbox") == "store/2019".bytes
+    expect text_of("a/store/2019") == price + placeholder_of(2) + terms + unarchived
+    now = file_details.metadata_of(io.open("a/mail.mbox"))
+    expect (now.user, now.group, now.mode) == (8, 12, 0o2660)
+  })
+}
+
+test "dispose erases no other mail if the file is rewritten while it waits" with scenarios {
+  (rewritten, exit_code, expected) = each(
+    (price + terms, 2, price + terms),
+    (price + "", 2, price + ""),
+    ("\n\n" + price + address + terms, 0, "\n\n" + price + placeholder_of(2) + terms),
+  )
+
+  with_old_mail(() => {
+    write_file("a/mail.mbox.lock", "")
+    process = start_command(dispose_second)
+    wait(1s)
+    write_file("a/mail.mbox", rewritten)
+    remove_file("a/mail.mbox.lock")
+    expect process.wait_for_exit(1m) == exit_code
+    expect text_of("a/mail.mbox") == expected and not io.exists("a/mail.mbox.lock")
+  })
+}
+
+test "whatever fails, there's no false alarm, and running dispose again finishes" with scenarios {
+  with_old_mail(() => {
+    first = simulate(() => run_command(dispose_second))
+    expect run_command("verify a b").exit_code == 0
+    if first.exit_code != 0 {
+      io.remove("a/mail.mbox.lock", durable: false)
+      expect run_command(dispose_second).exit_code == 0
+    }
+
+    power_loss()
+    expect later_records() == ["dispose 2 Erasure request 17"]
+    expect text_of("a/mail.mbox") == price + placeholder_of(2) + terms + unarchived
+    expect scenarios.count_files_containing("High Street") == 0
+    expect not io.exists("a/mail.mbox.lock") and run_command("verify a b").exit_code == 0
+  })
+}
+
+// Messages that are stored in odd ways.
+table Stored  | text: Str {
+  plain       | "From a@b Thu Jan  7 09:00:00 2027\nA: b\n\nHi\n\n"
+  crlf        | "From a@b\r\nA: b\r\n c\r\n\r\nHi\r\n\r\n"
+  no_gap      | "From -\nA: b\n\nHi\n"
+  wide_gap    | "From a@b\n\nHi\n\n\n\n"
+  empty       | "From a@b\n"
+  quoted      | "From a@b\n>From a@b\n\n>>From here\nFrom there\n\n"
+  with_length | "From a@b\nContent-Length: 13\n\nHi\n\n"
+}
+
+type Mailings = List<(Stored, Bool)> where it.size <= 6
+
+test "every byte but those of the chosen messages stays" (mailings: Mailings) with scenarios {
+  (blank_lines, indent) = each(("", ""), ("\n \r\n", ""), ("\n", "\t"))
+  arriving = "From a@b\nSubject: Hal"
+  var before = copy blank_lines, after = copy blank_lines, numbers = ""
+  for index, (stored, is_chosen) in mailings + [(Stored.plain, true)] {
+    text = "{if index == 0 { indent } else { "" }}{stored.text}"
+    before.add(text)
+    after.add(if is_chosen { placeholder_of(index + 1) } else { text })
+    if is_chosen { numbers.add(" {index + 1}") }
+  }
+
+  with_tool(() => {
+    start_mailboxes(["a"])
+    write_file("a/mail.mbox", before + arriving)
+    expect run_command("append a").exit_code == 0
+    expect run_command("dispose a{numbers} --reason Expired").exit_code == 0
+    expect text_of("a/mail.mbox") == after + arriving
+    expect run_command("verify a").exit_code == 0
   })
 }

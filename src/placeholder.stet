@@ -5,6 +5,8 @@ import ./entry { Digests, Number }
 
 const from_line = "From MAILER-DAEMON Thu Jan  1 00:00:00 1970"
 
+pub fn text(number: Number) -> Text { "{from_line}\n{header(number)}\n" }
+
 // The digests that reading it gives.
 pub fn digests(number: Number) -> Digests {
   Digests {

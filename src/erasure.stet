@@ -1,0 +1,44 @@
+// Erases messages from a mail file, while deliveries are kept out.
+//
+// The file is replaced whole, so a crash or a reader never meets half of the work.
+import file_changes
+import file_details
+import io
+import ./mail { Span }
+import ./placeholder
+
+// Writes a copy of the mail file with placeholders for these spans, which are in order.
+pub fn write_draft(folder: Path, file: io.File, spans: [Span]) {
+  draft = io.create_new(draft_path(folder), replacing: mail.real_path(folder))
+  file_changes.write_from(draft, 0, (edit out) => {
+    var copied: Size = 0
+    for span in spans {
+      file.read_with(copied, span.start - copied, chunk => out.add(chunk))
+      out.add(placeholder.text(span.number))
+      copied = span.end
+    }
+
+    file.read_with(copied, f: chunk => out.add(chunk))
+  })
+
+  // `create_new` keeps only what it may, and this fails if that isn't everything.
+  was = file_details.metadata_of(file)
+  file_details.set_metadata(draft, mode: was.mode, user: was.user, group: was.group)
+  draft.sync()
+}
+
+// Puts the draft in the place of `file`.
+pub fn commit_draft(folder: Path, file: io.File) {
+  if not mail.open(folder).stat().is_same_file(file.stat()) { fail file.error(:changed) }
+
+  // Until the rename is durable, a power cut would lose what's delivered to the new file.
+  draft = io.open(draft_path(folder))
+  draft.lock(0s, shared: true)
+  io.rename(draft_path(folder), mail.real_path(folder))
+}
+
+// A draft that a crash left may hold mail that's disposed of later. This also makes the folder's
+// last save or rename durable, in case its run was stopped before it could.
+pub fn discard_draft(folder: Path) { io.remove(draft_path(folder)) }
+
+fn draft_path(folder: Path) -> Path { "{folder}/mail.mbox.disposing" }
