@@ -8,7 +8,7 @@ import ./chain { Chain }
 import ./coverage
 import ./entry { Digests, Head, Name, Number }
 import ./journal
-import ./mail
+import ./mail { Opened }
 import ./problems { Problem }
 
 // What was found in one mailbox's folder.
@@ -41,9 +41,10 @@ pub fn inspect_part(folders: [Path], peers: [Path]) -> List<Mailbox> {
     }
   }
 
-  var mailboxes = read_journals(folders + peers)
+  var sources = List<mail.Source>()
+  var mailboxes = read_journals(folders + peers, folders.size, edit sources)
   for edit peer in mailboxes[folders.size..] { peer.is_peer = true }
-  check(edit mailboxes)
+  check(edit mailboxes, sources)
   mailboxes
 }
 
@@ -54,9 +55,10 @@ pub fn inspect_one(folder: Path, is_listed: Bool) -> Mailbox {
     result.chain is some(chain) and was_read(folder, chain) and mail_matches(result)
   }
 
-  var mailboxes = read_journals([folder])
+  var sources = List<mail.Source>()
+  var mailboxes = read_journals([folder], 1, edit sources)
   mailboxes[0].is_listed = is_listed
-  check(edit mailboxes)
+  check(edit mailboxes, sources)
   mailboxes.remove(0)
 }
 
@@ -70,9 +72,10 @@ pub fn inspect_whole(folders: [Path]) -> List<Mailbox> {
       and every i in 0..found.size { is_verified(found[i], result[i], found) }
   }
 
-  var mailboxes = read_journals(folders)
+  var sources = List<mail.Source>()
+  var mailboxes = read_journals(folders, folders.size, edit sources)
   spec unchecked = mailboxes
-  check(edit mailboxes)
+  check(edit mailboxes, sources)
   proof same_targets(unchecked, mailboxes)  // Without this step, the proof takes a long search.
   check_targets(edit mailboxes)
   mailboxes
@@ -95,17 +98,26 @@ pub fn Mailbox.sound_chain(self) -> read Chain? {
   if @chain is some(chain) { chain } else { none }
 }
 
-type Opened = file(io.File) | failed(io.Error)
-
 // Reads the journals as they all were at one moment. Otherwise, after a round that ran meanwhile,
 // one could have an anchor of an entry that another lacks. An open file keeps its contents when a
 // save replaces it, so it's enough that none was replaced while the rest were being opened.
-fn read_journals(folders: [Path]) -> List<Mailbox> {
+//
+// It opens the mail of the first `own_count` folders at that moment too, into `sources`. Otherwise
+// a `dispose` could leave a placeholder whose disposal isn't in the journal that was read.
+fn read_journals(
+  folders: [Path],
+  own_count: Size,
+  edit sources: List<mail.Source>,
+) -> List<Mailbox> {
+  require own_count <= folders.size
+  claim sources.size == own_count
+    and every i in 0..own_count { identical(sources[i].folder, folders[i]) }
   claim result.size == folders.size
     and every i in 0..result.size { is_as_read(result[i], folders[i]) }
 
   loop {
     opened = folders.map(folder => Opened.file(journal.open(folder)) catch e { Opened.failed(e) })
+    sources = folders[..own_count].map(folder => mail.Source.open(folder))
     var is_stale = false
     for index, one in opened {
       if one is :file(file) and journal.is_replaced(folders[index], file) { is_stale = true }
@@ -139,21 +151,25 @@ fn read_journal(folder: Path, opened: Opened) -> Mailbox {
   Mailbox { folder, chain: take found.chain, problems }
 }
 
-fn check(edit mailboxes: List<Mailbox>) {
+fn check(edit mailboxes: List<Mailbox>, sources: [mail.Source]) {
+  proved require are_sources_of(sources, mailboxes)
   claim mailboxes.size == (old mailboxes).size
     and every i in 0..mailboxes.size { is_checked((old mailboxes)[i], mailboxes[i], old mailboxes) }
 
   repeated = repeated_names(mailboxes)
   check_histories(edit mailboxes)
-  check_all_mail(edit mailboxes)
+  check_all_mail(edit mailboxes, sources)
   check_names(edit mailboxes, repeated)
 }
 
-fn check_all_mail(edit mailboxes: List<Mailbox>) {
+fn check_all_mail(edit mailboxes: List<Mailbox>, sources: [mail.Source]) {
+  proved require are_sources_of(sources, mailboxes)
   claim mailboxes.size == (old mailboxes).size
     and every i in 0..mailboxes.size { is_mail_checked((old mailboxes)[i], mailboxes[i]) }
 
-  for edit mailbox in mailboxes { mailbox.check_mail() }
+  for index, edit mailbox in mailboxes {
+    if not mailbox.is_peer { mailbox.check_mail(sources[index]) }
+  }
 }
 
 fn repeated_names(mailboxes: [Mailbox]) -> Set<Text> {
@@ -269,12 +285,12 @@ fn Mailbox.check_targets(edit self, names: Set<Name>) {
   }
 }
 
-fn Mailbox.check_mail(edit self) {
+fn Mailbox.check_mail(edit self, source: mail.Source) {
+  proved require identical(source.folder, @folder)
   claim is_mail_checked(old self, self)
 
-  if @is_peer { return }
   chain = @chain else return
-  found = mail.read(@folder, chain.entries, keeps_from_lines: @is_listed) catch e {
+  found = mail.read(source, chain.entries, keeps_from_lines: @is_listed) catch e {
     @problems.push(match e {
       io.Error { reason: :missing, .. } => :no_mail_file
       io.Error(error) => :unreadable(error.unquoted())

@@ -119,11 +119,17 @@ spec fn are_targets_checked(before: Mailbox, after: Mailbox, mailboxes: [Mailbox
     }
 }
 
+spec fn are_sources_of(sources: [mail.Source], mailboxes: [Mailbox]) -> Bool {
+  every i in 0..mailboxes.size {
+    mailboxes[i].is_peer or (i < sources.size and identical(sources[i].folder, mailboxes[i].folder))
+  }
+}
+
 // Whether the mail in this mailbox's folder was read, and begins with all that its chain archived,
 // or the placeholders of those that it disposed of.
 pub spec fn mail_matches(mailbox: Mailbox) -> Bool {
-  any mail.read(folder) returned found {
-    identical(folder, mailbox.folder)
+  any mail.read(source) returned found {
+    identical(source.folder, mailbox.folder)
       and mailbox.chain is some(chain)
       and coverage.is_covered(chain, found.messages)
   }
@@ -131,9 +137,9 @@ pub spec fn mail_matches(mailbox: Mailbox) -> Bool {
 
 // Whether its mail couldn't be read, or was read and doesn't match.
 pub spec fn mail_fails(mailbox: Mailbox) -> Bool {
-  (any mail.read(folder) failed _ { identical(folder, mailbox.folder) })
-    or any mail.read(folder) returned found {
-      identical(folder, mailbox.folder)
+  (any mail.read(source) failed _ { identical(source.folder, mailbox.folder) })
+    or any mail.read(source) returned found {
+      identical(source.folder, mailbox.folder)
         and mailbox.chain is some(chain)
         and not coverage.is_covered(chain, found.messages)
     }

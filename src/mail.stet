@@ -21,6 +21,12 @@ pub data Mail {
   has_partial_from_line: Bool = false,
 }
 
+// A folder's mail file as it was opened, which a later `dispose` doesn't change, or why it couldn't
+// be.
+pub type Source { pub readonly folder: Path, opened: Opened }
+
+pub type Opened = file(io.File) | failed(io.Error)
+
 // Where a message is in the file, from the start of its From line to the start of the next one.
 pub data Span { number: Number, start: Size, end: Size }
 
@@ -36,9 +42,18 @@ pub fn create(folder: Path) {
   io.save_new(path(folder), "") catch io.Error { reason: :exists, .. } {}
 }
 
+pub fn Source.open(folder: Path) -> Source {
+  Source { folder, opened: Opened.file(open(folder)) catch e { Opened.failed(e) } }
+}
+
 // `entries` are the mailbox's chain, which says how each message was archived.
-pub fn read(folder: Path, entries: [Entry], keeps_from_lines: Bool = false) -> Mail {
-  file = open(folder)
+pub fn read(source: Source, entries: [Entry], keeps_from_lines: Bool = false) -> Mail {
+  folder = source.folder
+  file = match source.opened {
+    :file(file) => file
+    :failed(e) => fail e
+  }
+
   size = settled_size(file)  // Mail that arrives later is left for another run.
   partial = partial_from_line_size(folder, file, size)
   var input = file.reader(max_bytes: size - partial), reader = new_reader()

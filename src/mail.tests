@@ -8,7 +8,7 @@ const bob = "From bob@example.com Thu Jan  7 10:00:00 2027"
 fn read_text(text: Str) -> Mail {
   io.make_folders("sales")
   io.save("sales/mail.mbox", text)
-  read("sales", [])
+  read(Source.open("sales"), [])
 }
 
 fn digests(covered: Str, message: Str) -> Digests {
@@ -43,7 +43,7 @@ test "each message is compared with its own entry's first form" {
   entries = records.map(record => Entry.new([0; 32], Moment.epoch(), record))
   _ = read_text("{ann}\n>{odd}\n".repeat(3))
   expect old_digests != digests(ann, odd)
-  expect read("sales", entries).messages
+  expect read(Source.open("sales"), entries).messages
     == [digests(ann, odd), old_digests, digests("{ann}\nFrom\n>>From\n", odd)]
 }
 
@@ -114,7 +114,7 @@ fn archive(text: Str) -> List<Entry> {
 
 fn verifies(text: Str, entries: [Entry]) -> Bool {
   io.save("sales/mail.mbox", text, durable: false)
-  found = read("sales", entries).messages catch mbox.FormatError(_) { return false }
+  found = read(Source.open("sales"), entries).messages catch mbox.FormatError(_) { return false }
   found.first_items(entries.size).map(digests => entry.Record.message(digests))
     == entries.map(entry => entry.record)
 }

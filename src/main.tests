@@ -2,6 +2,7 @@
 import codec
 import file_details
 import sha256
+import sim
 import tasks
 import time
 import server/scenarios {
@@ -1313,3 +1314,33 @@ test "every byte but those of the chosen messages stays" (mailings: Mailings) wi
     expect run_command("verify a").exit_code == 0
   })
 }
+
+test "a run that only reads raises no false alarm, whenever dispose runs" with scenarios {
+  reader = each("verify a b", "list a", "{dispose_second} --dry-run")
+  with_old_mail(() => check_concurrent(reader, dispose_second, reads: ["verify a b"]))
+}
+
+test "a dispose that's under way raises no false alarm, and loses no other run's work"
+    with scenarios {
+  other = each("verify b a", "append a b", "append b --peer a", "dispose a 1 --reason Expired")
+  operation = each(1..=max_file_operations)
+  with_old_mail(() => {
+    (first, second) = sim.pause_at_file_operation(
+      operation,
+      5m,
+      () => run_command(dispose_second),
+      _ => run_command(other),
+    )
+    if operation == max_file_operations { expect second is none }
+
+    for result in [first, second else first] {
+      expect result.exit_code == 0 or result.stderr.contains("another run is appending")
+    }
+
+    expect run_command("verify a b").exit_code == 0
+    expect text_of("a/mail.mbox").contains("High Street") == (first.exit_code != 0)
+  })
+}
+
+// More than `dispose_second` makes.
+const max_file_operations = 120
