@@ -3,7 +3,16 @@ import io
 import tasks
 import ./mail
 
+// A mail file that has been replaced.
+// - `copied`: how many of its bytes the new one stands for.
+// - `may_have_writer`: just before that, it wasn't known that no program had it open to write.
+pub data Replaced { file: io.File, copied: Size, may_have_writer: Bool }
+
 const retry_interval = 20ms
+
+// How long a replaced file is watched. Some programs try for a lock only once a second.
+const long_watch = 2s
+const short_watch = 50ms
 
 // Calls `work` with the mail file, while holding both kinds of lock. Gives up after `wait`.
 pub fn keep_out<R: Owned, E>(
@@ -19,6 +28,32 @@ pub fn keep_out<R: Owned, E>(
 
   remove_lock_file(folder)
   outcome
+}
+
+// A delivery that opened the mail file before it was replaced, and doesn't look again once it has
+// its lock, writes to the old one. This moves such mail to the new one, until no more comes.
+pub fn forward_late_mail(folder: Path, replaced: Replaced) {
+  deadline = Clock.monotonic() + mail.max_lock_wait
+  var copied = replaced.copied
+  loop {
+    _ = tasks.sleep(if replaced.may_have_writer { long_watch } else { short_watch })
+    if mail.settled_size(replaced.file) <= copied { return }
+
+    keep_out(folder, mail.max_lock_wait, _ => {
+      size = mail.settled_size(replaced.file)
+      late = replaced.file.read_exact(copied, size - copied) else fail replaced.file.error(:changed)
+      add_mail(folder, late)
+      copied = size
+    })
+
+    if Clock.monotonic() >= deadline { fail replaced.file.error(:busy) }
+  }
+}
+
+pub fn add_mail(folder: Path, text: [u8]) {
+  file = io.open_to_write(mail.real_path(folder), create: false)
+  file.add(text)
+  file.sync()
 }
 
 // It holds neither lock while it waits, since a delivery may take both, in either order.

@@ -29,6 +29,7 @@ pub fn run(folder: Path, choice: Choice, reason: Reason) -> u8 {
     journal.save,
     deliveries.make_lock_file,
     deliveries.remove_lock_file,
+    deliveries.add_mail,
     erasure.write_draft,
     erasure.commit_draft,
     erasure.discard_draft,
@@ -47,21 +48,13 @@ pub fn run(folder: Path, choice: Choice, reason: Reason) -> u8 {
   chain = mailbox.sound_chain() else return report.refuse(mailbox)
   chosen = choose(listing.rows(chain), choice)
   to_erase = Set.of(mailbox.unerased + chosen)
-  erased_count = deliveries.keep_out(folder, wait, file => {
-    erasure.discard_draft(folder)
-    spans = mail.find(file, chain.entries, to_erase)
-    {
-      // The draft comes first, so that nothing is recorded if it can't be written.
-      if not spans.is_empty() { erasure.write_draft(folder, file, spans) }
-      record(folder, chain, chosen, reason)
-      if not spans.is_empty() { erasure.commit_draft(folder, file) }
-    } catch e {
-      erasure.discard_draft(folder) catch _ {}  // `e` is the failure to report.
-      fail e
-    }
-
-    spans.size
-  }) catch e {
+  erased_count = erase(
+    folder,
+    chain,
+    to_erase,
+    wait,
+    () => record(folder, chain, chosen, reason),
+  ) catch e {
     mailbox.problems.push(:unsaved(e.unquoted()))
     return report.refuse(mailbox)
   }
@@ -116,6 +109,37 @@ fn choose(rows: [listing.Row], choice: Choice) -> List<Number> {
   }
 
   chosen
+}
+
+// Erases these messages, once `record_disposals` has returned. Returns how many were in the file.
+fn erase(
+  folder: Path,
+  chain: Chain,
+  messages: Set<Number>,
+  wait: Duration,
+  record_disposals: fn() fails io.Error,
+) -> Size {
+  (count, replaced) = deliveries.keep_out(folder, wait, file => {
+    erasure.discard_draft(folder)
+    spans = mail.find(file, chain.entries, messages)
+    if spans.is_empty() {
+      record_disposals()
+      return (0, none)
+    }
+
+    // The draft comes first, so that nothing is recorded if it can't be written.
+    {
+      copied = erasure.write_draft(folder, file, spans)
+      record_disposals()
+      (spans.size, some(erasure.commit_draft(folder, file, copied)))
+    } catch e {
+      erasure.discard_draft(folder) catch _ {}  // `e` is the failure to report.
+      fail e
+    }
+  })
+
+  if replaced is some(old_file) { deliveries.forward_late_mail(folder, old_file) }
+  count
 }
 
 fn record(folder: Path, chain: Chain, messages: [Number], reason: Reason) {

@@ -1268,6 +1268,7 @@ test "whatever fails, there's no false alarm, and running dispose again finishes
   with_old_mail(() => {
     first = simulate(() => run_command(dispose_second))
     expect run_command("verify a b").exit_code == 0
+    deliver_by(:flock, mail_about(["news"]))
     if first.exit_code != 0 {
       io.remove("a/mail.mbox.lock", durable: false)
       expect run_command(dispose_second).exit_code == 0
@@ -1275,7 +1276,8 @@ test "whatever fails, there's no false alarm, and running dispose again finishes
 
     power_loss()
     expect later_records() == ["dispose 2 Erasure request 17"]
-    expect text_of("a/mail.mbox") == price + placeholder_of(2) + terms + unarchived
+    expect text_of("a/mail.mbox")
+      == price + placeholder_of(2) + terms + unarchived + mail_about(["news"])
     expect scenarios.count_files_containing("High Street") == 0
     expect not io.exists("a/mail.mbox.lock") and run_command("verify a b").exit_code == 0
   })
@@ -1344,3 +1346,68 @@ test "a dispose that's under way raises no false alarm, and loses no other run's
 
 // More than `dispose_second` makes.
 const max_file_operations = 120
+
+// Ways to deliver. The first two are as README.md says, and the last doesn't look at the file again
+// once it has the lock.
+type Courier = lock_file | flock | flock_once
+
+fn deliver_by(courier: Courier, text: Str) {
+  if courier is :lock_file {
+    while (io.create_new(
+      "a/mail.mbox.lock",
+      replacing: none,
+    ) catch io.Error { reason: :exists, .. } {
+      none
+    }) is none {
+      wait(10ms)
+    }
+  }
+
+  loop {
+    file = io.open_to_write("a/mail.mbox")
+    if courier is not :lock_file { file.lock(1m) }
+    if courier is :flock and io.stat("a/mail.mbox")?.is_same_file(file.stat()) != true { continue }
+
+    file.add(text[..20])
+    wait(5ms)
+    file.add(text[20..])
+    if courier is not :flock_once { file.sync() }  // Stet won't sync a file that has been replaced.
+    break
+  }
+
+  if courier is :lock_file { io.remove("a/mail.mbox.lock") }
+}
+
+test "mail that arrives at any point of a dispose is kept" with scenarios {
+  courier = each(Courier.all)
+  operation = each(1..=max_file_operations)
+  arriving = mail_about(["news"])
+  with_old_mail(() => {
+    (result, delivered) = sim.pause_at_file_operation(
+      operation,
+      1ms,
+      () => run_command(dispose_second),
+      _ => deliver_by(courier, arriving),
+    )
+    if delivered is none { return }
+
+    expect operation < max_file_operations and result.exit_code == 0
+    expect text_of("a/mail.mbox") == price + placeholder_of(2) + terms + unarchived + arriving
+  })
+}
+
+test "mail that's written to the replaced file a second later is moved, for good" with scenarios {
+  with_old_mail(() => {
+    old_file = io.open_to_write("a/mail.mbox")
+    process = start_command(dispose_second)
+    for subject in ["late", "later"] {
+      wait(1.5s)
+      old_file.add(mail_about([subject]))
+    }
+
+    expect process.wait_for_exit(1m) == 0
+    power_loss()
+    expect text_of("a/mail.mbox")
+      == price + placeholder_of(2) + terms + unarchived + mail_about(["late", "later"])
+  })
+}
