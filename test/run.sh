@@ -60,6 +60,43 @@ if command -v flock > /dev/null; then
   expect_text out 'sales: ok, 2 messages'
 fi
 
+# Deliveries that run flat out lose nothing to a dispose, by either kind of lock.
+by_lock_file() {
+  until (set -C; : > busy/mail.mbox.lock) 2> /dev/null; do sleep 0.01; done
+  printf '%s\nSubject: %s\n\n' "$from_line" "$1" >> busy/mail.mbox
+  rm busy/mail.mbox.lock
+}
+
+by_flock() {
+  until (
+    flock 9 && [ /dev/fd/9 -ef busy/mail.mbox ] &&
+      printf '%s\nSubject: %s\n\n' "$from_line" "$1" >&9
+  ) 9>> busy/mail.mbox; do :; done
+}
+
+for deliver in by_lock_file by_flock; do
+  if [ $deliver = by_flock ] && ! command -v flock > /dev/null; then continue; fi
+  rm -rf busy done
+  expect_exit 0 "$PROGRAM" init busy busy
+  for number in 1 2 3; do $deliver Secret; done
+  expect_exit 0 "$PROGRAM" append busy
+  chmod 640 busy/mail.mbox
+  (
+    count=0
+    until [ -e done ] || [ $count = 20000 ]; do count=$((count + 1)); $deliver "New $count"; done
+    seq -f 'Subject: New %g' $count > delivered
+  ) &
+  for number in 1 2 3; do
+    expect_exit 0 "$PROGRAM" dispose busy $number --reason Expired
+    expect_exit 0 "$PROGRAM" verify busy
+  done
+  : > done
+  wait
+  grep '^Subject: New' busy/mail.mbox | cmp - delivered
+  if grep -q Secret busy/*; then echo 'a disposed message is still there'; exit 1; fi
+  ls -l busy/mail.mbox | grep -q '^-rw-r-----'
+done
+
 # A named pipe or a folder in place of any file is reported, and holds up no other mailbox.
 for make in mkfifo mkdir; do
   for file in journal mail.mbox; do
@@ -72,6 +109,10 @@ for make in mkfifo mkdir; do
       expect_exit 2 timeout 30 "$PROGRAM" $command sales legal
       expect_text out "odd: NOT CHECKED: odd/$file"
       expect_text out 'legal: '
+    done
+    for command in 'list odd' 'dispose odd 1 --reason Expired'; do
+      expect_exit 2 timeout 30 "$PROGRAM" $command
+      expect_text out "odd: NOT CHECKED: odd/$file"
     done
   done
 done
