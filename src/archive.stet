@@ -6,7 +6,7 @@ import extra/mbox
 import ./anchors { Anchor }
 import ./chain { Chain }
 import ./coverage
-import ./entry { Digests, Head, Name, Number }
+import ./entry { Digests, Head, Name }
 import ./journal
 import ./mail { Opened }
 import ./problems { Problem }
@@ -17,7 +17,7 @@ import ./problems { Problem }
 // - `chain`: its entries as far as the first break, if it has any.
 // - `problems`: the first of each kind.
 // - `anchored_entries`: how many of its entries the other mailboxes vouch for.
-// - `unerased`: the disposed messages that are still in the mail file.
+// - `unerased_count`: how many disposed messages are still in the mail file.
 // - `new_mail`: the whole messages that follow those in the chain.
 // - `has_unfinished_mail`: there's another after those, which may still be arriving.
 pub data Mailbox {
@@ -28,7 +28,7 @@ pub data Mailbox {
   problems: List<Problem> = [],
   anchored_entries: Size = 0,
   from_lines: List<List<u8>> = [],
-  unerased: List<Number> = [],
+  unerased_count: Size = 0,
   new_mail: List<Digests> = [],
   has_unfinished_mail: Bool = false,
 }
@@ -307,7 +307,7 @@ fn Mailbox.check_mail(edit self, source: mail.Source) {
   }
 
   @from_lines = take found.from_lines
-  @unerased = coverage.unerased(chain, found.messages)
+  @unerased_count = coverage.count_unerased(chain, found.messages)
   @new_mail = found.messages[chain.message_count()..]
   if found.is_last_unfinished { @has_unfinished_mail = @new_mail.pop() is not none }
   if found.has_partial_from_line { @has_unfinished_mail = true }

@@ -1,5 +1,5 @@
 // A mailbox's hash chain. It begins with the mailbox's name, and can only grow.
-import ./entry { Entry, Hash, Head, Name, Record }
+import ./entry { Entry, Hash, Head, Name, Number, Record }
 
 const first_link: Hash = [0; 32]
 
@@ -117,6 +117,16 @@ fn Chain.push(edit self, take next: Entry) {
 }
 
 pub fn Chain.message_count(self) -> Size { @is_disposed.size }
+
+pub fn Chain.disposed_messages(self) -> List<Number> {
+  claim every number: Number { result.has(number) == has_disposal(@entries, number) }
+
+  @entries.filter_map(entry => if entry.record is :dispose(disposal) {
+    disposal.message
+  } else {
+    none
+  })
+}
 
 pub spec fn count_messages(entries: [Entry]) -> Int {
   entries.count(entry => entry.record is :message(_))

@@ -1,7 +1,7 @@
 // Compares a mail file with the chain that covers it. The chain's messages have to be the file's
 // first ones, in the same order. One that's disposed of may have its placeholder there instead.
 import ./chain { Chain, has_disposal }
-import ./entry { Digests, Entry, Number }
+import ./entry { Digests, Entry }
 import ./placeholder
 import ./problems { MailChange, Problem }
 
@@ -28,16 +28,9 @@ pub fn first_change(chain: Chain, found: [Digests], quotable: Set<Size>) -> Prob
   none
 }
 
-// The disposed messages whose places in `found` don't hold their placeholders yet.
-pub fn unerased(chain: Chain, found: [Digests]) -> List<Number> {
-  var numbers = List<Number>()
-  for index, is_disposed in chain.is_disposed {
-    if is_disposed and found.get(index) != placeholder.digests(index + 1) {
-      numbers.push(index + 1)
-    }
-  }
-
-  numbers
+// How many disposed messages don't have their placeholders in `found` yet.
+pub fn count_unerased(chain: Chain, found: [Digests]) -> Size {
+  chain.disposed_messages().count(number => found.get(number - 1) != placeholder.digests(number))
 }
 
 pub spec fn is_covered(chain: Chain, found: [Digests]) -> Bool {

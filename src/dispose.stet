@@ -3,7 +3,7 @@ import io
 import time
 import ./append { Busy }
 import ./archive { Mailbox }
-import ./chain { Chain }
+import ./chain { Chain, has_disposal }
 import ./deliveries
 import ./entry { Disposal, Number, Reason }
 import ./erasure
@@ -38,6 +38,25 @@ pub fn run(folder: Path, choice: Choice, reason: Reason) -> u8 {
     io.File.unlock,
   ]
 
+  claim before journal.save(saved_in, saved) { append.may_save(saved_in, saved) }
+
+  // All that it does to a journal is to add the disposals that were asked for.
+  claim before journal.save(saved_in, saved) {
+    identical(saved_in, folder) and any archive.inspect_one(_, _) returned mailbox {
+      mailbox.problems.is_empty()
+        and mailbox.chain is some(earlier)
+        and any choose(_, asked) returned chosen {
+          identical(asked, choice) and adds_disposals(earlier, saved, chosen, reason)
+        }
+    }
+  }
+
+  // The mail file is replaced only once each message that's erased has its disposal in a journal.
+  claim before erasure.commit_draft(_, _, _) {
+    last erasure.write_draft(_, _, spans) returned _
+      and every span in spans { is_on_record(span.number) }
+  }
+
   lock = journal.lock(folder) catch e {
     if e.reason is :busy { fail Busy { folder: folder.display() } }
     return report.refuse(Mailbox.unreadable(folder, e))
@@ -47,7 +66,7 @@ pub fn run(folder: Path, choice: Choice, reason: Reason) -> u8 {
   var mailbox = archive.inspect_one(folder, is_listed: false)
   chain = mailbox.sound_chain() else return report.refuse(mailbox)
   chosen = choose(listing.rows(chain), choice)
-  to_erase = Set.of(mailbox.unerased + chosen)
+  to_erase = Set.of(chain.disposed_messages() + chosen)
   erased_count = erase(
     folder,
     chain,
@@ -92,6 +111,17 @@ fn wait_for_flock(folder: Path) -> Duration {
 
 // The chosen messages that aren't disposed of yet, lowest first.
 fn choose(rows: [listing.Row], choice: Choice) -> List<Number> {
+  claim fails == (choice is :numbers(numbers) and any number in numbers { number > rows.size })
+  claim if succeeds {
+    (every i in 1..result.size { result[i - 1] < result[i] }) and every number: Number {
+      result.has(number)
+        == (number <= rows.size and rows[number - 1].disposal is none and match choice {
+          :numbers(numbers) => numbers.has(number)
+          :before(day) => rows[number - 1].archived_at < day.start_of_day()
+        })
+    }
+  }
+
   if choice is :numbers(numbers) {
     for number in numbers {
       if number > rows.size { fail NoSuchMessage { number } }
@@ -143,10 +173,43 @@ fn erase(
 }
 
 fn record(folder: Path, chain: Chain, messages: [Number], reason: Reason) {
+  claim before journal.save(saved_in, saved) {
+    identical(saved_in, folder) and adds_disposals(chain, saved, messages, reason)
+  }
+
+  claim if succeeds {
+    messages.is_empty() or any journal.save(_, saved) returned _ {
+      every message in messages { has_disposal(saved.entries, message) }
+    }
+  }
+
   if messages.is_empty() { return }
 
   now = Clock.now()
   var extended = copy chain
   for message in messages { extended.add(:dispose(Disposal { message, reason }), now) }
+  prove every i in 0..messages.size {
+    extended.entries[chain.entries.size + i].record is :dispose(disposal)
+      and disposal.message == messages[i]
+  }
+
+  prove every i in 0..messages.size { has_disposal(extended.entries, messages[i]) }
   journal.save(folder, extended)
+}
+
+// Whether `later` is `earlier`, followed by a disposal of each of these messages.
+spec fn adds_disposals(earlier: Chain, later: Chain, messages: [Number], reason: Reason) -> Bool {
+  earlier.entries.is_prefix_of(later.entries)
+    and later.entries.size == earlier.entries.size + messages.size
+    and every i in 0..messages.size {
+      later.entries[earlier.entries.size + i].record
+        == :dispose(Disposal { message: messages[i], reason })
+    }
+}
+
+// Whether a journal that has been read or saved has this message's disposal.
+spec fn is_on_record(message: Number) -> Bool {
+  (any archive.inspect_one(_, _) returned mailbox {
+    mailbox.chain is some(chain) and has_disposal(chain.entries, message)
+  }) or any journal.save(_, chain) returned _ { has_disposal(chain.entries, message) }
 }

@@ -82,6 +82,10 @@ pub fn read(source: Source, entries: [Entry], keeps_from_lines: Bool = false) ->
 // Finds these archived messages, other than any that are erased already. It checks each against its
 // entry again, so that no other mail is erased if the file has changed since it was read.
 pub fn find(file: io.File, entries: [Entry], numbers: Set<Number>) -> List<Span> {
+  claim if succeeds {
+    every span in result { numbers.has(span.number) }
+  }
+
   var input = file.reader(), reader = new_reader()
   var spans = List<Span>(), next_entry: Size = 0
   for number in 1..=(numbers.keys().max() else 0) {

@@ -13,9 +13,11 @@ import ./mail
 import ./report
 import ./verify
 
-// Whenever a round saves a journal, it keeps every entry that it read there, and each anchor that
+// Whatever command saves a journal, it keeps every entry that it read there, and each anchor that
 // it adds is of an entry that's in a journal already.
-claim before journal.save(folder, chain) inside append.round { append.may_save(folder, chain) }
+claim before journal.save(folder, chain) inside append.round, dispose.run {
+  append.may_save(folder, chain)
+}
 
 // Only `dispose`, which has claims of its own, has another way to change a file that exists.
 claim never uses files except [

@@ -127,14 +127,14 @@ fn summary(mailbox: Mailbox, chain: Chain) -> Text {
 }
 
 fn disposal_summary(mailbox: Mailbox, chain: Chain) -> Text {
-  disposed = chain.entries.count(entry => entry.record is :dispose(_))
+  disposed = chain.disposed_messages().size
   if disposed == 0 { return "" }
 
   var text = "; {disposed.with_commas()} disposed of"
   exposed = chain.entries[mailbox.anchored_entries..].count(entry => entry.record is :dispose(_))
   if exposed > 0 { text.add(", {exposed.with_commas()} not yet anchored") }
-  if not mailbox.unerased.is_empty() {
-    text.add(", {mailbox.unerased.size.with_commas()} still in the file")
+  if mailbox.unerased_count > 0 {
+    text.add(", {mailbox.unerased_count.with_commas()} still in the file")
   }
 
   text
