@@ -1,7 +1,10 @@
 # Notes
 
 ## Open questions about the spec
-None.
+- The ticket says that no mail that arrives during a `dispose` is ever lost. But a delivery that opens
+  `mail.mbox` before it has its lock, and doesn't look again, can write to the file that was
+  replaced. Such mail is moved if it comes at once, and README.md says how to deliver safely. Do the
+  real deliveries do that? If they can't, they should be paused for a `dispose`.
 
 ## Rules that must always hold
 1. Up to 100 levels deep, two messages that differ only in line endings, or in how their headers are
@@ -100,4 +103,7 @@ None.
   and is disposed of, there's nothing to erase.
 - `dispose` records nothing if it gives up on a lock, or can't make a new mail file with the old
   one's owner and permissions. If `mail.mbox` is a symbolic link, the file that it leads to is
-  replaced.
+  replaced, but a link that goes out of the folder and back in is refused.
+- Two messages that were archived as one, as after a bare `From root`, are erased as one.
+- Mail that's moved from a replaced file goes at the end of the new one. If it's still coming after a
+  minute, `dispose` exits with 2.
