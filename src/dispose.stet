@@ -193,7 +193,6 @@ fn record(folder: Path, chain: Chain, messages: [Number], reason: Reason) {
       and disposal.message == messages[i]
   }
 
-  prove every i in 0..messages.size { has_disposal(extended.entries, messages[i]) }
   journal.save(folder, extended)
 }
 
