@@ -1411,3 +1411,33 @@ test "mail that's written to the replaced file a second later is moved, for good
       == price + placeholder_of(2) + terms + unarchived + mail_about(["late", "later"])
   })
 }
+
+test "dispose holds both kinds of lock for as long as it has a draft" with scenarios {
+  operation = each(1..=max_file_operations)
+  with_old_mail(() => {
+    _ = sim.pause_at_file_operation(
+      operation,
+      1m,
+      () => run_command(dispose_second),
+      _ => {
+        if io.exists("a/mail.mbox.disposing") {
+          expect io.exists("a/mail.mbox.lock")
+          expect io.lock("a/mail.mbox", wait: 0s) fails io.Error { reason: :busy, .. }
+        }
+      },
+    )
+  })
+}
+
+test "dispose records nothing if the mail file's owner can't be kept" with scenarios {
+  with_old_mail(() => {
+    file_details.chown("a/mail.mbox", 8, 12)
+    file_details.chmod("a/mail.mbox", 0o666)
+    file_details.chown("a", 1000, 12)
+    file_details.chown("a/journal", 1000, 12)
+    scenarios.main_host().edit_disk(disk => { disk.user = 1000 })
+    before = files_of_a()
+    expect_output(dispose_second, 2, ["a: NOT SAVED: a/mail.mbox.disposing: access is denied"])
+    expect files_of_a() == before
+  })
+}
