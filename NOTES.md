@@ -1,8 +1,8 @@
 # Notes
 
 ## Open questions about the spec
-- The ticket says that no mail that arrives during a `dispose` is ever lost. But a delivery that opens
-  `mail.mbox` before it has its lock, and doesn't look again, can write to the file that was
+- The ticket says that no mail that arrives during a `dispose` is ever lost. But a delivery that
+  opens `mail.mbox` before it has its lock, and doesn't look again, can write to the file that was
   replaced. Such mail is moved if it comes at once, and README.md says how to deliver safely. Do the
   real deliveries do that? If they can't, they should be paused for a `dispose`.
 
@@ -19,8 +19,9 @@
 6. An archive that nobody has tampered with always verifies, even after a crash or during a run,
    including one of `dispose`.
 7. That holds whichever version wrote it, and every change that an earlier version would report is
-   still reported. Where those clash, the report wins: if `mail.mbox` has white space on the line of
-   its first "From ", early versions digested the wrong From line, and that entry shows as ALTERED.
+   still reported, other than a disposal. Where those clash, the report wins: if `mail.mbox` has
+   white space on the line of its first "From ", early versions digested the wrong From line, and
+   that entry shows as ALTERED.
 8. An anchored message can't leave the archive unnoticed: either verification fails, or `list` shows
    its disposal.
 9. Each disposal is of a message that's earlier in its chain, and no message has two.
@@ -105,5 +106,5 @@
   one's owner and permissions. If `mail.mbox` is a symbolic link, the file that it leads to is
   replaced, but a link that goes out of the folder and back in is refused.
 - Two messages that were archived as one, as after a bare `From root`, are erased as one.
-- Mail that's moved from a replaced file goes at the end of the new one. If it's still coming after a
-  minute, `dispose` exits with 2.
+- Mail that's moved from a replaced file goes at the end of the new one. If it's still coming after
+  a minute, `dispose` exits with 2.
