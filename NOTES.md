@@ -1,10 +1,7 @@
 # Notes
 
 ## Open questions about the spec
-- The ticket says that no mail that arrives during a `dispose` is ever lost. But a delivery that
-  opens `mail.mbox` before it has its lock, and doesn't look again, can write to the file that was
-  replaced. Such mail is moved if it comes at once, and README.md says how to deliver safely. Do the
-  real deliveries do that? If they can't, they should be paused for a `dispose`.
+None.
 
 ## Rules that must always hold
 1. Up to 100 levels deep, two messages that differ only in line endings, or in how their headers are
@@ -12,7 +9,7 @@
 2. If archived mail is altered in any other way, removed or reordered, verification fails. That
    includes adding, removing or changing any visible character. The only exceptions are the white
    space that doesn't count, as listed below, the quoting of mail that an earlier version archived,
-   and a disposed message's own placeholder.
+   and a disposed message's own placeholder, with its reason or with none.
 3. Each entry's link equals the hash of the entry before it, and no entry is ever changed or dropped.
 4. An anchor only refers to an entry that already existed in the other chain when it was written.
 5. Changing any anchored entry makes verification fail, even if every later hash is worked out again.
@@ -28,7 +25,8 @@
 10. Once a real `dispose` exits with 0, nothing that the program keeps holds a disposed message's
     text.
 11. `dispose` never loses or changes other mail, even if it arrives meanwhile, so long as its
-    delivery locks the file as README.md says.
+    delivery locks the file as README.md says. Any delivery that can't is paused for a `dispose`.
+12. If a placeholder gives any reason but the one in its message's disposal, verification fails.
 
 ## Other rules
 - In a header, any run of spaces and tabs counts as one space, since programs refold with either. So
@@ -100,8 +98,13 @@
   fork. A problem is reported before a number that no message has.
 - A message is erased from the start of its From line to the start of the next, so the empty lines
   after it go too. A placeholder is written with LF endings, whatever the file has.
-- Mail that merely reads like a placeholder is archived like any other. If it's its own placeholder
-  and is disposed of, there's nothing to erase.
+- A placeholder's body is the reason in its message's own disposal, whichever run erases it. A reason
+  that begins with "From ", after any number of `>`, is stored with one more `>`, as in other mail.
+- A placeholder that an earlier version wrote has no Content-Type and no reason. It still verifies
+  and counts as erased, and `dispose` leaves it as it is. The journal doesn't say which version
+  erased a message, so either kind may stand for any disposal.
+- Mail that merely reads like a placeholder is archived like any other, whatever reason it gives. If
+  it's disposed of, and is its own placeholder with that reason or none, there's nothing to erase.
 - `dispose` records nothing if it gives up on a lock, or can't make a new mail file with the old
   one's owner and permissions. If `mail.mbox` is a symbolic link, the file that it leads to is
   replaced, but a link that goes out of the folder and back in is refused.
