@@ -118,14 +118,19 @@ fn Chain.push(edit self, take next: Entry) {
 
 pub fn Chain.message_count(self) -> Size { @is_disposed.size }
 
-pub fn Chain.disposed_messages(self) -> List<Number> {
+// Why each disposed message was disposed of, by its number.
+pub fn Chain.reasons(self) -> Map<Number, Str> {
   claim every number: Number { result.has(number) == has_disposal(@entries, number) }
+  claim every number: Number {
+    if result.get(number) is some(reason) { has_reason(@entries, number, reason) }
+  }
 
-  @entries.filter_map(entry => if entry.record is :dispose(disposal) {
-    disposal.message
-  } else {
-    none
-  })
+  var found = Map<Number, Str>()
+  for entry in @entries {
+    if entry.record is :dispose(disposal) { found[disposal.message] = disposal.reason }
+  }
+
+  found
 }
 
 pub spec fn count_messages(entries: [Entry]) -> Int {
@@ -135,6 +140,12 @@ pub spec fn count_messages(entries: [Entry]) -> Int {
 pub spec fn has_disposal(entries: [Entry], message: Int) -> Bool {
   any entry in entries {
     entry.record is :dispose(disposal) and disposal.message == message
+  }
+}
+
+pub spec fn has_reason(entries: [Entry], message: Int, reason: Str) -> Bool {
+  any entry in entries {
+    entry.record is :dispose(disposal) and disposal.message == message and disposal.reason == reason
   }
 }
 

@@ -1,7 +1,7 @@
 // Compares a mail file with the chain that covers it. The chain's messages have to be the file's
 // first ones, in the same order. One that's disposed of may have its placeholder there instead.
-import ./chain { Chain, has_disposal }
-import ./entry { Digests, Entry }
+import ./chain { Chain }
+import ./entry { Digests, Entry, Number }
 import ./placeholder
 import ./problems { MailChange, Problem }
 
@@ -11,6 +11,7 @@ pub fn first_change(chain: Chain, found: [Digests], quotable: Set<Size>) -> Prob
   claim (result is none) == is_covered(chain, found)
   claim if result is some(problem) { problem is :mail_changed(_, _, _) }
 
+  reasons = chain.reasons()
   var count: Size = 0
   for index, entry in chain.entries {
     invariant count <= found.size and count == archived(chain.entries[..index]).size
@@ -18,7 +19,7 @@ pub fn first_change(chain: Chain, found: [Digests], quotable: Set<Size>) -> Prob
 
     :message(digests) = entry.record else continue
     if change(digests, found.get(count), quotable.has(count)) is some(how)
-        and not (chain.is_disposed[count] and found.get(count) == placeholder.digests(count + 1)) {
+        and not is_erased(found, count + 1, reasons) {
       return :mail_changed(index + 1, count + 1, how)
     }
 
@@ -30,7 +31,14 @@ pub fn first_change(chain: Chain, found: [Digests], quotable: Set<Size>) -> Prob
 
 // How many disposed messages don't have their placeholders in `found` yet.
 pub fn count_unerased(chain: Chain, found: [Digests]) -> Size {
-  chain.disposed_messages().count(number => found.get(number - 1) != placeholder.digests(number))
+  reasons = chain.reasons()
+  reasons.count((number, _) => not is_erased(found, number, reasons))
+}
+
+fn is_erased(found: [Digests], number: Number, reasons: Map<Number, Str>) -> Bool {
+  reasons.get(number) is some(reason)
+    and found.get(number - 1) is some(digests)
+    and placeholder.matches(digests, number, reason)
 }
 
 pub spec fn is_covered(chain: Chain, found: [Digests]) -> Bool {
@@ -38,11 +46,16 @@ pub spec fn is_covered(chain: Chain, found: [Digests]) -> Bool {
     and every i in 0..archived(chain.entries).size { may_be_at(i, chain, found[i]) }
 }
 
-// Whether `found` is the message with this index, or its placeholder once it has a disposal.
+// Whether `found` is the message with this index, or its placeholder once it has a disposal. That
+// gives the disposal's own reason, or none.
 spec fn may_be_at(index: Int, chain: Chain, found: Digests) -> Bool {
   0 <= index < archived(chain.entries).size
-    and (found == archived(chain.entries)[index]
-      or (has_disposal(chain.entries, index + 1) and found == placeholder.digests(index + 1)))
+    and (found == archived(chain.entries)[index] or any entry in chain.entries {
+      entry.record is :dispose(disposal)
+        and disposal.message == index + 1
+        and (found == placeholder.digests(index + 1, disposal.reason)
+          or found == placeholder.bare_digests(index + 1))
+    })
 }
 
 pub spec fn archived(entries: [Entry]) -> [Digests] {

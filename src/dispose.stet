@@ -66,7 +66,8 @@ pub fn run(folder: Path, choice: Choice, reason: Reason) -> u8 {
   var mailbox = archive.inspect_one(folder, is_listed: false)
   chain = mailbox.sound_chain() else return report.refuse(mailbox)
   chosen = choose(listing.rows(chain), choice)
-  to_erase = Set.of(chain.disposed_messages() + chosen)
+  var to_erase = chain.reasons()
+  for number in chosen { to_erase[number] = reason }
   erased_count = erase(
     folder,
     chain,
@@ -141,17 +142,18 @@ fn choose(rows: [listing.Row], choice: Choice) -> List<Number> {
   chosen
 }
 
-// Erases these messages, once `record_disposals` has returned. Returns how many were in the file.
+// Erases the messages that have a reason here, once `record_disposals` has returned. Returns how
+// many were in the file.
 fn erase(
   folder: Path,
   chain: Chain,
-  messages: Set<Number>,
+  reasons: Map<Number, Str>,
   wait: Duration,
   record_disposals: fn() fails io.Error,
 ) -> Size {
   (count, replaced) = deliveries.keep_out(folder, wait, file => {
     erasure.discard_draft(folder)
-    spans = mail.find(file, chain.entries, messages)
+    spans = mail.find(file, chain.entries, reasons)
     if spans.is_empty() {
       record_disposals()
       return (0, none)

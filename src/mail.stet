@@ -79,16 +79,17 @@ pub fn read(source: Source, entries: [Entry], keeps_from_lines: Bool = false) ->
   Mail { messages, quotable, from_lines, is_last_unfinished, has_partial_from_line: partial > 0 }
 }
 
-// Finds these archived messages, other than any that are erased already. It checks each against its
-// entry again, so that no other mail is erased if the file has changed since it was read.
-pub fn find(file: io.File, entries: [Entry], numbers: Set<Number>) -> List<Span> {
+// Finds the archived messages that have a reason here, other than any that are erased already. It
+// checks each against its entry again, so that no other mail is erased if the file has changed
+// since it was read.
+pub fn find(file: io.File, entries: [Entry], reasons: Map<Number, Str>) -> List<Span> {
   claim if succeeds {
-    every span in result { numbers.has(span.number) }
+    every span in result { reasons.has(span.number) }
   }
 
   var input = file.reader(), reader = new_reader()
   var spans = List<Span>(), next_entry: Size = 0
-  for number in 1..=(numbers.keys().max() else 0) {
+  for number in 1..=(reasons.keys().max() else 0) {
     start = reader.offset()
     next = reader.next(() => input.next()) catch e {
       match e {
@@ -100,7 +101,7 @@ pub fn find(file: io.File, entries: [Entry], numbers: Set<Number>) -> List<Span>
 
     message = next else fail file.error(:changed)
     archived = next_archived(entries, edit next_entry)
-    if not numbers.has(number) { continue }
+    reason = reasons.get(number) else continue
 
     end = reader.offset()
     (from_line_start, from_line) = read_from_line(file, start)
@@ -111,7 +112,7 @@ pub fn find(file: io.File, entries: [Entry], numbers: Set<Number>) -> List<Span>
       () => file.read_exact(start, end - start) else fail file.error(:changed),
     )
 
-    if found.digests == placeholder.digests(number) { continue }
+    if placeholder.matches(found.digests, number, reason) { continue }
     if found.digests != archived { fail file.error(:changed) }
     spans.push(Span { number, start: from_line_start, end })
   }
@@ -175,7 +176,7 @@ fn digest<E>(
   line_alone = sha256.sha256(from_line)
   var digests = Digests { message: sha256.sha256(reduced.form), from_line: line_alone }
   if is_quotable or reduced.is_too_deep {
-    digests.from_line = sha256.sha256(from_line + ['\n'] + quoting.of(read_stored()))
+    digests.from_line = quoting.digest(from_line, read_stored())
   }
 
   // The earlier forms are a last resort, since a sender can make them slow.

@@ -903,8 +903,14 @@ const terms = "From cy@example.com Tue Dec 31 23:59:00 2019\n"
 const unarchived =
   "From di@example.com Wed Jan  6 10:00:00 2027\nSubject: New\n\nNot archived yet.\n\n"
 
-fn placeholder_of(number: Int) -> Text {
+// As an earlier version wrote it.
+fn bare_placeholder(number: Int) -> Text {
   "From MAILER-DAEMON Thu Jan  1 00:00:00 1970\nSubject: Message {number} was disposed of\n\n"
+}
+
+fn placeholder_of(number: Int, body: Str) -> Text {
+  "From MAILER-DAEMON Thu Jan  1 00:00:00 1970\nSubject: Message {number} was disposed of\n"
+    + "Content-Type: text/plain; charset=utf-8\n\n{body}\n\n"
 }
 
 // Adds entries to a journal. Each is given from its time on.
@@ -964,7 +970,7 @@ test "verify counts disposals, and append anchors them and goes on archiving" wi
     ])
 
     expect_output("append b --peer a", 0, ["b: added 0 messages and 1 anchor"])
-    replace_in("a/mail.mbox", price, placeholder_of(1))
+    replace_in("a/mail.mbox", price, bare_placeholder(1))
     deliver("a", ["d"])
     expect_output("append a", 0, ["a: added 1 message and 0 anchors"])
     expect_output("verify a b", 0, [
@@ -974,8 +980,9 @@ test "verify counts disposals, and append anchors them and goes on archiving" wi
   })
 }
 
+const second_is_altered = "entry 3: message 2 isn't the one that was archived"
+
 test "a message's place holds it, or its own placeholder if it's disposed of" with scenarios {
-  second_is_altered = "entry 3: message 2 isn't the one that was archived"
   (before, after, expected) = each(
     ("Pay 100", "Pay 900", "entry 2: message 1 isn't the one that was archived"),
     ("From ann", "From eve", "entry 2: the From line of message 1 has changed"),
@@ -985,7 +992,7 @@ test "a message's place holds it, or its own placeholder if it's disposed of" wi
     ("disposed of\r\n", "disposed of\r\n\r\nPay 900.\r\n", second_is_altered),
     (refolded_placeholder, "", second_is_altered),
     (refolded_placeholder + terms, "", "entry 3: message 2 is missing"),
-    (terms, placeholder_of(3), "entry 4: message 3 isn't the one that was archived"),
+    (terms, bare_placeholder(3), "entry 4: message 3 isn't the one that was archived"),
   )
 
   with_disposals(() => {
@@ -1065,7 +1072,7 @@ table Damage             | exit_code: Int {
 
 fn damage_a(damage: Damage) {
   match damage {
-    :unrecorded_placeholder => replace_in("a/mail.mbox", terms, placeholder_of(3))
+    :unrecorded_placeholder => replace_in("a/mail.mbox", terms, bare_placeholder(3))
     :broken_journal => replace_in("a/journal", "Retention", "Detention")
     :no_mail_file => remove_file("a/mail.mbox")
     :no_journal => remove_file("a/journal")
@@ -1190,7 +1197,7 @@ test "dispose works between rounds, and exits with 2 during one" with scenarios 
 test "dispose erases a message, and the archive still verifies" with scenarios {
   with_old_mail(() => {
     expect_output(dispose_second, 0, ["a: recorded 1 disposal and erased 1 message"])
-    expect text_of("a/mail.mbox") == price + placeholder_of(2) + terms + unarchived
+    expect text_of("a/mail.mbox") == price + bare_placeholder(2) + terms + unarchived
     expect io.list_names("a") == ["journal", "journal.lock", "mail.mbox"]
     expect_output("append b --peer a", 0, ["b: added 0 messages and 1 anchor"])
     expect_output("verify a b", 0, [
@@ -1209,7 +1216,8 @@ test "dispose also erases what an earlier run chose, and removes its draft" with
       "a: recorded 1 disposal and erased 2 messages",
     ])
 
-    expect text_of("a/mail.mbox") == placeholder_of(1) + refolded_placeholder + placeholder_of(3)
+    expect text_of("a/mail.mbox")
+      == bare_placeholder(1) + refolded_placeholder + bare_placeholder(3)
     expect io.list_names("a") == ["journal", "journal.lock", "mail.mbox"]
     power_loss()
     expect scenarios.count_files_containing("Agreed.") == 0
@@ -1220,13 +1228,13 @@ test "mail that reads like a placeholder is archived and disposed of like any ot
     with scenarios {
   with_tool(() => {
     start_mailboxes(["a"])
-    write_file("a/mail.mbox", placeholder_of(1) + placeholder_of(1))
+    write_file("a/mail.mbox", bare_placeholder(1) + bare_placeholder(1))
     expect_output("append a", 0, ["a: added 2 messages and 0 anchors"])
     expect_output("verify a", 0, ["a: ok, 2 messages in 3 entries, 2 messages not yet anchored"])
     expect_output("dispose a 1 2 --reason Spam", 0, [
       "a: recorded 2 disposals and erased 1 message",
     ])
-    expect text_of("a/mail.mbox") == placeholder_of(1) + placeholder_of(2)
+    expect text_of("a/mail.mbox") == bare_placeholder(1) + bare_placeholder(2)
   })
 }
 
@@ -1240,7 +1248,7 @@ test "the mail file keeps its owner and permissions, and a link to it stays" wit
     expect run_command(dispose_second).exit_code == 0
 
     expect file_details.link_target("a/mail.mbox") == "store/2019".bytes
-    expect text_of("a/store/2019") == price + placeholder_of(2) + terms + unarchived
+    expect text_of("a/store/2019") == price + bare_placeholder(2) + terms + unarchived
     now = file_details.metadata_of(io.open("a/mail.mbox"))
     expect (now.user, now.group, now.mode) == (8, 12, 0o2660)
   })
@@ -1250,7 +1258,7 @@ test "dispose erases no other mail if the file is rewritten while it waits" with
   (rewritten, exit_code, expected) = each(
     (price + terms, 2, price + terms),
     (price + "", 2, price + ""),
-    ("\n\n" + price + address + terms, 0, "\n\n" + price + placeholder_of(2) + terms),
+    ("\n\n" + price + address + terms, 0, "\n\n" + price + bare_placeholder(2) + terms),
   )
 
   with_old_mail(() => {
@@ -1277,7 +1285,7 @@ test "whatever fails, there's no false alarm, and running dispose again finishes
     power_loss()
     expect later_records() == ["dispose 2 Erasure request 17"]
     expect text_of("a/mail.mbox")
-      == price + placeholder_of(2) + terms + unarchived + mail_about(["news"])
+      == price + bare_placeholder(2) + terms + unarchived + mail_about(["news"])
     expect scenarios.count_files_containing("High Street") == 0
     expect not io.exists("a/mail.mbox.lock") and run_command("verify a b").exit_code == 0
   })
@@ -1303,7 +1311,7 @@ test "every byte but those of the chosen messages stays" (mailings: Mailings) wi
   for index, (stored, is_chosen) in mailings + [(Stored.plain, true)] {
     text = "{if index == 0 { indent } else { "" }}{stored.text}"
     before.add(text)
-    after.add(if is_chosen { placeholder_of(index + 1) } else { text })
+    after.add(if is_chosen { bare_placeholder(index + 1) } else { text })
     if is_chosen { numbers.add(" {index + 1}") }
   }
 
@@ -1392,7 +1400,7 @@ test "mail that arrives at any point of a dispose is kept" with scenarios {
     if delivered is none { return }
 
     expect operation < max_file_operations and result.exit_code == 0
-    expect text_of("a/mail.mbox") == price + placeholder_of(2) + terms + unarchived + arriving
+    expect text_of("a/mail.mbox") == price + bare_placeholder(2) + terms + unarchived + arriving
   })
 }
 
@@ -1408,7 +1416,7 @@ test "mail that's written to the replaced file a second later is moved, for good
     expect process.wait_for_exit(1m) == 0
     power_loss()
     expect text_of("a/mail.mbox")
-      == price + placeholder_of(2) + terms + unarchived + mail_about(["late", "later"])
+      == price + bare_placeholder(2) + terms + unarchived + mail_about(["late", "later"])
   })
 }
 
@@ -1439,5 +1447,70 @@ test "dispose records nothing if the mail file's owner can't be kept" with scena
     before = files_of_a()
     expect_output(dispose_second, 2, ["a: NOT SAVED: a/mail.mbox.disposing: access is denied"])
     expect files_of_a() == before
+  })
+}
+
+// Reasons in placeholders.
+
+// Messages 1 and 2 are disposed of, and their placeholders give their reasons.
+fn with_reasons(scene: fn()) {
+  with_old_mail(() => {
+    add_entries("a", [
+      "2027-01-06T09:00:00.000Z dispose 2 Löschantrag Nr. 17, geprüft",
+      "2027-01-06T09:00:00.000Z dispose 1 From now on",
+    ])
+    write_file(
+      "a/mail.mbox",
+      placeholder_of(1, ">From now on") + placeholder_of(2, "Löschantrag Nr. 17, geprüft") + terms,
+    )
+    scene()
+  })
+}
+
+test "a placeholder with its disposal's reason is erased, however it's folded" with scenarios {
+  with_reasons(() => {
+    replace_in("a/mail.mbox", "; charset", each("; charset", ";\n\tcharset"))
+    replace_in("a/mail.mbox", "\n", each("\n", "\r\n"))
+    expect_output("append b --peer a", 0, ["b: added 0 messages and 1 anchor"])
+    expect_output("verify a b", 0, [
+      "a: ok, 3 messages in 7 entries; 2 disposed of",
+      b_has_anchored,
+    ])
+
+    before = files_of_a()
+    expect_output("dispose a 2 --reason 'Asked twice'", 0, [
+      "a: recorded 0 disposals and erased 0 messages",
+    ])
+    expect files_of_a() == before
+  })
+}
+
+test "a placeholder with another reason, or with more text, is altered" with scenarios {
+  first = "entry 2: message 1 isn't the one that was archived"
+  reason = "Löschantrag Nr. 17, geprüft"
+  (before, after, expected) = each(
+    ("Nr. 17", "Nr. 18", second_is_altered),
+    ("Nr. 17", "Nr.  17", second_is_altered),
+    ("Nr. 17", "Nr.\n 17", second_is_altered),
+    (reason, " {reason}", second_is_altered),
+    (reason, "{reason} ", second_is_altered),
+    (reason, "\n{reason}", second_is_altered),
+    (reason, "{reason}\nIt was only spam.", second_is_altered),
+    (reason, "{reason}\n\nIt was only spam.", second_is_altered),
+    (reason, "", second_is_altered),
+    (reason, ">From now on", second_is_altered),
+    (">From now on", "From now on", first),
+    (">From now on", ">>From now on", first),
+    ("utf-8", "utf-7", first),
+    ("Content-Type: text/plain; charset=utf-8\n", "", first),
+    (terms, placeholder_of(3, reason), "entry 4: message 3 isn't the one that was archived"),
+  )
+
+  with_reasons(() => {
+    replace_in("a/mail.mbox", before, after)
+    expect_output("verify a b", 1, ["a: ALTERED at {expected}", "b: ok, 0 messages in 2 entries"])
+    expect_output(each("append a", "list a", "dispose a 3 --reason Expired"), 1, [
+      "a: ALTERED at {expected}",
+    ])
   })
 }

@@ -2,17 +2,45 @@
 import sha256
 import ./canonical
 import ./entry { Digests, Number }
+import ./quoting
 
 const from_line = "From MAILER-DAEMON Thu Jan  1 00:00:00 1970"
 
-pub fn text(number: Number) -> Text { "{from_line}\n{header(number)}\n" }
+pub fn bare_text(number: Number) -> Text { "{from_line}\n{subject(number)}\n" }
+
+// As it's stored, where a reason that could pass for a From line has to be quoted.
+pub fn text(number: Number, reason: Str) -> Text {
+  body = if quoting.applies_to(reason) { ">{reason}" } else { copy reason }
+  "{from_line}\n{message(number, body)}\n"
+}
+
+// Whether `found` is the placeholder of the message that was disposed of for this reason.
+pub fn matches(found: Digests, number: Number, reason: Str) -> Bool {
+  found == digests(number, reason) or found == bare_digests(number)
+}
 
 // The digests that reading it gives.
-pub fn digests(number: Number) -> Digests {
+pub fn digests(number: Number, reason: Str) -> Digests {
   Digests {
-    message: sha256.sha256(canonical.form(header(number))),
+    message: sha256.sha256(canonical.form(message(number, reason))),
+    from_line: if quoting.applies_to(reason) {
+      quoting.digest(from_line, text(number, reason))
+    } else {
+      sha256.sha256(from_line)
+    },
+  }
+}
+
+// Those of the placeholder that an earlier version wrote, which has just a subject.
+pub fn bare_digests(number: Number) -> Digests {
+  Digests {
+    message: sha256.sha256(canonical.form(subject(number))),
     from_line: sha256.sha256(from_line),
   }
 }
 
-fn header(number: Number) -> Text { "Subject: Message {number} was disposed of\n" }
+fn message(number: Number, body: Str) -> Text {
+  "{subject(number)}Content-Type: text/plain; charset=utf-8\n\n{body}\n"
+}
+
+fn subject(number: Number) -> Text { "Subject: Message {number} was disposed of\n" }

@@ -1,10 +1,16 @@
 // An mbox file quotes a line that begins with "From " by putting a > before it, and adds another to
 // one that looks quoted already. Reading a message undoes that, so its form doesn't show the
 // quoting. But other programs end a message at any such line that has no >.
+import sha256
 
 // Whether a message with this canonical form could be stored with different quoting. The message
 // itself wouldn't do, since unfolding a header can make such a line.
 pub fn applies_to(form: [u8]) -> Bool { find_line(form, "From ") is not none }
+
+// The digest of a stored message's From line and its quoting.
+pub fn digest(from_line: [u8], stored: [u8]) -> [u8; 32] {
+  sha256.sha256(from_line + ['\n'] + of(stored))
+}
 
 // How a stored message is quoted, as `grep -o '^>*From'` prints it. The space is left out, since a
 // header may be folded there.

@@ -127,7 +127,7 @@ fn summary(mailbox: Mailbox, chain: Chain) -> Text {
 }
 
 fn disposal_summary(mailbox: Mailbox, chain: Chain) -> Text {
-  disposed = chain.disposed_messages().size
+  disposed = chain.is_disposed.count(is_disposed => is_disposed)
   if disposed == 0 { return "" }
 
   var text = "; {disposed.with_commas()} disposed of"
