@@ -185,8 +185,12 @@ fn digest<E>(
     if not is_new_entry {
       earlier = earlier_digest(message, reduced, expected.message)
       if earlier == expected.message or line_alone == expected.from_line {
-        digests = Digests { message: earlier, from_line: line_alone }
+        digests.message = earlier
       }
+
+      // Only the archived message is let off its quoting. A placeholder may have the same From
+      // line.
+      if earlier == expected.message and line_alone == expected.from_line { digests = expected }
     }
   }
 

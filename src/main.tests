@@ -1514,3 +1514,27 @@ test "a placeholder with another reason, or with more text, is altered" with sce
     ])
   })
 }
+
+test "a quoted reason raises no false alarm, however like its placeholder the message was"
+    with scenarios {
+  erased = placeholder_of(1, ">From now on")
+  original = each(
+    placeholder_of(1, "Undeliverable"),
+    erased.replace("MAILER-DAEMON", "ann@example.com"),
+    erased.replace(">From", "From"),
+  )
+
+  with_tool(() => {
+    start_mailboxes(["a"])
+    write_file("a/mail.mbox", original)
+    expect run_command("append a").exit_code == 0
+    add_entries("a", ["2027-01-06T09:00:00.000Z dispose 1 From now on"])
+    write_file("a/mail.mbox", erased)
+    expect_output("verify a", 0, [
+      "a: ok, 1 message in 3 entries, 1 message not yet anchored; 1 disposed of, 1 not yet anchored",
+    ])
+
+    write_file("a/mail.mbox", erased.replace(">From", ">>From"))
+    expect_output("verify a", 1, ["a: {first_is_altered}"])
+  })
+}
