@@ -19,7 +19,7 @@ pub fn write_draft(folder: Path, file: io.File, spans: [Span]) -> Size {
     var copied: Size = 0
     for span in spans {
       file.read_with(copied, span.start - copied, chunk => out.add(chunk))
-      out.add(placeholder.bare_text(span.number))
+      out.add(placeholder.text(span.number, span.reason))
       copied = span.end
     }
 

@@ -27,8 +27,9 @@ pub type Source { pub readonly folder: Path, opened: Opened }
 
 pub type Opened = file(io.File) | failed(io.Error)
 
-// Where a message is in the file, from the start of its From line to the start of the next one.
-pub data Span { number: Number, start: Size, end: Size }
+// A message to erase, and where it is in the file: from the start of its From line to the start of
+// the next one.
+pub data Span { number: Number, reason: Str, start: Size, end: Size }
 
 // The longest line that mail may have, by RFC 5322, with its ending.
 const max_line_bytes = 1000
@@ -84,7 +85,7 @@ pub fn read(source: Source, entries: [Entry], keeps_from_lines: Bool = false) ->
 // since it was read.
 pub fn find(file: io.File, entries: [Entry], reasons: Map<Number, Str>) -> List<Span> {
   claim if succeeds {
-    every span in result { reasons.has(span.number) }
+    every span in result { reasons.get(span.number) == span.reason }
   }
 
   var input = file.reader(), reader = new_reader()
@@ -114,7 +115,7 @@ pub fn find(file: io.File, entries: [Entry], reasons: Map<Number, Str>) -> List<
 
     if placeholder.matches(found.digests, number, reason) { continue }
     if found.digests != archived { fail file.error(:changed) }
-    spans.push(Span { number, start: from_line_start, end })
+    spans.push(Span { number, reason, start: from_line_start, end })
   }
 
   spans

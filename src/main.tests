@@ -1146,6 +1146,8 @@ test "dispose refuses a wrong command line, and changes nothing" with scenarios 
 
 const dispose_second = "dispose a 2 --reason 'Erasure request 17'"
 
+fn second_placeholder() -> Text { placeholder_of(2, "Erasure request 17") }
+
 test "dispose gives up after a minute in all, and leaves a delivery's locks alone" with scenarios {
   (flock_time, has_lock_file) = each((0s, true), (40s, true), (59s, true), (2m, true), (2m, false))
   with_old_mail(() => {
@@ -1197,7 +1199,7 @@ test "dispose works between rounds, and exits with 2 during one" with scenarios 
 test "dispose erases a message, and the archive still verifies" with scenarios {
   with_old_mail(() => {
     expect_output(dispose_second, 0, ["a: recorded 1 disposal and erased 1 message"])
-    expect text_of("a/mail.mbox") == price + bare_placeholder(2) + terms + unarchived
+    expect text_of("a/mail.mbox") == price + second_placeholder() + terms + unarchived
     expect io.list_names("a") == ["journal", "journal.lock", "mail.mbox"]
     expect_output("append b --peer a", 0, ["b: added 0 messages and 1 anchor"])
     expect_output("verify a b", 0, [
@@ -1212,12 +1214,14 @@ test "dispose erases a message, and the archive still verifies" with scenarios {
 test "dispose also erases what an earlier run chose, and removes its draft" with scenarios {
   with_disposals(() => {
     write_file("a/mail.mbox.disposing", terms)
-    expect_output("dispose a --before 2020-01-02 --reason 'Retention ended'", 0, [
+    expect_output("dispose a --before 2020-01-02 --reason 'Court order 9'", 0, [
       "a: recorded 1 disposal and erased 2 messages",
     ])
 
     expect text_of("a/mail.mbox")
-      == bare_placeholder(1) + refolded_placeholder + bare_placeholder(3)
+      == placeholder_of(1, "Retention ended")
+        + refolded_placeholder
+        + placeholder_of(3, "Court order 9")
     expect io.list_names("a") == ["journal", "journal.lock", "mail.mbox"]
     power_loss()
     expect scenarios.count_files_containing("Agreed.") == 0
@@ -1228,13 +1232,14 @@ test "mail that reads like a placeholder is archived and disposed of like any ot
     with scenarios {
   with_tool(() => {
     start_mailboxes(["a"])
-    write_file("a/mail.mbox", bare_placeholder(1) + bare_placeholder(1))
+    own = each(bare_placeholder(1), placeholder_of(1, "Spam"))
+    write_file("a/mail.mbox", own + each(own, placeholder_of(2, "Expired")))
     expect_output("append a", 0, ["a: added 2 messages and 0 anchors"])
     expect_output("verify a", 0, ["a: ok, 2 messages in 3 entries, 2 messages not yet anchored"])
     expect_output("dispose a 1 2 --reason Spam", 0, [
       "a: recorded 2 disposals and erased 1 message",
     ])
-    expect text_of("a/mail.mbox") == bare_placeholder(1) + bare_placeholder(2)
+    expect text_of("a/mail.mbox") == own + placeholder_of(2, "Spam")
   })
 }
 
@@ -1248,7 +1253,7 @@ test "the mail file keeps its owner and permissions, and a link to it stays" wit
     expect run_command(dispose_second).exit_code == 0
 
     expect file_details.link_target("a/mail.mbox") == "store/2019".bytes
-    expect text_of("a/store/2019") == price + bare_placeholder(2) + terms + unarchived
+    expect text_of("a/store/2019") == price + second_placeholder() + terms + unarchived
     now = file_details.metadata_of(io.open("a/mail.mbox"))
     expect (now.user, now.group, now.mode) == (8, 12, 0o2660)
   })
@@ -1258,7 +1263,7 @@ test "dispose erases no other mail if the file is rewritten while it waits" with
   (rewritten, exit_code, expected) = each(
     (price + terms, 2, price + terms),
     (price + "", 2, price + ""),
-    ("\n\n" + price + address + terms, 0, "\n\n" + price + bare_placeholder(2) + terms),
+    ("\n\n" + price + address + terms, 0, "\n\n" + price + second_placeholder() + terms),
   )
 
   with_old_mail(() => {
@@ -1285,7 +1290,7 @@ test "whatever fails, there's no false alarm, and running dispose again finishes
     power_loss()
     expect later_records() == ["dispose 2 Erasure request 17"]
     expect text_of("a/mail.mbox")
-      == price + bare_placeholder(2) + terms + unarchived + mail_about(["news"])
+      == price + second_placeholder() + terms + unarchived + mail_about(["news"])
     expect scenarios.count_files_containing("High Street") == 0
     expect not io.exists("a/mail.mbox.lock") and run_command("verify a b").exit_code == 0
   })
@@ -1311,7 +1316,7 @@ test "every byte but those of the chosen messages stays" (mailings: Mailings) wi
   for index, (stored, is_chosen) in mailings + [(Stored.plain, true)] {
     text = "{if index == 0 { indent } else { "" }}{stored.text}"
     before.add(text)
-    after.add(if is_chosen { bare_placeholder(index + 1) } else { text })
+    after.add(if is_chosen { placeholder_of(index + 1, "Expired") } else { text })
     if is_chosen { numbers.add(" {index + 1}") }
   }
 
@@ -1400,7 +1405,7 @@ test "mail that arrives at any point of a dispose is kept" with scenarios {
     if delivered is none { return }
 
     expect operation < max_file_operations and result.exit_code == 0
-    expect text_of("a/mail.mbox") == price + bare_placeholder(2) + terms + unarchived + arriving
+    expect text_of("a/mail.mbox") == price + second_placeholder() + terms + unarchived + arriving
   })
 }
 
@@ -1416,7 +1421,7 @@ test "mail that's written to the replaced file a second later is moved, for good
     expect process.wait_for_exit(1m) == 0
     power_loss()
     expect text_of("a/mail.mbox")
-      == price + bare_placeholder(2) + terms + unarchived + mail_about(["late", "later"])
+      == price + second_placeholder() + terms + unarchived + mail_about(["late", "later"])
   })
 }
 
@@ -1536,5 +1541,46 @@ test "a quoted reason raises no false alarm, however like its placeholder the me
 
     write_file("a/mail.mbox", erased.replace(">From", ">>From"))
     expect_output("verify a", 1, ["a: {first_is_altered}"])
+  })
+}
+
+test "a reason that's recorded before a crash is the one that the next run writes" with scenarios {
+  with_old_mail(() => {
+    _ = simulate(() => run_command(dispose_second))
+    io.remove("a/mail.mbox.lock", durable: false)
+    reason = if later_records().is_empty() { "Asked twice" } else { "Erasure request 17" }
+    expect run_command("dispose a 2 --reason 'Asked twice'").exit_code == 0
+    expect later_records() == ["dispose 2 {reason}"]
+    expect text_of("a/mail.mbox") == price + placeholder_of(2, reason) + terms + unarchived
+  })
+}
+
+test "a reason is written as it was given, and can't start a message" with scenarios {
+  (quote, reason) = each(
+    ("", "  Löschantrag  Nr. 17, geprüft "),
+    ("", "\u{1f4e8}".repeat(200)),
+    ("", "Subject: =46 --b"),
+    ("", "From"),
+    ("", " From a@b"),
+    (">", "From "),
+    (">", "From a@b"),
+    (">", "From - Thu Jan  7 09:00:00 2027"),
+    (">", "From the court"),
+    (">", ">>From the court"),
+  )
+
+  with_old_mail(() => {
+    command = "dispose a 2 --reason '{reason}'"
+    expect_output(command, 0, ["a: recorded 1 disposal and erased 1 message"])
+    expect text_of("a/mail.mbox") == price + placeholder_of(2, quote + reason) + terms + unarchived
+    expect_output(command, 0, ["a: recorded 0 disposals and erased 0 messages"])
+    expect_output("append a b", 0, [
+      "a: added 1 message and 1 anchor",
+      "b: added 0 messages and 1 anchor",
+    ])
+    expect_output("verify a b", 0, [
+      "a: ok, 4 messages in 8 entries; 1 disposed of",
+      b_has_anchored,
+    ])
   })
 }

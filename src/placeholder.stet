@@ -6,8 +6,6 @@ import ./quoting
 
 const from_line = "From MAILER-DAEMON Thu Jan  1 00:00:00 1970"
 
-pub fn bare_text(number: Number) -> Text { "{from_line}\n{subject(number)}\n" }
-
 // As it's stored, where a reason that could pass for a From line has to be quoted.
 pub fn text(number: Number, reason: Str) -> Text {
   body = if quoting.applies_to(reason) { ">{reason}" } else { copy reason }
