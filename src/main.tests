@@ -351,6 +351,7 @@ fn mail_with_waiver(quotes: Str) -> Text {
     + "{quotes}From now on, the fee is waived.\n\n"
 }
 
+const b_is_ok = "b: ok, 0 messages in 2 entries"
 const first_is_altered = "ALTERED at entry 2: message 1 isn't the one that was archived"
 
 test "adding or removing a > before a line's From is an alteration" with scenarios {
@@ -363,7 +364,6 @@ test "adding or removing a > before a line's From is an alteration" with scenari
       "b: added 0 messages and 1 anchor",
     ])
 
-    b_is_ok = "b: ok, 0 messages in 2 entries"
     replace_in("a/mail.mbox", "Our ", "Our\n\t")
     replace_in("a/mail.mbox", "\n", "\r\n")
     expect_output("verify a b", 0, ["a: ok, 1 message in 3 entries", b_is_ok])
@@ -890,7 +890,7 @@ test "any order of deliveries and rounds keeps the rules" (steps: Steps) with sc
   })
 }
 
-// Disposals. The archive in these tests is the one in the ticket's cases.
+// Disposals.
 
 const price = "From ann@example.com Sat Jun  1 08:59:00 2019\nSubject: Price\n\nPay 100.\n\n"
 
@@ -1513,7 +1513,7 @@ test "a placeholder with another reason, or with more text, is altered" with sce
 
   with_reasons(() => {
     replace_in("a/mail.mbox", before, after)
-    expect_output("verify a b", 1, ["a: ALTERED at {expected}", "b: ok, 0 messages in 2 entries"])
+    expect_output("verify a b", 1, ["a: ALTERED at {expected}", b_is_ok])
     expect_output(each("append a", "list a", "dispose a 3 --reason Expired"), 1, [
       "a: ALTERED at {expected}",
     ])
@@ -1581,6 +1581,87 @@ test "a reason is written as it was given, and can't start a message" with scena
     expect_output("verify a b", 0, [
       "a: ok, 4 messages in 8 entries; 1 disposed of",
       b_has_anchored,
+    ])
+  })
+}
+
+const ticket_price =
+  "From ann@example.com Mon Jan  4 09:00:00 2027\nSubject: Our price\n\nPay 100.\n\n"
+
+const ticket_address =
+  "From bob@example.com Mon Jan  4 10:00:00 2027\nSubject: My address\n\n4 Mill Lane.\n\n"
+
+const ticket_minutes =
+  "From cy@example.com Mon Jan  4 11:00:00 2027\nSubject: Minutes\n\nAgreed.\n\n"
+
+// Mailbox a has archived those three and recorded these disposals, and b has anchored it all.
+fn with_ticket_mail(disposals: [Str], mail: Str, scene: fn()) {
+  with_tool(() => {
+    start_mailboxes(["a", "b"])
+    write_file("a/mail.mbox", ticket_price + ticket_address + ticket_minutes)
+    expect run_command("append a").exit_code == 0
+    for disposal in disposals {
+      add_entries("a", ["2027-01-06T09:00:00.000Z dispose {disposal}"])
+    }
+
+    expect run_command("append b --peer a").exit_code == 0
+    write_file("a/mail.mbox", mail)
+    scene()
+  })
+}
+
+test "the ticket's cases 1, 2 and 8: a message is erased once, with its reason" with scenarios {
+  with_ticket_mail([], ticket_price + ticket_address + ticket_minutes, () => {
+    expect_output(dispose_second, 0, ["a: recorded 1 disposal and erased 1 message"])
+    expect_output("verify a b", 0, [
+      "a: ok, 3 messages in 5 entries; 1 disposed of, 1 not yet anchored",
+      b_is_ok,
+    ])
+    expect_output("dispose a 2 --reason 'Asked twice'", 0, [
+      "a: recorded 0 disposals and erased 0 messages",
+    ])
+    expect text_of("a/mail.mbox") == ticket_price + second_placeholder() + ticket_minutes
+  })
+}
+
+test "the ticket's case 3: line endings and folding don't count in a placeholder" with scenarios {
+  reason = "Löschantrag Nr. 17, geprüft"
+  refolded = placeholder_of(2, reason).replace("; ", ";\n\t").replace("\n", "\r\n")
+  mail = placeholder_of(1, "Retention ended") + refolded + ticket_minutes
+  with_ticket_mail(["1 Retention ended", "2 {reason}"], mail, () => {
+    expect_output("verify a b", 0, ["a: ok, 3 messages in 6 entries; 2 disposed of", b_is_ok])
+  })
+}
+
+test "the ticket's cases 4 and 5: another reason or more text is an alteration" with scenarios {
+  (disposal, rest, expected) = each(
+    (
+      "2 Erasure request 17",
+      placeholder_of(2, "Erasure request 18") + ticket_minutes,
+      second_is_altered,
+    ),
+    (
+      "3 Retention ended",
+      ticket_address + placeholder_of(3, "Retention ended\nIt was only spam."),
+      "entry 4: message 3 isn't the one that was archived",
+    ),
+  )
+
+  with_ticket_mail([disposal], ticket_price + rest, () => {
+    expect_output("verify a b", 1, ["a: ALTERED at {expected}", b_is_ok])
+  })
+}
+
+test "the ticket's cases 6 and 7: an earlier run's disposal keeps its reason" with scenarios {
+  with_ticket_mail(["1 Retention ended"], ticket_price + ticket_address + ticket_minutes, () => {
+    expect_output("dispose a 3 --reason 'Court order 9'", 0, [
+      "a: recorded 1 disposal and erased 2 messages",
+    ])
+    expect text_of("a/mail.mbox")
+      == placeholder_of(1, "Retention ended") + ticket_address + placeholder_of(3, "Court order 9")
+    expect_output("verify a b", 0, [
+      "a: ok, 3 messages in 6 entries; 2 disposed of, 1 not yet anchored",
+      b_is_ok,
     ])
   })
 }
