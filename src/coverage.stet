@@ -29,10 +29,24 @@ pub fn first_change(chain: Chain, found: [Digests], quotable: Set<Size>) -> Prob
   none
 }
 
-// How many disposed messages don't have their placeholders in `found` yet.
+// How many disposed messages don't have their placeholders yet, in mail that has no change.
 pub fn count_unerased(chain: Chain, found: [Digests]) -> Size {
   reasons = chain.reasons()
-  reasons.count((number, _) => not is_erased(found, number, reasons))
+  var index: Size = 0, count: Size = 0
+  for entry in chain.entries {
+    :message(digests) = entry.record else continue
+
+    // Whatever differs from its entry is a placeholder, which is slow to digest again.
+    if reasons.has(index + 1)
+        and found[index] == digests
+        and not is_erased(found, index + 1, reasons) {
+      count += 1
+    }
+
+    index += 1
+  }
+
+  count
 }
 
 fn is_erased(found: [Digests], number: Number, reasons: Map<Number, Str>) -> Bool {

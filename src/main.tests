@@ -1240,6 +1240,9 @@ test "mail that reads like a placeholder is archived and disposed of like any ot
       "a: recorded 2 disposals and erased 1 message",
     ])
     expect text_of("a/mail.mbox") == own + placeholder_of(2, "Spam")
+    expect_output("verify a", 0, [
+      "a: ok, 2 messages in 5 entries, 2 messages not yet anchored; 2 disposed of, 2 not yet anchored",
+    ])
   })
 }
 
