@@ -125,6 +125,10 @@ pub fn Chain.reasons(self) -> Map<Number, Str> {
     if result.get(number) is some(reason) { has_reason(@entries, number, reason) }
   }
 
+  claim every entry in @entries {
+    if entry.record is :dispose(disposal) { result.get(disposal.message) == disposal.reason[..] }
+  }
+
   var found = Map<Number, Str>()
   for entry in @entries {
     if entry.record is :dispose(disposal) { found[disposal.message] = disposal.reason }

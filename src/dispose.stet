@@ -3,7 +3,7 @@ import io
 import time
 import ./append { Busy }
 import ./archive { Mailbox }
-import ./chain { Chain, has_disposal }
+import ./chain { Chain, has_reason }
 import ./deliveries
 import ./entry { Disposal, Number, Reason }
 import ./erasure
@@ -51,10 +51,11 @@ pub fn run(folder: Path, choice: Choice, reason: Reason) -> u8 {
     }
   }
 
-  // The mail file is replaced only once each message that's erased has its disposal in a journal.
+  // The mail file is replaced only once each message that's erased has its disposal in a journal,
+  // with the reason that its placeholder gives.
   claim before erasure.commit_draft(_, _, _) {
     last erasure.write_draft(_, _, spans) returned _
-      and every span in spans { is_on_record(span.number) }
+      and every span in spans { is_on_record(span.number, span.reason) }
   }
 
   lock = journal.lock(folder) catch e {
@@ -66,8 +67,7 @@ pub fn run(folder: Path, choice: Choice, reason: Reason) -> u8 {
   var mailbox = archive.inspect_one(folder, is_listed: false)
   chain = mailbox.sound_chain() else return report.refuse(mailbox)
   chosen = choose(listing.rows(chain), choice)
-  var to_erase = chain.reasons()
-  for number in chosen { to_erase[number] = reason }
+  to_erase = all_reasons(chain, chosen, reason)
   erased_count = erase(
     folder,
     chain,
@@ -142,6 +142,19 @@ fn choose(rows: [listing.Row], choice: Choice) -> List<Number> {
   chosen
 }
 
+// The reason for each message that's disposed of already, or is about to be for `reason`.
+fn all_reasons(chain: Chain, chosen: [Number], reason: Reason) -> Map<Number, Str> {
+  claim every number: Number {
+    if result.get(number) is some(given) {
+      has_reason(chain.entries, number, given) or (chosen.has(number) and given == reason)
+    }
+  }
+
+  var reasons = chain.reasons()
+  for number in chosen { reasons[number] = reason }
+  reasons
+}
+
 // Erases the messages that have a reason here, once `record_disposals` has returned. Returns how
 // many were in the file.
 fn erase(
@@ -181,7 +194,7 @@ fn record(folder: Path, chain: Chain, messages: [Number], reason: Reason) {
 
   claim if succeeds {
     messages.is_empty() or any journal.save(_, saved) returned _ {
-      every message in messages { has_disposal(saved.entries, message) }
+      every message in messages { has_reason(saved.entries, message, reason) }
     }
   }
 
@@ -193,6 +206,7 @@ fn record(folder: Path, chain: Chain, messages: [Number], reason: Reason) {
   prove every i in 0..messages.size {
     extended.entries[chain.entries.size + i].record is :dispose(disposal)
       and disposal.message == messages[i]
+      and disposal.reason == reason
   }
 
   journal.save(folder, extended)
@@ -208,9 +222,9 @@ spec fn adds_disposals(earlier: Chain, later: Chain, messages: [Number], reason:
     }
 }
 
-// Whether a journal that has been read or saved has this message's disposal.
-spec fn is_on_record(message: Number) -> Bool {
+// Whether a journal that has been read or saved has this message's disposal, for this reason.
+spec fn is_on_record(message: Number, reason: Str) -> Bool {
   (any archive.inspect_one(_, _) returned mailbox {
-    mailbox.chain is some(chain) and has_disposal(chain.entries, message)
-  }) or any journal.save(_, chain) returned _ { has_disposal(chain.entries, message) }
+    mailbox.chain is some(chain) and has_reason(chain.entries, message, reason)
+  }) or any journal.save(_, chain) returned _ { has_reason(chain.entries, message, reason) }
 }
