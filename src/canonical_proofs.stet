@@ -62,7 +62,9 @@ pub proof fn folding_is_ignored(folded: [u8], plain: [u8], before: [u8], indent:
 }
 
 // All but the white space, which is what neither step may lose, add to or reorder.
-spec fn printable(text: [u8]) -> [u8] { text.filter(byte => byte is not ' ' | '\t' | '\r' | '\n') }
+pub spec fn printable(text: [u8]) -> [u8] {
+  text.filter(byte => byte is not ' ' | '\t' | '\r' | '\n')
+}
 
 spec fn without_trailing(text: [u8], byte: u8) -> [u8] {
   claim if byte is '\r' | '\n' { printable(result) == printable(text) }

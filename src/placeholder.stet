@@ -42,3 +42,33 @@ fn message(number: Number, body: Str) -> Text {
 }
 
 fn subject(number: Number) -> Text { "Subject: Message {number} was disposed of\n" }
+
+// A placeholder that passes shows the recorded reason's visible characters and no others, unless
+// its forger has a SHA-256 collision.
+pub proof fn no_other_reason_passes(number: Number, given: Str, recorded: Str) {
+  claim if digests(number, given) returns found
+      and digests(number, recorded) returns _
+      and bare_digests(number) returns _
+      and not collides(message(number, given), message(number, recorded))
+      and not collides(message(number, given), subject(number))
+      and matches(found, number, recorded) {
+    canonical.printable(given) == canonical.printable(recorded)
+  }
+
+  canonical.other_changes_count(message(number, given), message(number, recorded))
+  canonical.other_changes_count(message(number, given), subject(number))
+  body_is_visible(number, given)
+  body_is_visible(number, recorded)
+  prove canonical.printable(message(number, "")).size > canonical.printable(subject(number)).size
+}
+
+proof fn body_is_visible(number: Number, body: Str) {
+  claim canonical.printable(message(number, body))
+    == canonical.printable(message(number, "")) + canonical.printable(body)
+}
+
+// Whether two messages have different forms with the same digest.
+spec fn collides(one: [u8], other: [u8]) -> Bool {
+  canonical.form(one) != canonical.form(other)
+    and sha256.sha256(canonical.form(one)) == sha256.sha256(canonical.form(other))
+}
