@@ -1668,3 +1668,21 @@ test "the ticket's cases 6 and 7: an earlier run's disposal keeps its reason" wi
     ])
   })
 }
+
+// The order of dispose's arguments.
+
+fn expect_asks_for_quotes(command: Str) {
+  before = files_of_a()
+  result = run_command(command)
+  expect result.exit_code == 2 and result.stdout == "" and files_of_a() == before
+  expect result.stderr.contains("put the reason in quotes, and the numbers before it")
+}
+
+test "a reason without its quotes doesn't erase another message" with scenarios {
+  with_old_mail(() => {
+    expect_asks_for_quotes("dispose a 1 --reason Request 3")
+    expect_output("dispose --reason 'Request 3' a 1 3", 0, [
+      "a: recorded 2 disposals and erased 2 messages",
+    ])
+  })
+}
