@@ -1686,3 +1686,54 @@ test "a reason without its quotes doesn't erase another message" with scenarios 
     ])
   })
 }
+
+// Every order of these items.
+fn orders(items: [Text]) -> List<List<Text>> {
+  if items.is_empty() { return [[]] }
+  var found = List<List<Text>>()
+  for index, first in items {
+    for rest in orders(items[..index] + items[index + 1..]) { found.push([first] + rest) }
+  }
+
+  found
+}
+
+test "in any order of arguments, a number chooses a message unless it follows the reason"
+    with scenarios {
+  reason = each("--reason Request", "--reason=Request", "--reason 2", "--reason=--reason")
+  other = each("3", "--dry-run", "--reason 'Asked twice'")
+  arguments = each(orders(["a", "1", reason, other]))
+  folder_at = arguments.find("a") else panic("the folder is named")
+  numbers = arguments.filter(argument => argument is "1" | "3").sorted()
+  if arguments[..folder_at].any(argument => numbers.has(argument)) { return }
+
+  command = "dispose {arguments.join(" ")}"
+  with_old_mail(() => {
+    for at in 1..arguments.size {
+      if numbers.has(arguments[at]) and arguments[at - 1].starts_with("--reason") {
+        return expect_asks_for_quotes(command)
+      }
+    }
+
+    expect run_command(command).exit_code == 0
+    expect entries_of("a")[5..].map(words => words[4])
+      == if other == "--dry-run" { [] } else { numbers }
+  })
+}
+
+test "a folder may follow the reason, whatever it's called, and so may --" with scenarios {
+  (folder, arguments) = each(
+    ("3", "--reason Request 3 1"),
+    ("3", "--reason=Request 3 1"),
+    ("a", "a --reason Request -- 1"),
+    ("--reason=x", "--reason Request -- --reason=x 1"),
+  )
+
+  with_tool(() => {
+    expect run_command("init ./{folder} a") == CommandResult {}
+    deliver(folder, ["a"])
+    expect run_command("append ./{folder}").exit_code == 0
+    expect run_command("dispose {arguments}").exit_code == 0
+    expect text_of("{folder}/mail.mbox") == placeholder_of(1, "Request")
+  })
+}
