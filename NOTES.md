@@ -27,6 +27,7 @@ None.
 11. `dispose` never loses or changes other mail, even if it arrives meanwhile, so long as its
     delivery locks the file as README.md says. Any delivery that can't is paused for a `dispose`.
 12. If a placeholder gives any reason but the one in its message's disposal, verification fails.
+13. `dispose` erases nothing when it refuses its arguments.
 
 ## Other rules
 - In a header, any run of spaces and tabs counts as one space, since programs refold with either. So

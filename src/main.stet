@@ -92,7 +92,31 @@ fn run_append(folders: Folders, options: Append) -> u8 {
   0
 }
 
+// Whether a message's number comes straight after a reason, where it could be that reason's last
+// word. `arguments` are those after `dispose`, in a command line that cli has accepted.
+fn has_number_after_reason(arguments: [Text]) -> Bool {
+  var at = 0, has_folder = false, is_after_reason = false
+  while arguments.get(at) is some(argument) and argument != "--" {
+    if not argument.starts_with("--") {
+      if has_folder and is_after_reason { return true }
+      has_folder = true
+    }
+
+    is_after_reason = argument.cut('=').0 == "--reason"
+    at += if argument is "--reason" | "--before" { 2 } else { 1 }
+  }
+
+  false
+}
+
 fn run_dispose(folder: Path, numbers: [Number], options: Dispose) -> u8 {
+  if has_number_after_reason(Env.args()[1..].map(argument => "{argument}")) {
+    fail cli.invalid(
+      "mail-journal",
+      "a number can't come straight after the reason: put the reason in quotes, and the numbers before it",
+    )
+  }
+
   if numbers.is_empty() == (options.before is none) {
     fail cli.invalid("mail-journal", "dispose needs either numbers or --before, and not both")
   }
