@@ -1,0 +1,28 @@
+#!/bin/sh
+# Runs 2 MB messages whose parts were made to be slow through the built program.
+set -eu
+
+from_line='From ann@example.com Wed Jan  6 08:00:00 2027'
+multipart='Content-Type: multipart/mixed; boundary'
+attached='Content-Type: message/rfc822\n\nSubject: x\n\nHi\n'
+repeat() { awk -v count="$1" -v text="$2" 'BEGIN { while (count-- > 0) printf text, count }'; }
+
+# Expects a message to be added, checked and disposed of, in a second of CPU time for each run. $1
+# names it.
+expect_quick() {
+  rm -rf a
+  "$PROGRAM" init a a
+  { echo "$from_line"; cat; } > a/mail.mbox
+  for command in 'append a' 'verify a' 'dispose a 1 --reason Spam'; do
+    (ulimit -t 1; "$PROGRAM" $command > out) || { echo "$1: $command was slow or failed"; exit 1; }
+  done
+  grep -qF 'a: recorded 1 disposal and erased 1 message' out
+}
+
+{
+  printf "$multipart*=''b%%20\n\n--b%1000s\n" ''
+  repeat 50000 'X-Pad: aaaaaaaaaaaa\n'
+  printf "$multipart=c\n\n"
+  repeat 160000 '--b \n\n'
+  printf -- "--b \n$attached--b --\n\n"
+} | expect_quick 'a long header above many parts'
