@@ -26,3 +26,38 @@ expect_quick() {
   repeat 160000 '--b \n\n'
   printf -- "--b \n$attached--b --\n\n"
 } | expect_quick 'a long header above many parts'
+
+# No line may cost as much as a header above it: whatever the outer boundary is and however it's
+# padded, wherever the header's bulk is, and whether or not the lines are all alike.
+long_header() {
+  case $1 in
+    fields) repeat 50000 'X-Pad: aaaaaaaaaaaa\n'; printf '%s' "$multipart*=''c%20" ;;
+    parameters) printf '%s' "$multipart*=''c%20"; repeat 50000 '; pad=aaaaaaaaaaaaaa' ;;
+  esac
+  printf '\n\n'
+}
+
+many_lines() {
+  case $1 in
+    parts) repeat 160000 '--b \n\n' ;;
+    padded_parts) for spaces in $(seq 999) $(seq 999); do printf -- "--b%${spaces}s\n\n" ''; done ;;
+    inner_parts) printf -- '--c%999s\n' ''; repeat 160000 '--c \n\n' ;;
+    preamble) repeat 100000 '--c%d\n' ;;
+    attachments) repeat 20000 "--b \n$attached" ;;
+  esac
+}
+
+for boundary in b b%20; do
+  for padding in 1 1000; do
+    for bulk in fields parameters; do
+      for lines in parts padded_parts inner_parts preamble attachments; do
+        {
+          printf "$multipart*=''%s\n\n--b%${padding}s\n" $boundary ''
+          long_header $bulk
+          many_lines $lines
+          printf -- "--b \n$attached"
+        } | expect_quick "$boundary, $padding spaces, $bulk, $lines"
+      done
+    done
+  done
+done
