@@ -485,6 +485,26 @@ test "the limit on nesting doesn't hide a change to mail that was archived befor
   })
 }
 
+// The start of a multipart whose boundary ends in a space, with as many more as its line may have.
+fn most_padded(name: Str) -> Text {
+  "Content-Type: multipart/mixed; boundary*=''{name}%20\n\n--{name}{" ".repeat(1000)}\n"
+}
+
+test "a long header above many parts keeps its digests" with scenarios {
+  message = most_padded("b")
+    + "X-Pad: aaaaaaaaaaaa\n".repeat(2)
+    + "Content-Type: multipart/mixed; boundary=c\n\n"
+    + "--b \n\n".repeat(2)
+    + "--b \nContent-Type: message/rfc822\n\nSubject: x\n\nHi\n--b --\n"
+
+  with_tool(
+    () => archive_message(
+      message,
+      "faba9dbb6e21f263881b6e3a8b2de607d3ca08be674d05fb40933d8c669e70be",
+    )
+  )
+}
+
 // The words of each line of a journal.
 fn entries_of(mailbox: Str) -> List<List<Text>> {
   text_of("{mailbox}/journal").lines().map(line => line.split(' ').map(word => copy word))
