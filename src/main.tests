@@ -505,6 +505,20 @@ test "a long header above many parts keeps its digests" with scenarios {
   )
 }
 
+// Its attached message is 2 levels deep, and comes after 100 multiparts that have closed.
+fn shallow_message() -> Text {
+  closed = "Content-Type: multipart/mixed; boundary*=''c%20\n\n--c \n\nx\n--c --\n--b \n"
+  "{most_padded("b")}{closed.repeat(100)}Content-Type: message/rfc822\n\n{deep_note}"
+}
+
+test "a boundary that ends in a space doesn't move the limit on nesting" with scenarios {
+  with_tool(() => {
+    archive_message(shallow_message())
+    replace_in("a/mail.mbox", "Deep\n inside", "Deep inside")
+    expect_output("verify a", 0, [one_is_ok])
+  })
+}
+
 // The words of each line of a journal.
 fn entries_of(mailbox: Str) -> List<List<Text>> {
   text_of("{mailbox}/journal").lines().map(line => line.split(' ').map(word => copy word))

@@ -27,6 +27,20 @@ expect_quick() {
   printf -- "--b \n$attached--b --\n\n"
 } | expect_quick 'a long header above many parts'
 
+# Each attached message is inside as many multiparts as there would be room for, if a line that's
+# like the outermost one's boundary had closed the others.
+{
+  for level in $(seq 49); do
+    printf "$multipart*=''b$level%%20\n\n--b$level \n"
+    for part in $(seq $((99 - 2 * level))); do
+      printf "$multipart=c$level.$part\n\n--c$level.$part\n"
+    done
+    printf "$multipart=d$level\n\n--b$level\n--d$level\nContent-Type: message/rfc822\n\n"
+  done
+  echo
+  repeat 460000 '--x\n'
+} | expect_quick 'thousands of levels'
+
 # No line may cost as much as a header above it: whatever the outer boundary is and however it's
 # padded, wherever the header's bulk is, and whether or not the lines are all alike.
 long_header() {
