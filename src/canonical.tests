@@ -272,8 +272,8 @@ test "mail that nests very deeply is kept" {
 }
 
 // The start of a multipart, as far as its first part's header.
-fn multipart(boundary: Str, subtype: Str = "mixed") -> Text {
-  "Content-Type: multipart/{subtype}; boundary=\"{boundary}\"\n\n--{boundary}\n"
+fn multipart(boundary: Str) -> Text {
+  "Content-Type: multipart/mixed; boundary=\"{boundary}\"\n\n--{boundary}\n"
 }
 
 const attached = "Content-Type: message/rfc822\n\n"
@@ -290,24 +290,38 @@ test "parts and attached messages count together, up to 100 levels" (is_part: [B
   expect folded.lines().count(line => line.starts_with("header ")) == min(levels, 100) + 1
 }
 
-// They repeat, look like each other's closing lines, or aren't what the header seems to say.
+// They repeat, look like each other's closing or padded lines, or aren't what the header seems to
+// say.
 table Boundary | text: Str {
   a            | "a"
   b            | "b"
   dashed       | "a--"
   encoded      | "=?utf-8?q?a?="
   with_colon   | "a:b"
+  one_space    | "a "
+  three_spaces | "a   "
+  only_space   | " "
+  with_cr      | "a\r"
+}
+
+// The parser drops the white space at the end of a boundary, unless it's encoded.
+fn Boundary.field(self, subtype: Str) -> Text {
+  is_plain = @text.trim_end() == @text
+  parameter = if is_plain { "=\"{@text}\"" } else { "*=''{@text.percent_encode()}" }
+  "Content-Type: multipart/{subtype}; boundary{parameter}\n"
 }
 
 // The parser takes a boundary line for text once it has 1,000 spaces.
 table Padding | size: Size {
   unpadded    | 0
+  one         | 1
   most        | 999
   too_much    | 1000
 }
 
 type Move =
   | open(Boundary)
+  | open_padded(Boundary, Padding)
   | open_digest(Boundary)
   | header_only(Boundary)
   | attach
@@ -317,9 +331,11 @@ type Move =
 
 fn Move.text(self) -> Text {
   match self {
-    :open(boundary) => multipart(boundary.text)
-    :open_digest(boundary) => multipart(boundary.text, "digest")
-    :header_only(boundary) => "Content-Type: multipart/mixed; boundary=\"{boundary.text}\"\n"
+    :open(boundary) => Move.open_padded(boundary, :unpadded).text()
+    :open_padded(boundary, padding) =>
+      "{boundary.field("mixed")}\n{Move.next_part(boundary, padding).text()}"
+    :open_digest(boundary) => "{boundary.field("digest")}\n--{boundary.text}\n"
+    :header_only(boundary) => boundary.field("mixed")
     :attach => attached
     :next_part(boundary, padding) => "--{boundary.text}{" ".repeat(padding.size)}\n"
     :close(boundary, padding) => "--{boundary.text}--{" ".repeat(padding.size)}\n"
