@@ -56,7 +56,8 @@ None.
 - Each multipart and each attached message is a level, and they count together. What's over 100
   levels deep is kept as a body, and so is an attached message whose encoding isn't 7bit, 8bit or
   binary. Their headers aren't unfolded. A deeper message that was archived when each kind had a
-  limit of its own is still checked in that way, which can be slow.
+  limit of its own is still checked in that way, which can be slow. So is one whose levels were
+  miscounted when it was archived, because a boundary ended in a space.
 - Malformed mail is archived as it is. Content-Length is never used to find where a message ends.
 - New mail has to go at the end of `mail.mbox`. Whatever delivers it has to hold an flock on that
   file, or make `mail.mbox.lock`. Otherwise half a message could be archived. An flock is waited for,

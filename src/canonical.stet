@@ -19,7 +19,7 @@ type Kind = header | body | too_deep | delimiter
 // A stretch of a message, which starts where the one before it ends.
 data Section { kind: Kind, end: Size }
 
-type Version = first | second | current
+type Version = first | second | third | current
 
 // Parts and attached messages that nest deeper than this, counted together, are kept whole, as a
 // body. Each level may read all that's inside it, so this limits what one message can cost.
@@ -27,20 +27,23 @@ const max_nesting = 100
 
 pub data Reduced { form: List<u8>, is_too_deep: Bool }
 
-pub fn reduce(message: [u8]) -> Reduced {
+pub fn reduce(message: [u8]) -> Reduced { reduce_as(message, :current) }
+
+fn reduce_as(message: [u8], version: Version) -> Reduced {
   text = tidy_lines(message)
-  found = sections(text)
+  found = sections(text, version)
   Reduced { form: write(text, found), is_too_deep: found.any(section => section.kind is :too_deep) }
 }
 
 pub fn form(message: [u8]) -> List<u8> { reduce(message).form }
 
+// What `reduce` gave when a boundary that ends in a space upset the count of levels. It's the same
+// unless the form has a padded line (see `nesting.has_padded_line`), and then it can be slow.
+pub fn third_reduce(message: [u8]) -> Reduced { reduce_as(message, :third) }
+
 // The form as it was when parts and attached messages each had a limit of their own. It's the same
 // unless the message is too deep, and then it can be very slow.
-pub fn second_form(message: [u8]) -> List<u8> {
-  text = tidy_lines(message)
-  write(text, sections(text, :second))
-}
+pub fn second_form(message: [u8]) -> List<u8> { reduce_as(message, :second).form }
 
 // The form as the program's first version made it, when the parser was given a message as it was.
 // For nearly all mail, it's the same as the second, and it can be as slow.
@@ -175,12 +178,14 @@ data OwnSection { kind: Kind, end: Size, attached_levels: Size? = none }
 // each level of nesting.
 fn own_sections(message: [u8], levels_left: Int, version: Version) -> List<OwnSection> {
   // No limit on a header's size, since folding changes that size.
-  max_depth = if version is :current { levels_left } else { max_nesting }
+  has_one_limit = version is :third | :current
+  max_depth = if has_one_limit { levels_left } else { max_nesting }
   var reader = mime.Reader.new(mime.Limits { max_depth, max_header_bytes: system.no_limit })
   if version is :first { reader.push(message) } else { push_unquoted(edit reader, message) }
   reader.end_input()
 
-  var found = List<OwnSection>(), end: Size = 0, nesting = Nesting.new(), body_kind = Kind.body
+  var found = List<OwnSection>(), end: Size = 0, body_kind = Kind.body
+  var nesting = Nesting.new(trims_boundaries: version is :third)
   loop {
     // Malformed mail is archived too. The reader goes on, and its events still cover every byte.
     next = reader.next() catch mime.RecoverableError(error) {
@@ -200,7 +205,7 @@ fn own_sections(message: [u8], levels_left: Int, version: Version) -> List<OwnSe
       :body_end => {
         var section = OwnSection { kind: replace(edit body_kind, :body), end }
         if holds_message(reader.headers()) {
-          parts_above = if version is :current { nesting.depth(message) } else { 0 }
+          parts_above = if has_one_limit { nesting.depth(message) } else { 0 }
           section.attached_levels = Size.of(levels_left - parts_above - 1)
           if section.attached_levels is none { section.kind = :too_deep }
         }

@@ -362,11 +362,16 @@ test "however parts open and close, just the headers of 100 levels are found" (m
 }
 
 test "a boundary line leads to the right level, whichever two lines come before it" {
-  outer: [Move; 2] = [:open(each(Boundary.all)), :open(each(Boundary.all))]
-  for inner in Boundary.all {
-    for closed in Boundary.all {
+  alike: [Boundary; 5] = each(
+    [:a, :b, :dashed, :encoded, :with_colon],
+    [:a, :one_space, :three_spaces, :only_space, :with_cr],
+  )
+
+  outer: [Move; 2] = [:open(each(alike)), :open(each(alike))]
+  for inner in alike {
+    for closed in alike {
       for padding in Padding.all {
-        for next in Boundary.all {
+        for next in alike {
           expect_same_depth_as_parser(
             outer + [:header_only(inner), :close(closed, padding), :next_part(next, :unpadded)]
           )

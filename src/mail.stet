@@ -6,6 +6,7 @@ import system
 import extra/mbox
 import ./canonical
 import ./entry { Digests, Entry, Hash, Number }
+import ./nesting
 import ./placeholder
 import ./quoting
 
@@ -154,6 +155,8 @@ fn digest<E>(
   claim if succeeds {
     result.digests.message == sha256.sha256(canonical.form(message))
       or (archived is not none
+        and result.digests.message == sha256.sha256(canonical.third_reduce(message).form))
+      or (archived is not none
         and result.digests.message == sha256.sha256(canonical.second_form(message)))
       or (result.digests.message == archived?.message
         and result.digests.message == sha256.sha256(canonical.first_form(message)))
@@ -166,6 +169,8 @@ fn digest<E>(
       }
     } else if expected.message == sha256.sha256(canonical.form(message)) {
       result.digests.message == expected.message
+        or (nesting.has_padded_line(canonical.form(message))
+          and result.digests.message == sha256.sha256(canonical.third_reduce(message).form))
     }
   }
 
@@ -176,14 +181,24 @@ fn digest<E>(
   // other. A message that's too deep gets the new one too, so its new form matches no old entry.
   line_alone = sha256.sha256(from_line)
   var digests = Digests { message: sha256.sha256(reduced.form), from_line: line_alone }
-  if is_quotable or reduced.is_too_deep {
+  if reduced.is_too_deep and nesting.has_padded_line(reduced.form) {
+    // Its third form may be another, so an empty line keeps this one from matching that entry too.
+    digests.from_line = quoting.digest(from_line + ['\n'], read_stored())
+  } else if is_quotable or reduced.is_too_deep {
     digests.from_line = quoting.digest(from_line, read_stored())
   }
 
   // The earlier forms are a last resort, since a sender can make them slow.
   if archived is some(expected) and digests != expected {
     is_new_entry = expected.from_line == digests.from_line and expected.from_line != line_alone
-    if not is_new_entry {
+    if nesting.has_padded_line(reduced.form)
+        and expected.from_line == quoting.digest(from_line, read_stored()) {
+      third = canonical.third_reduce(message)
+      digests = Digests {
+        message: sha256.sha256(third.form),
+        from_line: if is_quotable or third.is_too_deep { expected.from_line } else { line_alone },
+      }
+    } else if not is_new_entry {
       earlier = earlier_digest(message, reduced, expected.message)
       if earlier == expected.message or line_alone == expected.from_line {
         digests.message = earlier

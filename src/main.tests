@@ -417,16 +417,16 @@ test "a message of 100 levels keeps its form" with scenarios {
   })
 }
 
-// Archives a message in the mailbox "a". With a digest, its entry is as the second version wrote
+// Archives a message in the mailbox "a". With a digest, its entry is as an earlier version wrote
 // it.
-fn archive_message(message: Str, second_digest: Str? = none) {
+fn archive_message(message: Str, old_digest: Str? = none, old_quoting: Str = "") {
   start_mailboxes(["a"])
   write_file("a/mail.mbox", "From ann@example.com\n{message}\n")
   expect_output("append a", 0, ["a: added 1 message and 0 anchors"])
-  if second_digest is some(digest) {
+  if old_digest is some(digest) {
     var entries = entries_of("a")
     entries[1][4] = digest
-    entries[1][5] = codec.hex(sha256.sha256("From ann@example.com"))
+    entries[1][5] = codec.hex(sha256.sha256("From ann@example.com{old_quoting}"))
     forge("a", entries)
   }
 
@@ -516,6 +516,51 @@ test "a boundary that ends in a space doesn't move the limit on nesting" with sc
     archive_message(shallow_message())
     replace_in("a/mail.mbox", "Deep\n inside", "Deep inside")
     expect_output("verify a", 0, [one_is_ok])
+  })
+}
+
+fn attachments(count: Size) -> Text { "Content-Type: message/rfc822\n\n".repeat(count) }
+
+test "mail whose levels were miscounted when it was archived verifies, and is protected"
+    with scenarios {
+  (message, digest, quoting) = each(
+    (
+      shallow_message(),
+      "c8c34457285be7caf973dd216c543da7107a3e7f72d733d2957b95697da87373",
+      "\nFrom\n",
+    ),
+    (
+      most_padded("b") + attachments(100) + deep_note,
+      "4e1b66d192abacc6683dd0571d7a5acddecd9b9dcab10de3d7ba80b86c5d78e3",
+      "",
+    ),
+    (
+      most_padded("b") + attachments(101) + deep_note,
+      "211da6bed7947b482000be41b702c643fc1cc60f31092ac0666e5d63c0f9eb6f",
+      "\nFrom\n",
+    ),
+  )
+
+  with_tool(() => {
+    archive_message(message, digest, quoting)
+    replace_in("a/mail.mbox", "Pay 100", "Pay 900")
+    expect_output("verify a", 1, ["a: {first_is_altered}"])
+  })
+}
+
+// With one space there's a 101st level, which the current form keeps as a body, but which was
+// taken for the 100th.
+test "counting levels rightly doesn't hide a change to mail that was miscounted" with scenarios {
+  start = "b".repeat(996)
+  inner = "Content-Type: multipart/mixed; boundary=\"{start}  c\"\n\n--{start} c\n\n>From here\n"
+  with_tool(() => {
+    archive_message(
+      most_padded("b") + attachments(99) + inner,
+      "b6398f1a030df64b75432a22d7d642e8d103a6a46854b6742f3a7de3a4dd74ee",
+      "\nFrom\n>From\n",
+    )
+    replace_in("a/mail.mbox", "  c", " c")
+    expect_output("verify a", 1, ["a: {first_is_altered}"])
   })
 }
 

@@ -12,16 +12,25 @@ const max_padding_bytes = 1000
 // A multipart's header, or the offset of a line that may be a boundary.
 type Event = multipart(header: List<u8>) | line(start: Size)
 
+// - `trims_boundaries`: it takes each boundary without the spaces at its end, as an earlier version
+//   did by mistake.
 // - `boundaries`: those of the open multiparts, from the outermost in.
 // - `unopened`: one inside them all, whose first boundary line hasn't come yet.
 // - `waiting`: the events since the depth was last needed, which for most mail it never is.
 pub type Nesting {
+  trims_boundaries: Bool,
   boundaries: List<List<u8>> = [],
   unopened: Probe? = none,
   waiting: List<Event> = [],
 }
 
-pub fn Nesting.new() -> Nesting { Nesting {} }
+pub fn Nesting.new(trims_boundaries: Bool) -> Nesting { Nesting { trims_boundaries } }
+
+// Whether trimming boundaries could change a count in this text: it has a line that begins with two
+// dashes and ends in white space.
+pub fn has_padded_line(text: [u8]) -> Bool {
+  text.split('\n').any(line => line.starts_with("--") and line.last() is some(' ' | '\t' | '\r'))
+}
 
 pub fn Nesting.note_multipart(edit self, header: [u8]) { @waiting.push(:multipart(header)) }
 
@@ -44,18 +53,27 @@ pub fn Nesting.depth(edit self, message: [u8]) -> Size {
 }
 
 fn Nesting.follow(edit self, line: [u8]) {
-  text = without_suffix(without_suffix(line[2..], "\n"), "\r").trim_end_chars(" ")
-  if line.size - 2 - text.size > max_padding_bytes { return }
+  rest = line[2..]
+  text = without_suffix(without_suffix(rest, "\n"), "\r").trim_end_chars(" ")
+  if @trims_boundaries and rest.size - text.size > max_padding_bytes { return }
 
   if edit @unopened is some(probe) and probe.effect(line) is some(effect) {
-    if effect is :opens { @boundaries.push(copy text) }
+    if effect is :opens {
+      @boundaries.push(if @trims_boundaries { text } else { probe.boundary(rest, text.size) })
+    }
+
     @unopened = none
     return
   }
 
-  closed = text.strip_suffix("--")
-  level = @boundaries.find_last_where(one => one == text or closed == one) else return
-  @boundaries.truncate(if @boundaries[level] == text { level + 1 } else { level })
+  // A boundary may end in some of the spaces that follow `text`.
+  min_size = max(text.size, rest.size - max_padding_bytes)
+  closed = if min_size == text.size { text.strip_suffix("--") } else { none }
+  level = @boundaries.find_last_where(one => {
+    closed == one or (one.size >= min_size and rest.starts_with(one))
+  }) else return
+
+  @boundaries.truncate(if closed == @boundaries[level] { level } else { level + 1 })
   @unopened = none
 }
 
@@ -81,6 +99,22 @@ fn Probe.effect(edit self, line: [u8]) -> Effect? {
   @reader.push(line)
   if line.ends_with("\n") { @reader.push("\n") } else { @reader.end_input() }
   @read()
+}
+
+// The multipart's boundary, from what follows the dashes in a line that opens a part. It's the
+// shortest start of that, with at least `min_size` bytes, which opens one too.
+fn Probe.boundary(edit self, rest: [u8], min_size: Size) -> [u8] {
+  var low = min_size, high = without_suffix(rest, "\n").size
+  while low < high {
+    middle = (low + high) / 2
+    if @effect(concat(["--", rest[..middle], "\n"])) is none {
+      low = middle + 1
+    } else {
+      high = middle
+    }
+  }
+
+  rest[..low]
 }
 
 fn Probe.read(edit self) -> Effect? {
