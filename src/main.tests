@@ -1816,3 +1816,38 @@ test "a folder may follow the reason, whatever it's called, and so may --" with 
     expect text_of("{folder}/mail.mbox") == placeholder_of(1, "Request")
   })
 }
+
+// Deliveries that fail.
+
+// Cuts a's mail file back, in place, and lets go of the lock file.
+fn withdraw_to(size: Size) {
+  io.open_to_write("a/mail.mbox").resize(size)
+  io.remove("a/mail.mbox.lock")
+}
+
+// Takes the lock file, and adds this to a's mail file, in place.
+fn begin_delivery(text: Str) {
+  _ = io.create_new("a/mail.mbox.lock", replacing: none)
+  io.open_to_write("a/mail.mbox").add(text)
+}
+
+test "a delivery that fails while verify is reading raises no alarm" with scenarios {
+  next = each(none, some(unarchived))
+  operation = each(1..=max_file_operations)
+  archived = price + address + terms
+  with_old_mail(() => {
+    write_file("a/mail.mbox", archived)
+    begin_delivery("From b@c Thu Jan  7 09:01:00 2027\nSubj")
+    (result, _) = sim.pause_at_file_operation(
+      operation,
+      1m,
+      () => run_command("verify a b"),
+      _ => {
+        withdraw_to(archived.size)
+        if next is some(text) { deliver_by(:lock_file, text) }
+      },
+    )
+
+    expect result.exit_code == 0 and result.stdout.starts_with("a: ok, 3 messages in 5 entries")
+  })
+}
