@@ -1851,3 +1851,85 @@ test "a delivery that fails while verify is reading raises no alarm" with scenar
     expect result.exit_code == 0 and result.stdout.starts_with("a: ok, 3 messages in 5 entries")
   })
 }
+
+const failing_from_line = "From b@c Thu Jan  7 09:01:00 2027\n"
+
+// How far a delivery gets before it fails. The last doesn't quote a From line in its body.
+type Attempt = empty_line | in_from_line | in_header | whole | long | unquoted
+
+fn Attempt.text(self) -> Text {
+  body = "Withdrawn.\n".repeat(1000)
+  match self {
+    :empty_line => "\n"
+    :in_from_line => "\nFrom b@c Th"
+    :in_header => "{failing_from_line}Subj"
+    :whole => "{failing_from_line}\n{"Withdrawn. ".repeat(4)}\n\n"
+    :long => "{failing_from_line}\n{body}"
+    :unquoted => "{failing_from_line}\n{body}{failing_from_line}\n{body}"
+  }
+}
+
+// What's delivered once it has.
+type Sequel = nothing | same_size | several | unfinished
+
+fn Sequel.text(self, withdrawn_size: Size) -> Text {
+  head = "From accounts.payable@example.com Thu Jan  7 09:02:00 2027\n\n"
+  match self {
+    :nothing => ""
+    :same_size => "{head}{"x".repeat(max(withdrawn_size - head.size - 2, 0))}\n\n"
+    :several => "{head}{"Kept.\n".repeat(800)}\n".repeat(5)
+    :unfinished => head[..20]
+  }
+}
+
+test "whenever a delivery fails, a run sees just the mail that stays" with scenarios {
+  set_time_limit(120s)
+  command = each("verify a", "list a", "append a")
+  withdrawn = each(Attempt.all).text()
+  sequel = each(Sequel.all)
+  archived = mail_about(["a", "b".repeat(3000)])
+  next = sequel.text(withdrawn.size)
+  with_tool(() => {
+    start_mailboxes(["a"])
+    write_file("a/mail.mbox", archived)
+    expect run_command("append a").exit_code == 0
+    saved = text_of("a/journal")
+
+    for operation in 1..=max_file_operations {
+      write_file("a/journal", saved)
+      write_file("a/mail.mbox", archived)
+      io.remove("a/mail.mbox.lock")
+      begin_delivery(withdrawn)
+      (result, failed) = sim.pause_at_file_operation(
+        operation,
+        1m,
+        () => run_command(command),
+        _ => {
+          withdraw_to(archived.size)
+          begin_delivery(next)
+          if sequel is not :unfinished { io.remove("a/mail.mbox.lock") }
+        },
+      )
+
+      expect result.exit_code == 0
+      if failed is none { return }
+
+      // What comes before an unquoted From line can't be told from a whole message, if the run has
+      // finished reading by the time that it's withdrawn.
+      if withdrawn.count("From ") < 2 { expect run_command("verify a").exit_code == 0 }
+    }
+
+    panic("the run has more file operations than were tried")
+  })
+}
+
+test "a file that's cut into its archived mail fails, even under a delivery" with scenarios {
+  with_old_mail(() => {
+    write_file("a/mail.mbox", price + address + terms.trim_suffix(each("d.\n\n", "Agreed.\n\n")))
+    begin_delivery(each(Attempt.all).text())
+    expect_output("verify a b", 1, [
+      "a: ALTERED at entry 4: message 3 isn't the one that was archived",
+      b_is_ok,
+    ])
+  })
+}
