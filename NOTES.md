@@ -13,8 +13,8 @@ None.
 3. Each entry's link equals the hash of the entry before it, and no entry is ever changed or dropped.
 4. An anchor only refers to an entry that already existed in the other chain when it was written.
 5. Changing any anchored entry makes verification fail, even if every later hash is worked out again.
-6. An archive that nobody has tampered with always verifies, even after a crash or during a run,
-   including one of `dispose`.
+6. An archive that nobody has tampered with always verifies, even after a crash, while a delivery
+   fails, or during a run, including one of `dispose`.
 7. That holds whichever version wrote it, and every change that an earlier version would report is
    still reported, other than a disposal. Where those clash, the report wins: if `mail.mbox` has
    white space on the line of its first "From ", early versions digested the wrong From line, and
@@ -63,9 +63,11 @@ None.
   file, or make `mail.mbox.lock`. Otherwise half a message could be archived. An flock is waited for,
   but after a minute that mailbox is NOT CHECKED, and the others go on.
 - The last message is left for a later round while `mail.mbox.lock` exists, if its last line has no
-  ending, or if the file grew as it was read. While there's a lock file or the file is growing, a
+  ending, or if the file changed as it was read. While there's a lock file or the file is changing, a
   last line that has no ending and could be the start of a From line or of an empty line counts as
   new mail.
+- A run goes by the mail file as it was when the run began to read it. So it may count a message as
+  not yet in the journal that a failed delivery has since taken back.
 - Mail that isn't in the journal yet is counted by `verify`, and isn't a failure.
 - The set intervals are times. Each round of `append` ends by anchoring, and `--every` or a scheduler
   sets how often a round runs.

@@ -9,6 +9,7 @@ import ./entry { Digests, Entry, Hash, Number }
 import ./nesting
 import ./placeholder
 import ./quoting
+import ./snapshot { Snapshot }
 
 // - `quotable`: the indexes of the messages that quoting applies to.
 // - `from_lines`: each message's, if they were asked for.
@@ -38,6 +39,9 @@ const max_line_bytes = 1000
 // Far longer than a delivery takes. Every other mailbox of the run waits too.
 pub const max_lock_wait = 1m
 
+// How often the file is read before it's given up on, if mail is taken back each time.
+const max_reads = 20
+
 // Creates an empty file, unless there's one already.
 pub fn create(folder: Path) {
   if io.exists(path(folder)) { return }
@@ -50,25 +54,37 @@ pub fn Source.open(folder: Path) -> Source {
 
 // `entries` are the mailbox's chain, which says how each message was archived.
 pub fn read(source: Source, entries: [Entry], keeps_from_lines: Bool = false) -> Mail {
-  folder = source.folder
   file = match source.opened {
     :file(file) => file
     :failed(e) => fail e
   }
 
-  size = settled_size(file)  // Mail that arrives later is left for another run.
-  partial = partial_from_line_size(folder, file, size)
-  var input = file.reader(max_bytes: size - partial), reader = new_reader()
+  for _ in 0..max_reads {
+    text = snapshot.of(source.folder, file)
+    found = read_snapshot(source.folder, text, entries, keeps_from_lines) catch e {
+      if text.is_stale() { continue }
+      fail e
+    }
+
+    if not text.is_stale() { return found }
+  }
+
+  fail file.error(:changed)
+}
+
+fn read_snapshot(folder: Path, text: Snapshot, entries: [Entry], keeps_from_lines: Bool) -> Mail {
+  partial = partial_from_line_size(text)
+  var at: Size = 0, reader = new_reader()
   var messages = List<Digests>(), quotable = Set<Size>(), start: Size = 0, next_entry: Size = 0
   var from_lines = List<List<u8>>()
-  while reader.next(() => input.next()) is some(message) {
+  while reader.next(() => text.next(edit at, text.size - partial)) is some(message) {
     end = reader.offset()
-    (_, from_line) = read_from_line(file, start)
+    (_, from_line) = read_from_line(text, start)
     found = digest(
       message.bytes,
       from_line,
       next_archived(entries, edit next_entry),
-      () => file.read_exact(start, end - start) else fail file.error(:changed),
+      () => text.read(start, end),
     )
 
     if found.is_quotable { quotable.add(messages.size) }
@@ -77,7 +93,7 @@ pub fn read(source: Source, entries: [Entry], keeps_from_lines: Bool = false) ->
     start = end
   }
 
-  is_last_unfinished = not messages.is_empty() and was_in_mid_delivery(folder, file, size)
+  is_last_unfinished = not messages.is_empty() and was_in_mid_delivery(folder, text)
   Mail { messages, quotable, from_lines, is_last_unfinished, has_partial_from_line: partial > 0 }
 }
 
@@ -89,11 +105,12 @@ pub fn find(file: io.File, entries: [Entry], reasons: Map<Number, Str>) -> List<
     every span in result { reasons.get(span.number) == span.reason }
   }
 
-  var input = file.reader(), reader = new_reader()
+  text = snapshot.of_locked(file)
+  var at: Size = 0, reader = new_reader()
   var spans = List<Span>(), next_entry: Size = 0
   for number in 1..=(reasons.keys().max() else 0) {
     start = reader.offset()
-    next = reader.next(() => input.next()) catch e {
+    next = reader.next(() => text.next(edit at, text.size)) catch e {
       match e {
         io.Error(error) => fail error
         mbox.FormatError(_) => none
@@ -106,14 +123,8 @@ pub fn find(file: io.File, entries: [Entry], reasons: Map<Number, Str>) -> List<
     reason = reasons.get(number) else continue
 
     end = reader.offset()
-    (from_line_start, from_line) = read_from_line(file, start)
-    found = digest(
-      message.bytes,
-      from_line,
-      archived,
-      () => file.read_exact(start, end - start) else fail file.error(:changed),
-    )
-
+    (from_line_start, from_line) = read_from_line(text, start)
+    found = digest(message.bytes, from_line, archived, () => text.read(start, end))
     if placeholder.matches(found.digests, number, reason) { continue }
     if found.digests != archived { fail file.error(:changed) }
     spans.push(Span { number, reason, start: from_line_start, end })
@@ -124,13 +135,15 @@ pub fn find(file: io.File, entries: [Entry], reasons: Map<Number, Str>) -> List<
 
 pub fn sync(folder: Path) { open(folder).sync() }
 
-// The file's size, once any delivery that holds its flock has finished.
-pub fn settled_size(file: io.File) -> Size {
+// The file's size and time, once any delivery that holds its flock has finished.
+pub fn settled_stat(file: io.File) -> io.Stat {
   file.lock(max_lock_wait, shared: true)
-  size = file.size()
+  stat = file.stat()
   file.unlock()
-  size
+  stat
 }
+
+pub fn settled_size(file: io.File) -> Size { settled_stat(file).size }
 
 fn new_reader() -> mbox.Reader {
   var reader = mbox.Reader.new()
@@ -238,28 +251,26 @@ fn next_archived(entries: [Entry], edit at: Size) -> Digests? {
   none
 }
 
-// How many of the file's first `size` bytes are a From line that's still being written, or the
-// empty line before one. Until that line is whole, the reader would take it for more of the message
-// above, which may be archived.
-fn partial_from_line_size(folder: Path, file: io.File, size: Size) -> Size {
-  count = min(size, max_line_bytes)
-  tail = file.read_exact(size - count, count) else fail file.error(:changed)
+// How many of the last bytes are a From line that's still being written, or the empty line before
+// one. Until that line is whole, the reader would take it for more of the message above, which may
+// be archived.
+fn partial_from_line_size(text: Snapshot) -> Size {
+  if not text.was_delivery_seen { return 0 }
+
+  tail = text.read(max(text.size - max_line_bytes, 0), text.size)
   line = tail[(tail.find_last('\n') else -1) + 1..]
   may_begin_message = line.size < max_line_bytes
     and ("From ".bytes.starts_with(line.first_items(5)) or line.all(byte => byte == '\r'))
-  if may_begin_message and was_delivery_seen(folder, file, size) { line.size } else { 0 }
+  if may_begin_message { line.size } else { 0 }
 }
 
-// Whether the file's first `size` bytes may stop in the middle of a message.
-fn was_in_mid_delivery(folder: Path, file: io.File, size: Size) -> Bool {
-  file.read_exact(size - 1, 1) != ['\n'] or was_delivery_seen(folder, file, size)
-}
-
-// Many programs make a lock file while they deliver. If one was at work when the size was noted,
-// then either that file is still there, or the mail has grown since. So they have to be looked at
-// in this order.
-fn was_delivery_seen(folder: Path, file: io.File, size: Size) -> Bool {
-  io.exists(lock_path(folder)) or file.size() != size
+// Whether the snapshot may stop in the middle of a message. A delivery that takes no lock shows
+// only by the file's growth.
+fn was_in_mid_delivery(folder: Path, text: Snapshot) -> Bool {
+  text.was_delivery_seen
+    or text.read(text.size - 1, text.size) != ['\n']
+    or io.exists(lock_path(folder))
+    or text.file.size() != text.size
 }
 
 pub fn open(folder: Path) -> io.File { file_details.open_regular_file(path(folder)) }
@@ -273,13 +284,19 @@ pub fn lock_path(folder: Path) -> Path { "{folder}/mail.mbox.lock" }
 
 // Returns where the From line of the message at `start` begins, and that line without its ending.
 // The mbox reader only gives the parts of it that it understands, and all of it has to be covered.
-fn read_from_line(file: io.File, start: Size) -> (Size, List<u8>) {
-  var lines = file.reader(at: start)
+fn read_from_line(text: Snapshot, start: Size) -> (Size, List<u8>) {
+  var count = max_line_bytes
   loop {
-    line_start = lines.position()
-    line = lines.read_until('\n') else fail file.error(:changed)
+    bytes = text.read(start, min(start + count, text.size))
 
     // A file may begin with white space, even on that line.
-    if not line.trim().is_empty() { return (line_start, line.trim_end_chars("\r")) }
+    first = bytes.size - bytes.trim_start().size
+    end = first + bytes[first..].find_or_end('\n')
+    if end < bytes.size or start + end == text.size {
+      line_start = (bytes[..first].find_last('\n') else -1) + 1
+      return (start + line_start, bytes[line_start..end].trim_end_chars("\r"))
+    }
+
+    count *= 2
   }
 }

@@ -57,8 +57,11 @@ test "mail that has grown since its size was noted may have been in mid-delivery
   text = "{ann}\nA: 1\n\nHi\n"
   _ = read_text(text)
   file = io.open("sales/mail.mbox")
-  expect not was_in_mid_delivery("sales", file, text.size)
-  expect was_in_mid_delivery("sales", file, text.size - "Hi\n".size)
+  earlier = snapshot.of("sales", file)
+  expect not was_in_mid_delivery("sales", earlier)
+
+  io.open_to_write("sales/mail.mbox").add("Bye\n")
+  expect was_in_mid_delivery("sales", earlier)
 }
 
 test "a file may be empty, or stop in the middle of a line" {

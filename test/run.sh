@@ -97,6 +97,29 @@ for deliver in by_lock_file by_flock; do
   ls -l busy/mail.mbox | grep -q '^-rw-r-----'
 done
 
+# Deliveries that keep failing raise no alarm, and nothing that they take back is archived.
+rm -rf busy done
+expect_exit 0 "$PROGRAM" init busy busy
+(
+  count=0
+  until [ -e done ] || [ $count = 20000 ]; do
+    count=$((count + 1))
+    by_lock_file "New $count"
+    size=$(wc -c < busy/mail.mbox)
+    : > busy/mail.mbox.lock
+    printf '%s\nSubject: Withdrawn\n\n' "$from_line" >> busy/mail.mbox
+    dd if=/dev/null of=busy/mail.mbox bs=1 seek=$((size)) 2> /dev/null
+    rm busy/mail.mbox.lock
+  done
+) &
+trap ': > done' EXIT
+for round in $(seq 20); do
+  for command in append verify list; do expect_exit 0 "$PROGRAM" $command busy; done
+done
+: > done
+wait
+expect_exit 0 "$PROGRAM" verify busy
+
 # A named pipe or a folder in place of any file is reported, and holds up no other mailbox.
 for make in mkfifo mkdir; do
   for file in journal mail.mbox; do

@@ -1,0 +1,19 @@
+// The lines that start the messages of an mbox file.
+import extra/mbox
+
+// Where each such line begins in a piece of a file. Its first line doesn't count, since that may
+// not be whole.
+pub fn find(text: [u8]) -> List<Size> {
+  var found = List<Size>(), start: Size = 0
+  while text[start..].find_bytes("\nFrom ") is some(skipped) {
+    start += skipped + 1
+    if starts_message(text[start..start + text[start..].find_or_end('\n')]) { found.push(start) }
+  }
+
+  found
+}
+
+// `line` has no LF.
+fn starts_message(line: [u8]) -> Bool {
+  not (mbox.parse(line + ['\n']) catch mbox.FormatError(_) { [] }).is_empty()
+}
