@@ -1933,3 +1933,37 @@ test "a file that's cut into its archived mail fails, even under a delivery" wit
     ])
   })
 }
+
+// A CR in a From line.
+
+fn payment(sender: Str, time_of_day: Str, amount: Int) -> Text {
+  "From {sender}@example.com Wed Jan  6 {time_of_day} 2027\nSubject: Price\n\nPay {amount}.\n\n"
+}
+
+fn plain_payment(amount: Int) -> Text { payment("ann", "08:00:00", amount) }
+
+fn cr_payment(amount: Int) -> Text { payment("\"c\rd\"", "08:01:00", amount) }
+
+test "a CR in a sender's address doesn't stop the mailbox" with scenarios {
+  with_tool(() => {
+    start_mailboxes(["a"])
+    write_file("a/mail.mbox", plain_payment(1))
+    expect run_command("append a").exit_code == 0
+    write_file("a/mail.mbox", plain_payment(1) + cr_payment(2))
+    expect_output("verify a", 0, ["{one_is_ok}, 1 more not yet in the journal"])
+    expect_output("append a", 0, ["a: added 1 message and 0 anchors"])
+  })
+}
+
+test "a message with a CR in its sender's address isn't erased with another" with scenarios {
+  first = each(plain_payment(1), cr_payment(1))
+  with_tool(() => {
+    start_mailboxes(["a"])
+    write_file("a/mail.mbox", first + cr_payment(2) + cr_payment(3) + cr_payment(4))
+    expect_output("append a", 0, ["a: added 4 messages and 0 anchors"])
+    expect run_command("dispose a 1 3 --reason Old").exit_code == 0
+    expect text_of("a/mail.mbox")
+      == placeholder_of(1, "Old") + cr_payment(2) + placeholder_of(3, "Old") + cr_payment(4)
+    expect run_command("verify a").exit_code == 0
+  })
+}
