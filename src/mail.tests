@@ -11,7 +11,7 @@ fn read_text(text: Str) -> Mail {
   read(Source.open("sales"), [])
 }
 
-fn digests(covered: Str, message: Str) -> Digests {
+fn digests(covered: [u8], message: Str) -> Digests {
   Digests { message: sha256.sha256(canonical.form(message)), from_line: sha256.sha256(covered) }
 }
 
@@ -172,3 +172,39 @@ test "a header may be refolded at the space after From" {
 }
 
 fn visible(text: Str) -> List<u8> { text.bytes.filter(byte => not byte.is_space()) }
+
+test "a From line starts a message whatever byte its address has, and wherever it is" {
+  above = each("", "\n ", "{ann}\n", "{ann}\nA: 1\n\n>From a\r@b\nFrom a\rb\n\n")
+  (before, after) = each(
+    ("From ", "c@d Thu Jan  7 09:00:00 2027"),
+    ("From \"c", "d\"@e Thu Jan  7 09:00:00 2027"),
+    ("From \"c 09:00 2027 ", "\"@e Thu Jan  7 09:00:00 2027"),
+    ("From c@d", " Thu Jan  7 09:00:00 2027"),
+  )
+
+  ending = each("\n", "\r\n")
+  earlier = read_text(above).messages
+  for byte in 0..=255 {
+    if byte == '\n' { continue }
+    line = concat([before, [u8(byte)], after])
+    io.save(
+      "sales/mail.mbox",
+      concat([above, line, ending, "B: 2\n\n{bob}\n\nBye\n"]),
+      durable: false,
+    )
+    covered = concat([if above == "\n " { " " } else { "" }, line])
+    expect read(Source.open("sales"), []).messages
+      == earlier + [digests(covered, "B: 2\n"), digests(bob, "\nBye\n")]
+  }
+}
+
+test "a CR inside a line splits a file just as another character does" (pieces: Pieces) {
+  plain = Piece.dated.text + pieces.map(piece => piece.text).join("")
+  template = plain.replace("@", "~@").replace("here", "he~re")
+  expect read_text(template.replace("~", "\r")).messages.size
+    == read_text(template.replace("~", "x")).messages.size
+}
+
+test "a file whose lines all end in a CR alone isn't an mbox" {
+  expect read_text("{ann}\rA: 1\r\rHi\r") fails mbox.FormatError {}
+}
