@@ -39,7 +39,11 @@ None.
 - A message's parts are taken depth first, in the order in which they were written. So swapping two
   is an alteration.
 - A line that begins with "From " starts a message only if it goes on with a time and a year, just an
-  address, a dash or nothing.
+  address, a dash or nothing. A lone CR in it is like any other character, but a file whose lines
+  all end in a CR alone isn't an mbox.
+- An earlier version took a From line with a lone CR for more of the message above it. Messages that
+  it archived as one stay one. Finding where they end can be slow if thousands of such lines follow,
+  and either the entry is from before quoting was covered or the message above them is altered.
 - A message's header may have a From line above it, quoted or not, which counts as part of it. If a
   message or a part begins with any other line that isn't a field, it's all body.
 - A message whose form has changed since the first version still verifies against the digest that

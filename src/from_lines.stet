@@ -13,7 +13,12 @@ pub fn find(text: [u8]) -> List<Size> {
   found
 }
 
-// `line` has no LF.
-fn starts_message(line: [u8]) -> Bool {
+// `line` has no LF. A lone CR in it is like any other character, though the mbox reader refuses
+// one.
+pub fn starts_message(line: [u8]) -> Bool {
+  is_separator(line) or is_separator(line.trim_end_chars("\r").replace("\r", "_"))
+}
+
+fn is_separator(line: [u8]) -> Bool {
   not (mbox.parse(line + ['\n']) catch mbox.FormatError(_) { [] }).is_empty()
 }

@@ -1,4 +1,6 @@
 // The mbox file in a mailbox's folder. This module only creates and reads it.
+part mail_splitter
+
 import file_details
 import io
 import sha256
@@ -6,6 +8,7 @@ import system
 import extra/mbox
 import ./canonical
 import ./entry { Digests, Entry, Hash, Number }
+import ./from_lines
 import ./nesting
 import ./placeholder
 import ./quoting
@@ -74,27 +77,26 @@ pub fn read(source: Source, entries: [Entry], keeps_from_lines: Bool = false) ->
 
 fn read_snapshot(folder: Path, text: Snapshot, entries: [Entry], keeps_from_lines: Bool) -> Mail {
   partial = partial_from_line_size(text)
-  var at: Size = 0, reader = new_reader()
-  var messages = List<Digests>(), quotable = Set<Size>(), start: Size = 0, next_entry: Size = 0
-  var from_lines = List<List<u8>>()
-  while reader.next(() => text.next(edit at, text.size - partial)) is some(message) {
-    end = reader.offset()
-    (_, from_line) = read_from_line(text, start)
-    found = digest(
-      message.bytes,
-      from_line,
-      next_archived(entries, edit next_entry),
-      () => text.read(start, end),
-    )
-
+  var splitter = Splitter.new(text, text.size - partial), next_entry: Size = 0
+  var messages = List<Digests>(), quotable = Set<Size>(), kept_lines = List<List<u8>>()
+  loop {
+    archived = next_archived(entries, edit next_entry)
+    message = splitter.next(archived) else break
+    (_, from_line) = read_from_line(text, message.start)
+    found = digest(message.bytes, from_line, archived, () => text.read(message.start, message.end))
     if found.is_quotable { quotable.add(messages.size) }
     messages.push(found.digests)
-    if keeps_from_lines { from_lines.push(from_line) }
-    start = end
+    if keeps_from_lines { kept_lines.push(from_line) }
   }
 
   is_last_unfinished = not messages.is_empty() and was_in_mid_delivery(folder, text)
-  Mail { messages, quotable, from_lines, is_last_unfinished, has_partial_from_line: partial > 0 }
+  Mail {
+    messages,
+    quotable,
+    from_lines: kept_lines,
+    is_last_unfinished,
+    has_partial_from_line: partial > 0,
+  }
 }
 
 // Finds the archived messages that have a reason here, other than any that are erased already. It
@@ -106,11 +108,10 @@ pub fn find(file: io.File, entries: [Entry], reasons: Map<Number, Str>) -> List<
   }
 
   text = snapshot.of_locked(file)
-  var at: Size = 0, reader = new_reader()
-  var spans = List<Span>(), next_entry: Size = 0
+  var splitter = Splitter.new(text, text.size), spans = List<Span>(), next_entry: Size = 0
   for number in 1..=(reasons.keys().max() else 0) {
-    start = reader.offset()
-    next = reader.next(() => text.next(edit at, text.size)) catch e {
+    archived = next_archived(entries, edit next_entry)
+    next = splitter.next(archived) catch e {
       match e {
         io.Error(error) => fail error
         mbox.FormatError(_) => none
@@ -119,15 +120,13 @@ pub fn find(file: io.File, entries: [Entry], reasons: Map<Number, Str>) -> List<
     }
 
     message = next else fail file.error(:changed)
-    archived = next_archived(entries, edit next_entry)
     reason = reasons.get(number) else continue
 
-    end = reader.offset()
-    (from_line_start, from_line) = read_from_line(text, start)
-    found = digest(message.bytes, from_line, archived, () => text.read(start, end))
+    (from_line_start, from_line) = read_from_line(text, message.start)
+    found = digest(message.bytes, from_line, archived, () => text.read(message.start, message.end))
     if placeholder.matches(found.digests, number, reason) { continue }
     if found.digests != archived { fail file.error(:changed) }
-    spans.push(Span { number, reason, start: from_line_start, end })
+    spans.push(Span { number, reason, start: from_line_start, end: message.end })
   }
 
   spans
@@ -144,16 +143,6 @@ pub fn settled_stat(file: io.File) -> io.Stat {
 }
 
 pub fn settled_size(file: io.File) -> Size { settled_stat(file).size }
-
-fn new_reader() -> mbox.Reader {
-  var reader = mbox.Reader.new()
-  reader.max_message_bytes = system.no_limit
-
-  // A sender could choose a Content-Length that takes in later mail, and so changes their message
-  // after it has been archived.
-  reader.trusts_content_length = false
-  reader
-}
 
 data Digested { digests: Digests, is_quotable: Bool }
 

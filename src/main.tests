@@ -1967,3 +1967,53 @@ test "a message with a CR in its sender's address isn't erased with another" wit
     expect run_command("verify a").exit_code == 0
   })
 }
+
+// Mailbox a has one entry for these messages, as an earlier version wrote it.
+fn archive_as_one(messages: Str, covers_quoting: Bool) {
+  (from_line, rest) = messages.cut('\n')
+  form = run_command("canonical -", input: rest else "").stdout
+  quoting = if covers_quoting { "\n" + "From\n".repeat(messages.count("From ")) } else { "" }
+  digests = [form, from_line + quoting].map(text => codec.hex(sha256.sha256(text))).join(" ")
+  add_entries("a", [
+    "2027-01-06T09:00:00.000Z start a",
+    "2027-01-06T09:00:00.000Z message {digests}",
+  ])
+}
+
+test "the ticket's case 5: messages that were archived as one stay one" with scenarios {
+  with_tool(() => {
+    archive_as_one(plain_payment(1) + cr_payment(2), covers_quoting: true)
+    expect entries_of("a")[1][0]
+      == "2f394344cc2505f318eb74749c7f6b9c5f915d358911dc4b817a19b472869fd3"
+    write_file("a/mail.mbox", plain_payment(1) + cr_payment(2) + cr_payment(3))
+    expect_output("verify a", 0, ["{one_is_ok}, 1 more not yet in the journal"])
+  })
+}
+
+test "however many were archived as one, they're protected and erased as one" with scenarios {
+  joined = plain_payment(1) + cr_payment(2).repeat(each(1..=3))
+  later_count = each(0..=3)
+  later = cr_payment(2).repeat(later_count) + plain_payment(3)
+  with_tool(() => {
+    archive_as_one(joined, covers_quoting: each(true, false))
+    for altered in [
+      joined.replace("Pay 1", "Pay 9"),
+      joined.trim_suffix("2.\n\n") + "9.\n\n",
+      joined.trim_suffix(cr_payment(2)) + plain_payment(2),
+      joined.replace("c\rd", "c_d"),
+      joined.replace("From ann", "From eve"),
+    ] {
+      write_file("a/mail.mbox", altered + later)
+      expect_output("verify a", 1, ["a: {first_is_altered}"])
+    }
+
+    write_file("a/mail.mbox", (joined + later).replace("\n", each("\n", "\r\n")))
+    added = (later_count + 1).with_noun("message", "messages")
+    expect_output("append a", 0, ["a: added {added} and 0 anchors"])
+
+    write_file("a/mail.mbox", joined + later)
+    expect run_command("dispose a 1 --reason Old").exit_code == 0
+    expect text_of("a/mail.mbox") == placeholder_of(1, "Old") + later
+    expect run_command("verify a").exit_code == 0
+  })
+}

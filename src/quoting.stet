@@ -9,7 +9,14 @@ pub fn applies_to(form: [u8]) -> Bool { find_line(form, "From ") is not none }
 
 // The digest of a stored message's From line and its quoting.
 pub fn digest(from_line: [u8], stored: [u8]) -> [u8; 32] {
-  sha256.sha256(from_line + ['\n'] + of(stored))
+  begin_digest(from_line).digest_with(of(stored))
+}
+
+// That digest, before the quoting is added.
+pub fn begin_digest(from_line: [u8]) -> sha256.Sha256 {
+  var hash = sha256.Sha256.new()
+  hash.add(from_line + ['\n'])
+  hash
 }
 
 // How a stored message is quoted, as `grep -o '^>*From'` prints it. The space is left out, since a

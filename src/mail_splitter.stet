@@ -1,0 +1,115 @@
+// Cuts a mail file into its messages.
+//
+// The mbox reader doesn't start a message at a From line that has a lone CR, so what it returns may
+// be several. Earlier versions archived those as one, and then they stay one.
+part of mail
+
+// `start` and `end` are where it's stored. The first message has any white space above it too.
+data Message { bytes: List<u8>, start: Size, end: Size }
+
+// - `size`: how many of the text's bytes it reads.
+// - `head`: what the reader is given first, in place of the bytes before `at`.
+// - `start`: where the next message begins.
+// - `ends`: where the rest of the messages end that the reader returned as one, the last first.
+type Splitter {
+  text: read Snapshot,
+  size: Size,
+  reader: mbox.Reader,
+  head: List<u8>?,
+  at: Size,
+  start: Size = 0,
+  ends: List<Size> = [],
+}
+
+fn Splitter.new(text: Snapshot, size: Size) -> Splitter {
+  head = readable_head(text, size)
+  Splitter { text, size, reader: new_reader(), at: head?.size else 0, head }
+}
+
+// `archived` is the next message's entry, if it has one.
+fn Splitter.next(edit self, archived: Digests?) -> Message? {
+  start = @start
+  if @ends.is_empty() {
+    found = try @reader.next(() => @head.take() else @text.next(edit @at, @size))
+    end = @reader.offset()
+    may_be_several = found.bytes.has('\r') and quoting.applies_to(found.bytes)
+    starts = if may_be_several { later_starts(@text, start, end) } else { [] }
+    if starts.is_empty() {
+      @start = end
+      return Message { bytes: take found.bytes, start, end }
+    }
+
+    ends = starts + [end]
+    count = if archived is some(digests) { count_joined(@text, start, ends, digests) } else { 1 }
+    @ends = ends[count - 1..].reversed()
+  }
+
+  @start = @ends.pop() else panic("there's an end for each message")
+  read_message(@text, start, @start)
+}
+
+fn new_reader() -> mbox.Reader {
+  var reader = mbox.Reader.new()
+  reader.max_message_bytes = system.no_limit
+
+  // A sender could choose a Content-Length that takes in later mail, and so changes their message
+  // after it has been archived.
+  reader.trusts_content_length = false
+  reader
+}
+
+// If the file's first From line has a lone CR, returns the file as far as that line's ending, with
+// spaces in place of its words.
+fn readable_head(text: Snapshot, size: Size) -> List<u8>? {
+  (line_start, indented) = read_from_line(text, 0)
+  line = indented.trim_start()
+  end = line_start + indented.size
+  if end > size or not line.has('\r') or not from_lines.starts_message(line) { return none }
+
+  // A file whose lines all end in a CR alone, as on old Macs, isn't one long From line.
+  is_only_line = text.read(end, min(end + max_line_bytes, text.size)).all(byte => byte == '\r')
+  if is_only_line and from_lines.starts_message(line.cut('\r').0) { return none }
+
+  concat([text.read(0, end - line.size), "From ".pad_end(line.size)])
+}
+
+// Where other messages begin in what the reader returned as one.
+fn later_starts(text: Snapshot, start: Size, end: Size) -> List<Size> {
+  (line_start, _) = read_from_line(text, start)
+  from_lines.find(text.read(line_start, end)).map(offset => line_start + offset)
+}
+
+// Reads these bytes as one message, whatever From lines with a CR they have.
+fn read_message(text: Snapshot, start: Size, end: Size) -> Message {
+  (line_start, line) = read_from_line(text, start)
+  var stored = some(concat(["From -", text.read(line_start + line.size, end)]))
+  var reader = new_reader()
+  found = reader.next(() => stored.take()) else panic("it begins with a From line")
+  Message { bytes: take found.bytes, start, end }
+}
+
+// How many of the messages with these ends were archived as one, in this entry. It's 1 unless an
+// earlier version wrote it, and the rest came later.
+fn count_joined(text: Snapshot, start: Size, ends: [Size], archived: Digests) -> Size {
+  (_, from_line) = read_from_line(text, start)
+  if archived.from_line != sha256.sha256(from_line) {
+    // The entry may cover their quoting, which grows with each From line.
+    var covered = quoting.begin_digest(from_line), done = start
+    for index, end in ends {
+      covered.add(quoting.of(text.read(done, end)))
+      if covered.digest() == archived.from_line { return index + 1 }
+      done = end
+    }
+
+    return 1
+  }
+
+  // Only a digest of the whole can tell, so the likeliest counts come first.
+  for count in [1, ends.size] + List.filled_by(ends.size - 2, index => index + 2) {
+    message = read_message(text, start, ends[count - 1])
+    found = digest(message.bytes, from_line, archived, () => text.read(start, message.end))
+    if found.digests == archived { return count }
+  }
+
+  1
+}
