@@ -2017,3 +2017,30 @@ test "however many were archived as one, they're protected and erased as one" wi
     expect run_command("verify a").exit_code == 0
   })
 }
+
+// A break above a disposal.
+
+const damaged = "the entry is damaged, or doesn't match its own hash"
+
+test "a break in the journal doesn't blame a message that's disposed of below it" with scenarios {
+  broken = "a: BROKEN at entry 4: {damaged}"
+  (second, expected) = each(
+    (plain_payment(2), copy broken),
+    (plain_payment(9), "a: ALTERED at {second_is_altered}\n{broken}"),
+    (placeholder_of(2, "Old"), "a: ALTERED at {second_is_altered}\n{broken}"),
+  )
+
+  with_tool(() => {
+    start_mailboxes(["a"])
+    write_file("a/mail.mbox", plain_payment(1) + plain_payment(2) + plain_payment(3))
+    expect run_command("append a").exit_code == 0
+    expect run_command("dispose a 1 --reason Old").exit_code == 0
+    line = entries_of("a")[3].join(" ")
+    replace_in("a/journal", line, line.replace("message", "massage"))
+    replace_in("a/mail.mbox", plain_payment(2), second)
+
+    before = files_of_a()
+    expect_output(each("verify a", "append a", "list a", "dispose a 2 --reason Old"), 1, [expected])
+    expect files_of_a() == before
+  })
+}
