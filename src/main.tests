@@ -2044,3 +2044,92 @@ test "a break in the journal doesn't blame a message that's disposed of below it
     expect files_of_a() == before
   })
 }
+
+// What's done to one line of a journal.
+type Wound = garbled | removed | emptied | too_long
+
+// What's in a message's place.
+type Standing = original | altered | own_reason | no_reason | other_reason
+
+test "wherever a journal breaks, just the first message that's really altered is blamed"
+    with scenarios {
+  standings: [Standing; 3] = [each(Standing.all), each(Standing.all), each(:own_reason, :altered)]
+  is_disposed = [true, each(true, false), true]
+  wound = each(Wound.all)
+  with_tool(() => {
+    // Messages and disposals take turns, so that either may be on each side of the break.
+    start_mailboxes(["a"])
+    var message_lines = List<Size>(), disposal_lines = Map<Size, Size>(), mail = ""
+    for index in 0..=3 {
+      if index < 3 {
+        message_lines.push(entries_of("a").size)
+        deliver("a", ["item {index}"])
+        expect run_command("append a").exit_code == 0
+        mail.add(match standings[index] {
+          :original => mail_about(["item {index}"])
+          :altered => mail_about(["forgery"])
+          :own_reason => placeholder_of(index + 1, "Reason {index}")
+          :no_reason => bare_placeholder(index + 1)
+          :other_reason => placeholder_of(index + 1, "Reason {(index + 1) % 3}")
+        })
+      }
+
+      if index > 0 and is_disposed[index - 1] {
+        disposal_lines[index - 1] = entries_of("a").size
+        add_entries("a", ["2027-01-06T09:00:00.000Z dispose {index} Reason {index - 1}"])
+      }
+    }
+
+    add_entries("a", ["2027-01-06T09:00:00.000Z anchor a 1 {entries_of("a")[0][0]}"])
+    write_file("a/mail.mbox", mail)
+    lines = entries_of("a").map(words => words.join(" ") + "\n")
+    for at in 1..lines.size - 1 {
+      wounded = match wound {
+        :garbled => lines[at].replace("T", "t")
+        :removed => ""
+        :emptied => "\n"
+        :too_long => "x".repeat(200_000) + lines[at]
+      }
+
+      write_file("a/journal", lines[..at].join("") + wounded + lines[at + 1..].join(""))
+
+      var expected = ""
+      for index, standing in standings {
+        is_accounted_for = standing is :own_reason | :no_reason
+          and disposal_lines.get(index) is some(line)
+          and line != at
+        if message_lines[index] < at and standing is not :original and not is_accounted_for {
+          expected = "a: ALTERED at entry {message_lines[index] + 1}: "
+            + "message {index + 1} isn't the one that was archived\n"
+          break
+        }
+      }
+
+      why = if wound is :removed {
+        "its link isn't the hash of the entry before it"
+      } else {
+        damaged
+      }
+
+      expect_output("verify a", 1, ["{expected}a: BROKEN at entry {at + 1}: {why}"])
+    }
+  })
+}
+
+test "a disposal below a break can't change or hide another's reason" with scenarios {
+  (reason, expected) =
+    each(("Erasure request 17", ""), ("Forged", "a: ALTERED at {second_is_altered}\n"))
+
+  with_disposals(() => {
+    add_entries("a", [
+      "2027-01-06T10:00:00.000Z dispose 2 Forged",
+      "2027-01-06T10:00:00.000Z dispose 3 Forged",
+      "2027-01-06T10:00:00.000Z dispose 3 Expired",
+      "2027-01-06T10:00:00.000Z dispose 3 Forged again",
+    ])
+    write_file("a/mail.mbox", price + placeholder_of(2, reason) + placeholder_of(3, "Expired"))
+    expect_output("list a", 1, [
+      "{expected}a: BROKEN at entry 8: it disposes of a message that's disposed of already",
+    ])
+  })
+}
