@@ -108,6 +108,8 @@ None.
   after it go too. A placeholder is written with LF endings, whatever the file has.
 - A placeholder's body is the reason in its message's own disposal, whichever run erases it. A reason
   that begins with "From ", after any number of `>`, is stored with one more `>`, as in other mail.
+- A disposal at or below a break in the journal accounts for its message's placeholder, if its line
+  matches its own hash and the message has no disposal above the break. It counts for nothing else.
 - A placeholder that an earlier version wrote has no Content-Type and no reason. It still verifies
   and counts as erased, and `dispose` leaves it as it is. The journal doesn't say which version
   erased a message, so either kind may stand for any disposal.

@@ -98,6 +98,8 @@ pub fn Mailbox.sound_chain(self) -> read Chain? {
   if @chain is some(chain) { chain } else { none }
 }
 
+fn Mailbox.is_broken(self) -> Bool { @problems.any(problem => problem is :broken(_, _)) }
+
 // Reads the journals as they all were at one moment. Otherwise, after a round that ran meanwhile,
 // one could have an anchor of an entry that another lacks. An open file keeps its contents when a
 // save replaces it, so it's enough that none was replaced while the rest were being opened.
@@ -249,7 +251,7 @@ fn Mailbox.check_history(edit self, held: [Anchor]) {
   fork = anchors.find_fork(chain, held) else return
 
   // A broken chain seems short only because it was read no further than the break.
-  if fork is :cut_short(_, _) and @problems.any(problem => problem is :broken(_, _)) { return }
+  if fork is :cut_short(_, _) and @is_broken() { return }
   @problems.push(fork)
 }
 
@@ -302,7 +304,8 @@ fn Mailbox.check_mail(edit self, source: mail.Source) {
   }
 
   if coverage.first_change(chain, found.messages, found.quotable) is some(problem) {
-    @problems.push(problem)
+    blamed = if @is_broken() { first_change_above_break(@folder, chain, found) } else { problem }
+    if blamed is some(change) { @problems.push(change) }
     return
   }
 
@@ -311,4 +314,15 @@ fn Mailbox.check_mail(edit self, source: mail.Source) {
   @new_mail = found.messages[chain.message_count()..]
   if found.is_last_unfinished { @has_unfinished_mail = @new_mail.pop() is not none }
   if found.has_partial_from_line { @has_unfinished_mail = true }
+}
+
+// A disposal below a break accounts for its placeholder, and counts for nothing else. A broken
+// journal can be huge, so the rest of it is read only once some message doesn't match.
+fn first_change_above_break(folder: Path, chain: Chain, found: mail.Mail) -> Problem? {
+  disposals = journal.read_disposals(journal.open(folder)) catch e {
+    return :unreadable(e.unquoted())
+  }
+
+  excused = coverage.erased_below_break(chain, found.messages, disposals)
+  coverage.first_change(chain, found.messages, found.quotable, excused)
 }

@@ -149,7 +149,7 @@ spec fn is_mail_checked(before: Mailbox, after: Mailbox) -> Bool {
   is_later_view(before, after)
     and after.anchored_entries == before.anchored_entries
     and if after.problems == before.problems {
-      before.is_peer or before.chain is none or mail_matches(before)
+      before.is_peer or before.chain is none or before.is_broken() or mail_matches(before)
     } else {
       mail_fails(before)
     }

@@ -5,7 +5,7 @@
 import file_details
 import io
 import ./chain { Break, Chain }
-import ./entry { max_line_bytes }
+import ./entry { Disposal, max_line_bytes }
 
 // A journal, as far as its first break. `chain` is none if that's on the first line.
 pub data Journal { chain: Chain?, broken_by: Break? }
@@ -51,13 +51,25 @@ pub fn read(file: io.File) -> Journal {
   Journal { chain, broken_by: none }
 }
 
+// The disposals whose lines match their own hashes, whether they're above a break or below it.
+pub fn read_disposals(file: io.File) -> List<Disposal> {
+  var lines = file.reader(), found = List<Disposal>()
+  while next_line(edit lines) is some(line) {
+    if line.is_empty() { skip_line(edit lines) }
+    if entry.parse(line)?.record is some(:dispose(disposal)) { found.push(disposal) }
+  }
+
+  found
+}
+
 pub fn save(folder: Path, chain: Chain) {
   io.save_with(path(folder), add => for entry in chain.entries { add(entry.line()) })
 }
 
 fn path(folder: Path) -> Path { "{folder}/journal" }
 
-// Returns a line with its LF, if it has one. One that's too long to be an entry comes back empty.
+// Returns a line with its LF, if it has one. One that's too long to be an entry comes back empty,
+// and is left unread.
 fn next_line(edit lines: io.Reader) -> List<u8>? {
   start = lines.position()
   next = lines.read_until('\n', max_line_bytes) catch io.Error { reason: :too_large, .. } {
@@ -67,4 +79,11 @@ fn next_line(edit lines: io.Reader) -> List<u8>? {
   var line = try next
   if lines.position() > start + line.size { line.push('\n') }
   line
+}
+
+fn skip_line(edit lines: io.Reader) {
+  while lines.fill(1) > 0 {
+    if lines.buffered().find('\n') is some(size) { return lines.skip(size + 1) }
+    lines.skip(lines.buffered().size)
+  }
 }
