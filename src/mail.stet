@@ -184,7 +184,8 @@ fn digest<E>(
   line_alone = sha256.sha256(from_line)
   var digests = Digests { message: sha256.sha256(reduced.form), from_line: line_alone }
   if reduced.is_too_deep and nesting.has_padded_line(reduced.form) {
-    // Its third form may be another, so an empty line keeps this one from matching that entry too.
+    // The third version may have miscounted its levels. The extra LF keeps this form from matching
+    // an entry of that version.
     digests.from_line = quoting.digest(from_line + ['\n'], read_stored())
   } else if is_quotable or reduced.is_too_deep {
     digests.from_line = quoting.digest(from_line, read_stored())
@@ -193,8 +194,10 @@ fn digest<E>(
   // The earlier forms are a last resort, since a sender can make them slow.
   if archived is some(expected) and digests != expected {
     is_new_entry = expected.from_line == digests.from_line and expected.from_line != line_alone
-    if nesting.has_padded_line(reduced.form)
-        and expected.from_line == quoting.digest(from_line, read_stored()) {
+    may_be_miscounted = expected.from_line != line_alone
+      and nesting.has_padded_line(reduced.form)
+      and expected.from_line == quoting.digest(from_line, read_stored())
+    if may_be_miscounted {
       third = canonical.third_reduce(message)
       digests = Digests {
         message: sha256.sha256(third.form),
