@@ -92,8 +92,10 @@ fn matching_size(file: io.File, start: Size, bytes: [u8]) -> Size {
   for expected in bytes.chunks(chunk_bytes) {
     var found = List.filled(expected.size, u8(0))
     found.truncate(file.read_at(start + size, edit found))
-    for index, byte in expected {
-      if found.get(index) != byte { return size + index }
+    if found != expected {
+      var same: Size = 0
+      while found.get(same) == expected[same] { same += 1 }
+      return size + same
     }
 
     size += expected.size
