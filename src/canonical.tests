@@ -380,3 +380,13 @@ test "a boundary line leads to the right level, whichever two lines come before 
     }
   }
 }
+
+test "an attached message may end at a multipart's first boundary line" {
+  boundary = each(Boundary.all)
+  inner = boundary.field("digest") + "\n" + Move.next_part(boundary, each(Padding.all)).text()
+  text =
+    tidy_lines("{attached.repeat(each(96..=98))}{multipart("outer")}{attached}{inner}--outer--\n")
+  (tree, _) = mime.parse(text, mime.Limits { max_depth: 100 })
+  expect sections(text).filter(section => section.kind is :header).map(section => section.end)
+    == header_ends(tree)
+}

@@ -104,7 +104,8 @@ fn Probe.effect(edit self, line: [u8]) -> Effect? {
 // The multipart's boundary, from what follows the dashes in a line that opens a part. It's the
 // shortest start of that, with at least `min_size` bytes, which opens one too.
 fn Probe.boundary(edit self, rest: [u8], min_size: Size) -> [u8] {
-  var low = min_size, high = without_suffix(rest, "\n").size
+  // After a message's last line, the reader has ended, and the boundary no longer matters.
+  var low = min_size, high = rest.strip_suffix("\n")?.size else min_size
   while low < high {
     middle = (low + high) / 2
     if @effect(concat(["--", rest[..middle], "\n"])) is none {
