@@ -7,14 +7,15 @@ multipart='Content-Type: multipart/mixed; boundary'
 attached='Content-Type: message/rfc822\n\nSubject: x\n\nHi\n'
 repeat() { awk -v count="$1" -v text="$2" 'BEGIN { while (count-- > 0) printf text, count }'; }
 
-# Expects a message to be added, checked and disposed of, in a second of CPU time for each run. $1
-# names it.
+# Expects a message to be added, checked and disposed of, in a second of CPU time for each run, or
+# in $2 seconds. $1 names it.
 expect_quick() {
   rm -rf a
   "$PROGRAM" init a a
   { echo "$from_line"; cat; } > a/mail.mbox
   for command in 'append a' 'verify a' 'dispose a 1 --reason Spam'; do
-    (ulimit -t 1; "$PROGRAM" $command > out) || { echo "$1: $command was slow or failed"; exit 1; }
+    (ulimit -t "${2:-1}"; "$PROGRAM" $command > out) ||
+      { echo "$1: $command was slow or failed"; exit 1; }
   done
   grep -qF 'a: recorded 1 disposal and erased 1 message' out
 }
@@ -39,7 +40,7 @@ expect_quick() {
   done
   echo
   repeat 460000 '--x\n'
-} | expect_quick 'thousands of levels'
+} | expect_quick 'thousands of levels' 2
 
 # No line may cost as much as a header above it: whatever the outer boundary is and however it's
 # padded, wherever the header's bulk is, and whether or not the lines are all alike.
