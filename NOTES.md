@@ -67,8 +67,8 @@ None.
   file, or make `mail.mbox.lock`. Otherwise half a message could be archived. An flock is waited for,
   but after a minute that mailbox is NOT CHECKED, and the others go on.
 - The last message is left for a later round while `mail.mbox.lock` exists, if its last line has no
-  ending, or if the file changed as it was read. While there's a lock file or the file is changing, a
-  last line that has no ending and could be the start of a From line or of an empty line counts as
+  ending, or if the file changed as it was read. While there's a lock file or the file is changing,
+  a last line that has no ending and could be the start of a From line or of an empty line counts as
   new mail.
 - A run goes by the mail file as it was when the run began to read it. So it may count a message as
   not yet in the journal that a failed delivery has since taken back.
