@@ -7,27 +7,23 @@ None.
 1. Up to 100 levels deep, two messages that differ only in line endings, or in how their headers are
    folded, have the same canonical form.
 2. If archived mail is altered in any other way, removed or reordered, verification fails. That
-   includes adding, removing or changing any visible character. The only exceptions are the white
-   space that doesn't count, as listed below, the quoting of mail that an earlier version archived,
-   and a disposed message's own placeholder, with its reason or with none.
+   includes adding, removing or changing any visible character. The only exceptions are those that
+   README.md lists as going unreported, and a disposed message's own placeholder, which gives the
+   reason in its disposal or none. So an anchored message can't leave the archive unnoticed: either
+   verification fails, or `list` shows its disposal.
 3. Each entry's link equals the hash of the entry before it, and no entry is ever changed or dropped.
-4. An anchor only refers to an entry that already existed in the other chain when it was written.
-5. Changing any anchored entry makes verification fail, even if every later hash is worked out again.
-6. An archive that nobody has tampered with always verifies, even after a crash, while a delivery
-   fails, or during a run, including one of `dispose`.
-7. That holds whichever version wrote it, and every change that an earlier version would report is
-   still reported, other than a disposal. Where those clash, the report wins: if `mail.mbox` has
-   white space on the line of its first "From ", early versions digested the wrong From line, and
-   that entry shows as ALTERED.
-8. An anchored message can't leave the archive unnoticed: either verification fails, or `list` shows
-   its disposal.
-9. Each disposal is of a message that's earlier in its chain, and no message has two.
-10. Once a real `dispose` exits with 0, nothing that the program keeps holds a disposed message's
-    text.
-11. `dispose` never loses or changes other mail, even if it arrives meanwhile, so long as its
-    delivery locks the file as README.md says. Any delivery that can't is paused for a `dispose`.
-12. If a placeholder gives any reason but the one in its message's disposal, verification fails.
-13. `dispose` erases nothing when it refuses its arguments.
+   Changing an anchored one makes verification fail, even if every later hash is worked out again.
+4. An entry refers only to what already exists. An anchor is of an entry that the other chain had
+   when it was written. A disposal is of a message that's earlier in its chain and has no other.
+5. An archive that nobody has tampered with always verifies, whichever build wrote it, and even after
+   a crash, while a delivery fails, or during any run. A change that an older build would report is
+   still reported, other than a disposal, and where those two clash, the report wins. README.md
+   lists the false alarms that remain.
+6. Once a real `dispose` exits with 0, nothing that the program keeps holds the text that was
+   archived as a disposed message.
+7. `dispose` erases only messages that have a disposal, and nothing when it refuses its arguments.
+   It never loses or changes other mail, even if that arrives meanwhile, so long as its delivery
+   locks the file as README.md says. Any delivery that can't is paused for a `dispose`.
 
 ## Other rules
 - In a header, any run of spaces and tabs counts as one space, since programs refold with either. So
@@ -80,8 +76,6 @@ None.
   and dropping them fails no check. `verify` then counts what they covered as not yet anchored.
 - Machines meet through files: a mount or a copy of the other's folder. The program opens no
   connections.
-- A journal's lines keep their shape, so that a machine with an earlier version can anchor its peers
-  until they record a disposal.
 - A missing journal or a renamed mailbox is NOT CHECKED, with exit code 2, since it could be a disk
   that isn't mounted.
 - When a chain and an anchor disagree, the chain is reported, though the anchor could be the forgery.
