@@ -160,6 +160,18 @@ test "a message that's still being delivered is left for later" with scenarios {
   })
 }
 
+test "a round leaves the last message while there's a lock file, and still anchors" with scenarios {
+  with_tool(() => {
+    start_mailboxes(["a", "b"])
+    deliver("a", ["a", "b"])
+    write_file("a/mail.mbox.lock", "")
+    expect_output("append a b", 0, [
+      "a: added 1 message and 1 anchor, and left 1 message that may still be arriving",
+      "b: added 0 messages and 1 anchor",
+    ])
+  })
+}
+
 test "a delivery under a lock file isn't archived in part, whenever it ends" with scenarios {
   whole = mail_about(["a", "b"])
   with_tool(() => {
@@ -328,6 +340,21 @@ test "altered mail is reported, and append goes on without that mailbox" with sc
     ])
 
     expect text_of("sales/journal") == saved
+  })
+}
+
+test "verify reports the altered mail of each mailbox" with scenarios {
+  with_tool(() => {
+    start_mailboxes(["a", "b"])
+    deliver("a", ["a", "b", "c"])
+    deliver("b", ["a", "b"])
+    expect run_command("append a b").exit_code == 0
+    replace_in("a/mail.mbox", mail_about(["b"]), mail_about(["b"]).replace("From ann", "From eve"))
+    write_file("b/mail.mbox", mail_about(["a"]))
+    expect_output("verify a b", 1, [
+      "a: ALTERED at entry 3: the From line of message 2 has changed",
+      "b: ALTERED at entry 3: message 2 is missing",
+    ])
   })
 }
 
@@ -564,6 +591,64 @@ test "counting levels rightly doesn't hide a change to mail that was miscounted"
   })
 }
 
+// Mailbox a has a message in each form that one has been archived in, from the oldest to today's.
+fn with_every_form(scene: fn()) {
+  from_line = "From ann@example.com Wed Jan  6 08:00:00 2027"
+  too_deep = most_padded("b") + attachments(101) + deep_note
+  archived = [
+    (
+      "Content-Type: multipart/mixed; boundary=\"x\n\ty\"\n\n--x y\n\nPay 100.\n--x y--\n",
+      "010065656792ee106693671a5845a3537c8abacbfb4ce02d35796196c8c68fec",
+      "",
+    ),
+    (
+      "Content-Type: multipart/mixed; boundary=p\n\n--p\n" + attachments(100) + deep_note,
+      "10f05393f1fae4cb286081d5df644b307d60907e51c02852254a61525cd2d799",
+      "",
+    ),
+    (too_deep, "211da6bed7947b482000be41b702c643fc1cc60f31092ac0666e5d63c0f9eb6f", "\nFrom\n"),
+    (too_deep, "015967a2996952dc0cb1d382d831fff6b264a30c26d5bbd9046cb17b42ceb437", "\n\nFrom\n"),
+  ]
+
+  with_tool(() => {
+    add_entries("a", ["2027-01-06T09:00:00.000Z start a"])
+    var text = ""
+    for (message, digest, quoting) in archived {
+      text.add("{from_line}\n{message}\n")
+      from_line_digest = codec.hex(sha256.sha256(from_line + quoting))
+      add_entries("a", ["2027-01-06T09:00:00.000Z message {digest} {from_line_digest}"])
+    }
+
+    expect entries_of("a")[4][0]
+      == "6407d70cb4e7f334869f5487b3aa593adae6c6957595dc5a72c2bc930ba24250"
+    write_file("a/mail.mbox", text)
+    scene()
+  })
+}
+
+test "one mailbox may have an entry in each form, and each can be disposed of" with scenarios {
+  with_every_form(() => {
+    expect_output("verify a", 0, ["a: ok, 4 messages in 5 entries, 4 messages not yet anchored"])
+    expect_output("dispose a 1 2 3 4 --reason 'Retention ended'", 0, [
+      "a: recorded 4 disposals and erased 4 messages",
+    ])
+    expect text_of("a/mail.mbox")
+      == [1, 2, 3, 4].map(number => placeholder_of(number, "Retention ended")).join("")
+  })
+}
+
+test "a changed From line is named as such, whichever form the entry has" with scenarios {
+  number = each(1..=4)
+  with_every_form(() => {
+    var pieces = text_of("a/mail.mbox").split_text("From ann").map(piece => copy piece)
+    pieces[number] = "e{pieces[number]}"
+    write_file("a/mail.mbox", pieces.join("From ann"))
+    expect_output("verify a", 1, [
+      "a: ALTERED at entry {number + 1}: the From line of message {number} has changed",
+    ])
+  })
+}
+
 // The words of each line of a journal.
 fn entries_of(mailbox: Str) -> List<List<Text>> {
   text_of("{mailbox}/journal").lines().map(line => line.split(' ').map(word => copy word))
@@ -627,6 +712,11 @@ test "an untouched archive verifies, but only as a whole" with scenarios {
     expect_output("verify sales legal", 0, ["sales: ok, 2 messages in 5 entries", legal_ok])
     expect_output("verify legal", 2, [
       "legal: NOT CHECKED at entry 2: none of the folders has the chain of sales",
+    ])
+
+    io.rename("legal", "copy")
+    expect_output("verify copy", 2, [
+      "legal (copy): NOT CHECKED at entry 2: none of the folders has the chain of sales",
     ])
   })
 }
