@@ -3,8 +3,8 @@
 // The form lists the message's sections depth first. Each is a line with its kind and its size,
 // then its bytes and an LF. So it shows how the message was parsed as well as what it says.
 //
-// Careful: journals hold digests of this form. If it changes for any message, `mail.digest` has to
-// go on accepting the form that the message had before.
+// Careful: journals hold digests of this form. If it changes for any message, it needs a new row
+// in `Version`, and `mail.digest` has to go on accepting the form that the message had before.
 part canonical_differences, canonical_proofs
 
 import system
@@ -19,7 +19,20 @@ type Kind = header | body | too_deep | delimiter
 // A stretch of a message, which starts where the one before it ends.
 data Section { kind: Kind, end: Size }
 
-type Version = first | second | third | current
+// Each way in which the program has made the form, oldest first. An old one is named for the fault
+// that the next one mended. They all give the same form for nearly all mail, but a sender can make
+// any of the old ones very slow.
+// - `raw_parse`: the parser was given a message as it was, so a fold could change what it found.
+// - `two_limits`: parts and attached messages each had a limit of their own on nesting. It differs
+//   from `current` only if the message is too deep.
+// - `trimmed_boundaries`: levels were counted without the spaces at the end of each boundary. It
+//   differs from `current` only if the form has a padded line (see `nesting.has_padded_line`).
+pub table Version    | prepares_text: Bool | has_one_limit: Bool | trims_boundaries: Bool {
+  raw_parse          | false               | false               | false
+  two_limits         | true                | false               | false
+  trimmed_boundaries | true                | true                | true
+  current            | true                | true                | false
+}
 
 // Parts and attached messages that nest deeper than this, counted together, are kept whole, as a
 // body. Each level may read all that's inside it, so this limits what one message can cost.
@@ -27,29 +40,12 @@ const max_nesting = 100
 
 pub data Reduced { form: List<u8>, is_too_deep: Bool }
 
-pub fn reduce(message: [u8]) -> Reduced { reduce_as(message, :current) }
+pub fn form(message: [u8]) -> List<u8> { reduce(message).form }
 
-fn reduce_as(message: [u8], version: Version) -> Reduced {
+pub fn reduce(message: [u8], version: Version = :current) -> Reduced {
   text = tidy_lines(message)
   found = sections(text, version)
   Reduced { form: write(text, found), is_too_deep: found.any(section => section.kind is :too_deep) }
-}
-
-pub fn form(message: [u8]) -> List<u8> { reduce(message).form }
-
-// What `reduce` gave when a boundary that ends in a space upset the count of levels. It's the same
-// unless the form has a padded line (see `nesting.has_padded_line`), and then it can be slow.
-pub fn third_reduce(message: [u8]) -> Reduced { reduce_as(message, :third) }
-
-// The form as it was when parts and attached messages each had a limit of their own. It's the same
-// unless the message is too deep, and then it can be very slow.
-pub fn second_form(message: [u8]) -> List<u8> { reduce_as(message, :second).form }
-
-// The form as the program's first version made it, when the parser was given a message as it was.
-// For nearly all mail, it's the same as the second, and it can be as slow.
-pub fn first_form(message: [u8]) -> List<u8> {
-  text = tidy_lines(message)
-  write(text, parse(text, :first))
 }
 
 fn tidy_lines(message: [u8]) -> List<u8> {
@@ -113,6 +109,8 @@ fn unfold(header: [u8]) -> List<u8> {
 }
 
 fn sections(text: [u8], version: Version = :current) -> List<Section> {
+  if not version.prepares_text { return parse(text, version) }
+
   unfolded_text = stand_in.of(text)
   parse(unfolded_text.bytes, version).map(section => {
     Section { kind: section.kind, end: unfolded_text.original_offset(section.end) }
@@ -177,15 +175,15 @@ data OwnSection { kind: Kind, end: Size, attached_levels: Size? = none }
 // Cuts one message into sections. They're offsets, so that attached messages aren't held once for
 // each level of nesting.
 fn own_sections(message: [u8], levels_left: Int, version: Version) -> List<OwnSection> {
+  max_depth = if version.has_one_limit { levels_left } else { max_nesting }
+
   // No limit on a header's size, since folding changes that size.
-  has_one_limit = version is :third | :current
-  max_depth = if has_one_limit { levels_left } else { max_nesting }
   var reader = mime.Reader.new(mime.Limits { max_depth, max_header_bytes: system.no_limit })
-  if version is :first { reader.push(message) } else { push_unquoted(edit reader, message) }
+  if version.prepares_text { push_unquoted(edit reader, message) } else { reader.push(message) }
   reader.end_input()
 
   var found = List<OwnSection>(), end: Size = 0, body_kind = Kind.body
-  var nesting = Nesting.new(trims_boundaries: version is :third)
+  var nesting = Nesting.new(version.trims_boundaries)
   loop {
     // Malformed mail is archived too. The reader goes on, and its events still cover every byte.
     next = reader.next() catch mime.RecoverableError(error) {
@@ -205,7 +203,7 @@ fn own_sections(message: [u8], levels_left: Int, version: Version) -> List<OwnSe
       :body_end => {
         var section = OwnSection { kind: replace(edit body_kind, :body), end }
         if holds_message(reader.headers()) {
-          parts_above = if has_one_limit { nesting.depth(message) } else { 0 }
+          parts_above = if version.has_one_limit { nesting.depth(message) } else { 0 }
           section.attached_levels = Size.of(levels_left - parts_above - 1)
           if section.attached_levels is none { section.kind = :too_deep }
         }

@@ -26,6 +26,8 @@ const sample = """
   An epilogue.
   """
 
+fn raw_form(message: [u8]) -> List<u8> { reduce(message, :raw_parse).form }
+
 fn plain_sample() -> Text { sample.replace("~", " ") }
 
 expect form("Subject: a\r\n\tb\r\n\r\nHi  there\r\n")
@@ -90,7 +92,7 @@ fn rewrite(template: Str, gaps: [Gap], endings: [Ending]) -> List<u8> {
 
 test "folding and line endings make no difference" (gaps: [Gap; 7], endings: [Ending; 5]) {
   expect form(rewrite(sample, gaps, endings)) == form(plain_sample())
-  expect first_form(rewrite(sample, gaps, endings)) == form(plain_sample())
+  expect raw_form(rewrite(sample, gaps, endings)) == form(plain_sample())
 }
 
 // Pieces that make malformed mail as often as not.
@@ -218,7 +220,7 @@ test "a boundary may be folded at a space, at any depth" {
 test "the first line of a part or a body isn't a fold, even if it's indented" {
   template =
     each("A: b\n\n~x\n", "Content-Type: multipart/mixed; boundary=b\n\n--b\n~x\n--b--\n~y\n")
-  expect form(template.replace("~", " ")) == first_form(template.replace("~", " "))
+  expect form(template.replace("~", " ")) == raw_form(template.replace("~", " "))
   expect form(template.replace("~", " ")) != form(template.replace("~", "\t"))
 }
 
@@ -232,10 +234,10 @@ test "a header below a From line may be folded, and that line counts" {
 }
 
 // Older journals hold digests of these, so they must never change either.
-test "the first form still takes a message as it's written" {
-  expect first_form(">From a\nB: c\n d\n").utf8_lossy()
+test "the raw_parse form still takes a message as it's written" {
+  expect raw_form(">From a\nB: c\n d\n").utf8_lossy()
     == "header 0\n\nbody 16\n>From a\nB: c\n d\n\n"
-  expect first_form("B: c;\n \nd=e\n").utf8_lossy() == "header 7\nB: c; \n\nbody 4\nd=e\n\n"
+  expect raw_form("B: c;\n \nd=e\n").utf8_lossy() == "header 7\nB: c; \n\nbody 4\nd=e\n\n"
 }
 
 test "a tab isn't a space in a body or a boundary line" {

@@ -157,22 +157,24 @@ fn digest<E>(
   claim if succeeds {
     result.digests.message == sha256.sha256(canonical.form(message))
       or (archived is not none
-        and result.digests.message == sha256.sha256(canonical.third_reduce(message).form))
+        and result.digests.message
+          == sha256.sha256(canonical.reduce(message, :trimmed_boundaries).form))
       or (archived is not none
-        and result.digests.message == sha256.sha256(canonical.second_form(message)))
+        and result.digests.message == sha256.sha256(canonical.reduce(message, :two_limits).form))
       or (result.digests.message == archived?.message
-        and result.digests.message == sha256.sha256(canonical.first_form(message)))
+        and result.digests.message == sha256.sha256(canonical.reduce(message, :raw_parse).form))
   }
 
   claim if succeeds and archived is some(expected) {
     if canonical.reduce(message).is_too_deep and expected.from_line == sha256.sha256(from_line) {
-      if expected.message == sha256.sha256(canonical.second_form(message)) {
+      if expected.message == sha256.sha256(canonical.reduce(message, :two_limits).form) {
         result.digests == expected
       }
     } else if expected.message == sha256.sha256(canonical.form(message)) {
       result.digests.message == expected.message
         or (nesting.has_padded_line(canonical.form(message))
-          and result.digests.message == sha256.sha256(canonical.third_reduce(message).form))
+          and result.digests.message
+            == sha256.sha256(canonical.reduce(message, :trimmed_boundaries).form))
     }
   }
 
@@ -198,7 +200,7 @@ fn digest<E>(
       and nesting.has_padded_line(reduced.form)
       and expected.from_line == quoting.digest(from_line, read_stored())
     if may_be_miscounted {
-      third = canonical.third_reduce(message)
+      third = canonical.reduce(message, :trimmed_boundaries)
       digests = Digests {
         message: sha256.sha256(third.form),
         from_line: if is_quotable or third.is_too_deep { expected.from_line } else { line_alone },
@@ -221,12 +223,12 @@ fn digest<E>(
 // The digest of a message's second form, unless it was archived in its first.
 fn earlier_digest(message: [u8], reduced: canonical.Reduced, archived: Hash) -> Hash {
   second = if reduced.is_too_deep {
-    sha256.sha256(canonical.second_form(message))
+    sha256.sha256(canonical.reduce(message, :two_limits).form)
   } else {
     sha256.sha256(reduced.form)
   }
 
-  if second == archived or sha256.sha256(canonical.first_form(message)) == archived {
+  if second == archived or sha256.sha256(canonical.reduce(message, :raw_parse).form) == archived {
     archived
   } else {
     second

@@ -30,7 +30,7 @@ test "each message is read with its From line" {
 test "each message is compared with its own entry's first form" {
   odd = ">From a@b\nA: 1\n 2\n"
   old_digests = Digests {
-    message: sha256.sha256(canonical.first_form(odd)),
+    message: sha256.sha256(canonical.reduce(odd, :raw_parse).form),
     from_line: sha256.sha256(ann),
   }
 

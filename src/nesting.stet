@@ -12,8 +12,8 @@ const max_padding_bytes = 1000
 // A multipart's header, or the offset of a line that may be a boundary.
 type Event = multipart(header: List<u8>) | line(start: Size)
 
-// - `trims_boundaries`: it takes each boundary without the spaces at its end, as an earlier version
-//   did by mistake.
+// - `trims_boundaries`: it takes each boundary without the spaces at its end, as an old
+//   `canonical.Version` did by mistake.
 // - `boundaries`: those of the open multiparts, from the outermost in.
 // - `unopened`: one inside them all, whose first boundary line hasn't come yet.
 // - `waiting`: the events since the depth was last needed, which for most mail it never is.
