@@ -4,7 +4,7 @@
 // then its bytes and an LF. So it shows how the message was parsed as well as what it says.
 //
 // Careful: journals hold digests of this form. If it changes for any message, it needs a new row
-// in `Version`, and `mail.digest` has to go on accepting the form that the message had before.
+// in `Version`, and `old_entries` has to go on accepting the form that the message had before.
 part canonical_differences, canonical_proofs
 
 import system

@@ -33,7 +33,7 @@ pub type Number = Int where it >= 1
 pub data Head { mailbox: Name, number: Number, hash: Hash }
 
 // The SHA-256 of a message's canonical form, and of the From line above it in the mbox file. For
-// some messages, `from_line` covers the file's quoting too (see `mail.digest`).
+// some messages, `from_line` covers the file's quoting too (see `digesting`).
 pub data Digests { message: Hash, from_line: Hash }
 
 pub data Disposal { message: Number, reason: Reason }

@@ -6,10 +6,9 @@ import io
 import sha256
 import system
 import extra/mbox
-import ./canonical
-import ./entry { Digests, Entry, Hash, Number }
+import ./digesting
+import ./entry { Digests, Entry, Number }
 import ./from_lines
-import ./nesting
 import ./placeholder
 import ./quoting
 import ./snapshot { Snapshot }
@@ -83,7 +82,12 @@ fn read_snapshot(folder: Path, text: Snapshot, entries: [Entry], keeps_from_line
     archived = next_archived(entries, edit next_entry)
     message = splitter.next(archived) else break
     (_, from_line) = read_from_line(text, message.start)
-    found = digest(message.bytes, from_line, archived, () => text.read(message.start, message.end))
+    found = digesting.digest(
+      message.bytes,
+      from_line,
+      archived,
+      () => text.read(message.start, message.end),
+    )
     if found.is_quotable { quotable.add(messages.size) }
     messages.push(found.digests)
     if keeps_from_lines { kept_lines.push(from_line) }
@@ -123,7 +127,12 @@ pub fn find(file: io.File, entries: [Entry], reasons: Map<Number, Str>) -> List<
     reason = reasons.get(number) else continue
 
     (from_line_start, from_line) = read_from_line(text, message.start)
-    found = digest(message.bytes, from_line, archived, () => text.read(message.start, message.end))
+    found = digesting.digest(
+      message.bytes,
+      from_line,
+      archived,
+      () => text.read(message.start, message.end),
+    )
     if placeholder.matches(found.digests, number, reason) { continue }
     if found.digests != archived { fail file.error(:changed) }
     spans.push(Span { number, reason, start: from_line_start, end: message.end })
@@ -143,97 +152,6 @@ pub fn settled_stat(file: io.File) -> io.Stat {
 }
 
 pub fn settled_size(file: io.File) -> Size { settled_stat(file).size }
-
-data Digested { digests: Digests, is_quotable: Bool }
-
-// Digests a message as a round would now, unless an earlier version archived it in another way.
-// `read_stored` returns it as it is in the file.
-fn digest<E>(
-  message: [u8],
-  from_line: [u8],
-  archived: Digests?,
-  read_stored: fn() -> List<u8> fails E,
-) -> Digested {
-  claim if succeeds {
-    result.digests.message == sha256.sha256(canonical.form(message))
-      or (archived is not none
-        and result.digests.message
-          == sha256.sha256(canonical.reduce(message, :trimmed_boundaries).form))
-      or (archived is not none
-        and result.digests.message == sha256.sha256(canonical.reduce(message, :two_limits).form))
-      or (result.digests.message == archived?.message
-        and result.digests.message == sha256.sha256(canonical.reduce(message, :raw_parse).form))
-  }
-
-  claim if succeeds and archived is some(expected) {
-    if canonical.reduce(message).is_too_deep and expected.from_line == sha256.sha256(from_line) {
-      if expected.message == sha256.sha256(canonical.reduce(message, :two_limits).form) {
-        result.digests == expected
-      }
-    } else if expected.message == sha256.sha256(canonical.form(message)) {
-      result.digests.message == expected.message
-        or (nesting.has_padded_line(canonical.form(message))
-          and result.digests.message
-            == sha256.sha256(canonical.reduce(message, :trimmed_boundaries).form))
-    }
-  }
-
-  reduced = canonical.reduce(message)
-  is_quotable = quoting.applies_to(reduced.form)
-
-  // Earlier versions digested the From line alone. It has no LF, so neither digest can pass for the
-  // other. A message that's too deep gets the new one too, so its new form matches no old entry.
-  line_alone = sha256.sha256(from_line)
-  var digests = Digests { message: sha256.sha256(reduced.form), from_line: line_alone }
-  if reduced.is_too_deep and nesting.has_padded_line(reduced.form) {
-    // The third version may have miscounted its levels. The extra LF keeps this form from matching
-    // an entry of that version.
-    digests.from_line = quoting.digest(from_line + ['\n'], read_stored())
-  } else if is_quotable or reduced.is_too_deep {
-    digests.from_line = quoting.digest(from_line, read_stored())
-  }
-
-  // The earlier forms are a last resort, since a sender can make them slow.
-  if archived is some(expected) and digests != expected {
-    is_new_entry = expected.from_line == digests.from_line and expected.from_line != line_alone
-    may_be_miscounted = expected.from_line != line_alone
-      and nesting.has_padded_line(reduced.form)
-      and expected.from_line == quoting.digest(from_line, read_stored())
-    if may_be_miscounted {
-      third = canonical.reduce(message, :trimmed_boundaries)
-      digests = Digests {
-        message: sha256.sha256(third.form),
-        from_line: if is_quotable or third.is_too_deep { expected.from_line } else { line_alone },
-      }
-    } else if not is_new_entry {
-      earlier = earlier_digest(message, reduced, expected.message)
-      if earlier == expected.message or line_alone == expected.from_line {
-        digests.message = earlier
-      }
-
-      // Only the archived message is let off its quoting. A placeholder may have the same From
-      // line.
-      if earlier == expected.message and line_alone == expected.from_line { digests = expected }
-    }
-  }
-
-  Digested { digests, is_quotable }
-}
-
-// The digest of a message's second form, unless it was archived in its first.
-fn earlier_digest(message: [u8], reduced: canonical.Reduced, archived: Hash) -> Hash {
-  second = if reduced.is_too_deep {
-    sha256.sha256(canonical.reduce(message, :two_limits).form)
-  } else {
-    sha256.sha256(reduced.form)
-  }
-
-  if second == archived or sha256.sha256(canonical.reduce(message, :raw_parse).form) == archived {
-    archived
-  } else {
-    second
-  }
-}
 
 // Returns the first message's digests from the entry `at` on, and moves past it.
 fn next_archived(entries: [Entry], edit at: Size) -> Digests? {

@@ -1,4 +1,5 @@
 import system { FakeDisk }
+import ./canonical
 
 with Fs, Disk, FileInfo, FileControl = FakeDisk.new()
 

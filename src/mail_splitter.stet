@@ -107,7 +107,8 @@ fn count_joined(text: Snapshot, start: Size, ends: [Size], archived: Digests) ->
   // Only a digest of the whole can tell, so the likeliest counts come first.
   for count in [1, ends.size] + List.filled_by(ends.size - 2, index => index + 2) {
     message = read_message(text, start, ends[count - 1])
-    found = digest(message.bytes, from_line, archived, () => text.read(start, message.end))
+    found =
+      digesting.digest(message.bytes, from_line, archived, () => text.read(start, message.end))
     if found.digests == archived { return count }
   }
 
