@@ -1061,7 +1061,12 @@ test "any order of deliveries and rounds keeps the rules" (steps: Steps) with sc
 
 // Disposals.
 
-const price = "From ann@example.com Sat Jun  1 08:59:00 2019\nSubject: Price\n\nPay 100.\n\n"
+// `envelope` is the rest of its From line.
+fn payment(amount: Int, envelope: Str = "ann@example.com Wed Jan  6 08:00:00 2027") -> Text {
+  "From {envelope}\nSubject: Price\n\nPay {amount}.\n\n"
+}
+
+const price: Text = payment(100, "ann@example.com Sat Jun  1 08:59:00 2019")
 
 const address = "From bob@example.com Tue Dec 31 23:58:00 2019\nSubject: My address\n\n"
   + "12 High Street.\n\n>From now on, write to me there.\n\n"
@@ -1370,13 +1375,21 @@ test "dispose erases a message, and the archive still verifies" with scenarios {
     expect_output(dispose_second, 0, ["a: recorded 1 disposal and erased 1 message"])
     expect text_of("a/mail.mbox") == price + second_placeholder() + terms + unarchived
     expect io.list_names("a") == ["journal", "journal.lock", "mail.mbox"]
+    expect_output("verify a b", 0, [
+      "a: ok, 3 messages in 6 entries, 1 more not yet in the journal; 1 disposed of, 1 not yet anchored",
+      b_is_ok,
+    ])
+
     expect_output("append b --peer a", 0, ["b: added 0 messages and 1 anchor"])
     expect_output("verify a b", 0, [
       "a: ok, 3 messages in 6 entries, 1 more not yet in the journal; 1 disposed of",
       b_has_anchored,
     ])
 
-    expect_output(dispose_second, 0, ["a: recorded 0 disposals and erased 0 messages"])
+    for command in [dispose_second, "dispose a 2 --reason 'Asked twice'"] {
+      expect_output(command, 0, ["a: recorded 0 disposals and erased 0 messages"])
+      expect text_of("a/mail.mbox") == price + second_placeholder() + terms + unarchived
+    }
   })
 }
 
@@ -1394,6 +1407,10 @@ test "dispose also erases what an earlier run chose, and removes its draft" with
     expect io.list_names("a") == ["journal", "journal.lock", "mail.mbox"]
     power_loss()
     expect scenarios.count_files_containing("Agreed.") == 0
+    expect_output("verify a b", 0, [
+      "a: ok, 3 messages in 8 entries; 3 disposed of, 2 not yet anchored",
+      b_has_anchored,
+    ])
   })
 }
 
@@ -1646,8 +1663,9 @@ fn with_reasons(scene: fn()) {
 
 test "a placeholder with its disposal's reason is erased, however it's folded" with scenarios {
   with_reasons(() => {
-    replace_in("a/mail.mbox", "; charset", each("; charset", ";\n\tcharset"))
-    replace_in("a/mail.mbox", "\n", each("\n", "\r\n"))
+    part = each(text_of("a/mail.mbox"), placeholder_of(2, "Löschantrag Nr. 17, geprüft"))
+    refolded = part.replace("; charset", each("; charset", ";\n\tcharset"))
+    replace_in("a/mail.mbox", part, refolded.replace("\n", each("\n", "\r\n")))
     expect_output("append b --peer a", 0, ["b: added 0 messages and 1 anchor"])
     expect_output("verify a b", 0, [
       "a: ok, 3 messages in 7 entries; 2 disposed of",
@@ -1688,6 +1706,18 @@ test "a placeholder with another reason, or with more text, is altered" with sce
     expect_output("verify a b", 1, ["a: ALTERED at {expected}", b_is_ok])
     expect_output(each("append a", "list a", "dispose a 3 --reason Expired"), 1, [
       "a: ALTERED at {expected}",
+    ])
+  })
+}
+
+test "more text after a placeholder is altered at the end of the file too" with scenarios {
+  with_old_mail(() => {
+    add_entries("a", ["2027-01-06T09:00:00.000Z dispose 3 Retention ended"])
+    longer = placeholder_of(3, "Retention ended\nIt was only spam.")
+    write_file("a/mail.mbox", price + address + longer)
+    expect_output("verify a b", 1, [
+      "a: ALTERED at entry 4: message 3 isn't the one that was archived",
+      b_is_ok,
     ])
   })
 }
@@ -1753,87 +1783,6 @@ test "a reason is written as it was given, and can't start a message" with scena
     expect_output("verify a b", 0, [
       "a: ok, 4 messages in 8 entries; 1 disposed of",
       b_has_anchored,
-    ])
-  })
-}
-
-const ticket_price =
-  "From ann@example.com Mon Jan  4 09:00:00 2027\nSubject: Our price\n\nPay 100.\n\n"
-
-const ticket_address =
-  "From bob@example.com Mon Jan  4 10:00:00 2027\nSubject: My address\n\n4 Mill Lane.\n\n"
-
-const ticket_minutes =
-  "From cy@example.com Mon Jan  4 11:00:00 2027\nSubject: Minutes\n\nAgreed.\n\n"
-
-// Mailbox a has archived those three and recorded these disposals, and b has anchored it all.
-fn with_ticket_mail(disposals: [Str], mail: Str, scene: fn()) {
-  with_tool(() => {
-    start_mailboxes(["a", "b"])
-    write_file("a/mail.mbox", ticket_price + ticket_address + ticket_minutes)
-    expect run_command("append a").exit_code == 0
-    for disposal in disposals {
-      add_entries("a", ["2027-01-06T09:00:00.000Z dispose {disposal}"])
-    }
-
-    expect run_command("append b --peer a").exit_code == 0
-    write_file("a/mail.mbox", mail)
-    scene()
-  })
-}
-
-test "the ticket's cases 1, 2 and 8: a message is erased once, with its reason" with scenarios {
-  with_ticket_mail([], ticket_price + ticket_address + ticket_minutes, () => {
-    expect_output(dispose_second, 0, ["a: recorded 1 disposal and erased 1 message"])
-    expect_output("verify a b", 0, [
-      "a: ok, 3 messages in 5 entries; 1 disposed of, 1 not yet anchored",
-      b_is_ok,
-    ])
-    expect_output("dispose a 2 --reason 'Asked twice'", 0, [
-      "a: recorded 0 disposals and erased 0 messages",
-    ])
-    expect text_of("a/mail.mbox") == ticket_price + second_placeholder() + ticket_minutes
-  })
-}
-
-test "the ticket's case 3: line endings and folding don't count in a placeholder" with scenarios {
-  reason = "Löschantrag Nr. 17, geprüft"
-  refolded = placeholder_of(2, reason).replace("; ", ";\n\t").replace("\n", "\r\n")
-  mail = placeholder_of(1, "Retention ended") + refolded + ticket_minutes
-  with_ticket_mail(["1 Retention ended", "2 {reason}"], mail, () => {
-    expect_output("verify a b", 0, ["a: ok, 3 messages in 6 entries; 2 disposed of", b_is_ok])
-  })
-}
-
-test "the ticket's cases 4 and 5: another reason or more text is an alteration" with scenarios {
-  (disposal, rest, expected) = each(
-    (
-      "2 Erasure request 17",
-      placeholder_of(2, "Erasure request 18") + ticket_minutes,
-      second_is_altered,
-    ),
-    (
-      "3 Retention ended",
-      ticket_address + placeholder_of(3, "Retention ended\nIt was only spam."),
-      "entry 4: message 3 isn't the one that was archived",
-    ),
-  )
-
-  with_ticket_mail([disposal], ticket_price + rest, () => {
-    expect_output("verify a b", 1, ["a: ALTERED at {expected}", b_is_ok])
-  })
-}
-
-test "the ticket's cases 6 and 7: an earlier run's disposal keeps its reason" with scenarios {
-  with_ticket_mail(["1 Retention ended"], ticket_price + ticket_address + ticket_minutes, () => {
-    expect_output("dispose a 3 --reason 'Court order 9'", 0, [
-      "a: recorded 1 disposal and erased 2 messages",
-    ])
-    expect text_of("a/mail.mbox")
-      == placeholder_of(1, "Retention ended") + ticket_address + placeholder_of(3, "Court order 9")
-    expect_output("verify a b", 0, [
-      "a: ok, 3 messages in 6 entries; 2 disposed of, 1 not yet anchored",
-      b_is_ok,
     ])
   })
 }
@@ -2026,27 +1975,23 @@ test "a file that's cut into its archived mail fails, even under a delivery" wit
 
 // A CR in a From line.
 
-fn payment(sender: Str, time_of_day: Str, amount: Int) -> Text {
-  "From {sender}@example.com Wed Jan  6 {time_of_day} 2027\nSubject: Price\n\nPay {amount}.\n\n"
+fn cr_payment(amount: Int) -> Text {
+  payment(amount, "\"c\rd\"@example.com Wed Jan  6 08:01:00 2027")
 }
-
-fn plain_payment(amount: Int) -> Text { payment("ann", "08:00:00", amount) }
-
-fn cr_payment(amount: Int) -> Text { payment("\"c\rd\"", "08:01:00", amount) }
 
 test "a CR in a sender's address doesn't stop the mailbox" with scenarios {
   with_tool(() => {
     start_mailboxes(["a"])
-    write_file("a/mail.mbox", plain_payment(1))
+    write_file("a/mail.mbox", payment(1))
     expect run_command("append a").exit_code == 0
-    write_file("a/mail.mbox", plain_payment(1) + cr_payment(2))
+    write_file("a/mail.mbox", payment(1) + cr_payment(2))
     expect_output("verify a", 0, ["{one_is_ok}, 1 more not yet in the journal"])
     expect_output("append a", 0, ["a: added 1 message and 0 anchors"])
   })
 }
 
 test "a message with a CR in its sender's address isn't erased with another" with scenarios {
-  first = each(plain_payment(1), cr_payment(1))
+  first = each(payment(1), cr_payment(1))
   with_tool(() => {
     start_mailboxes(["a"])
     write_file("a/mail.mbox", first + cr_payment(2) + cr_payment(3) + cr_payment(4))
@@ -2070,26 +2015,26 @@ fn archive_as_one(messages: Str, covers_quoting: Bool) {
   ])
 }
 
-test "the ticket's case 5: messages that were archived as one stay one" with scenarios {
+test "messages that were archived as one, at a From line with a CR, stay one" with scenarios {
   with_tool(() => {
-    archive_as_one(plain_payment(1) + cr_payment(2), covers_quoting: true)
+    archive_as_one(payment(1) + cr_payment(2), covers_quoting: true)
     expect entries_of("a")[1][0]
       == "2f394344cc2505f318eb74749c7f6b9c5f915d358911dc4b817a19b472869fd3"
-    write_file("a/mail.mbox", plain_payment(1) + cr_payment(2) + cr_payment(3))
+    write_file("a/mail.mbox", payment(1) + cr_payment(2) + cr_payment(3))
     expect_output("verify a", 0, ["{one_is_ok}, 1 more not yet in the journal"])
   })
 }
 
 test "however many were archived as one, they're protected and erased as one" with scenarios {
-  joined = plain_payment(1) + cr_payment(2).repeat(each(1..=3))
+  joined = payment(1) + cr_payment(2).repeat(each(1..=3))
   later_count = each(0..=3)
-  later = cr_payment(2).repeat(later_count) + plain_payment(3)
+  later = cr_payment(2).repeat(later_count) + payment(3)
   with_tool(() => {
     archive_as_one(joined, covers_quoting: each(true, false))
     for altered in [
       joined.replace("Pay 1", "Pay 9"),
       joined.trim_suffix("2.\n\n") + "9.\n\n",
-      joined.trim_suffix(cr_payment(2)) + plain_payment(2),
+      joined.trim_suffix(cr_payment(2)) + payment(2),
       joined.replace("c\rd", "c_d"),
       joined.replace("From ann", "From eve"),
     ] {
@@ -2115,19 +2060,19 @@ const damaged = "the entry is damaged, or doesn't match its own hash"
 test "a break in the journal doesn't blame a message that's disposed of below it" with scenarios {
   broken = "a: BROKEN at entry 4: {damaged}"
   (second, expected) = each(
-    (plain_payment(2), copy broken),
-    (plain_payment(9), "a: ALTERED at {second_is_altered}\n{broken}"),
+    (payment(2), copy broken),
+    (payment(9), "a: ALTERED at {second_is_altered}\n{broken}"),
     (placeholder_of(2, "Old"), "a: ALTERED at {second_is_altered}\n{broken}"),
   )
 
   with_tool(() => {
     start_mailboxes(["a"])
-    write_file("a/mail.mbox", plain_payment(1) + plain_payment(2) + plain_payment(3))
+    write_file("a/mail.mbox", payment(1) + payment(2) + payment(3))
     expect run_command("append a").exit_code == 0
     expect run_command("dispose a 1 --reason Old").exit_code == 0
     line = entries_of("a")[3].join(" ")
     replace_in("a/journal", line, line.replace("message", "massage"))
-    replace_in("a/mail.mbox", plain_payment(2), second)
+    replace_in("a/mail.mbox", payment(2), second)
 
     before = files_of_a()
     expect_output(each("verify a", "append a", "list a", "dispose a 2 --reason Old"), 1, [expected])
