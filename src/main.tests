@@ -72,6 +72,19 @@ fn expect_output(command: Str, exit_code: Int, lines: [Str]) {
     == CommandResult { exit_code, stdout: lines.map(line => "{line}\n").join("") }
 }
 
+// The lines that blame a message, in a chain that has only its start and messages above that one.
+fn altered(number: Int, mailbox: Str = "a") -> Text {
+  "{mailbox}: ALTERED at entry {number + 1}: message {number} isn't the one that was archived"
+}
+
+fn from_line_changed(number: Int, mailbox: Str = "a") -> Text {
+  "{mailbox}: ALTERED at entry {number + 1}: the From line of message {number} has changed"
+}
+
+fn missing(number: Int, mailbox: Str = "a") -> Text {
+  "{mailbox}: ALTERED at entry {number + 1}: message {number} is missing"
+}
+
 test "verify counts mail that isn't in the journal yet" with scenarios {
   with_tool(() => {
     expect run_command("init mount sales") == CommandResult {}
@@ -94,7 +107,7 @@ test "verify reports each mailbox that it can't vouch for" with scenarios {
     write_file("d/mail.mbox", "Hello\n")
     expect_output("verify x a b c d", 1, [
       not_checked,
-      "a: BROKEN at entry 1: the entry is damaged, or doesn't match its own hash",
+      "a: BROKEN at entry 1: {damaged}",
       "b: BROKEN at entry 2: its link isn't the hash of the entry before it",
       "c: ALTERED: its mail file is missing",
       "d: ALTERED: its mail file isn't an mbox",
@@ -102,6 +115,7 @@ test "verify reports each mailbox that it can't vouch for" with scenarios {
   })
 }
 
+const damaged = "the entry is damaged, or doesn't match its own hash"
 const same_name = "NOT CHECKED: another of the folders holds a mailbox of the same name"
 
 test "two mailboxes can't have one name" with scenarios {
@@ -232,9 +246,7 @@ test "other text at the end of archived mail is an alteration" with scenarios {
     expect run_command("append sales").exit_code == 0
     if is_locked { write_file("sales/mail.mbox.lock", "") }
     write_file("sales/mail.mbox", mail_about(["a"]) + text)
-    expect_output("verify sales", 1, [
-      "sales: ALTERED at entry 2: message 1 isn't the one that was archived",
-    ])
+    expect_output("verify sales", 1, [altered(1, "sales")])
   })
 }
 
@@ -244,7 +256,7 @@ test "the false alarm from a bare From root is cleared by giving it a date" with
     deliver("a", ["a"])
     expect run_command("append a").exit_code == 0
     write_file("a/mail.mbox", mail_about(["a"]) + "From root\nSubject: Cron\n\nDone.\n\n")
-    expect_output("verify a", 1, ["a: {first_is_altered}"])
+    expect_output("verify a", 1, [altered(1)])
 
     replace_in("a/mail.mbox", "From root\n", "From root Thu Jan  7 09:00:00 2027\n")
     expect_output("append a", 0, ["a: added 1 message and 0 anchors"])
@@ -308,19 +320,17 @@ test "mail that was archived in its first form still verifies, and is protected"
     deliver("sales", ["b"])
     expect_output("append sales", 0, ["sales: added 1 message and 0 anchors"])
     replace_in("sales/mail.mbox", "Pay ", "Pay 1")
-    expect_output("verify sales", 1, [
-      "sales: ALTERED at entry 3: message 2 isn't the one that was archived",
-    ])
+    expect_output("verify sales", 1, [altered(2, "sales")])
   })
 }
 
 test "altered mail is reported, and append goes on without that mailbox" with scenarios {
   (before, after, expected) = each(
-    ("See b.", "See B.", "entry 3: message 2 isn't the one that was archived"),
-    ("About a\n", "About a\nStatus: RO\n", "entry 2: message 1 isn't the one that was archived"),
-    ("09:00:00", "08:00:00", "entry 2: the From line of message 1 has changed"),
-    (mail_about(["a"]), "", "entry 2: message 1 isn't the one that was archived"),
-    (mail_about(["b", "c"]), "", "entry 3: message 2 is missing"),
+    ("See b.", "See B.", altered(2, "sales")),
+    ("About a\n", "About a\nStatus: RO\n", altered(1, "sales")),
+    ("09:00:00", "08:00:00", from_line_changed(1, "sales")),
+    (mail_about(["a"]), "", altered(1, "sales")),
+    (mail_about(["b", "c"]), "", missing(2, "sales")),
   )
 
   with_tool(() => {
@@ -332,9 +342,9 @@ test "altered mail is reported, and append goes on without that mailbox" with sc
     deliver("legal", ["d"])
 
     replace_in("sales/mail.mbox", before, after)
-    expect_output("verify sales", 1, ["sales: ALTERED at {expected}"])
+    expect_output("verify sales", 1, [expected])
     expect_output("append gone sales legal", 1, [
-      "sales: ALTERED at {expected}",
+      expected,
       "legal: added 1 message and 0 anchors",
       "gone: NOT CHECKED: gone/journal: no such file or folder",
     ])
@@ -351,10 +361,7 @@ test "verify reports the altered mail of each mailbox" with scenarios {
     expect run_command("append a b").exit_code == 0
     replace_in("a/mail.mbox", mail_about(["b"]), mail_about(["b"]).replace("From ann", "From eve"))
     write_file("b/mail.mbox", mail_about(["a"]))
-    expect_output("verify a b", 1, [
-      "a: ALTERED at entry 3: the From line of message 2 has changed",
-      "b: ALTERED at entry 3: message 2 is missing",
-    ])
+    expect_output("verify a b", 1, [from_line_changed(2), missing(2, "b")])
   })
 }
 
@@ -367,9 +374,7 @@ test "white space before the first From line doesn't let that line be changed" w
     write_file("sales/mail.mbox", "{archived_indent}{text}")
     expect_output("append sales", 0, ["sales: added 2 messages and 0 anchors"])
     write_file("sales/mail.mbox", "{indent}From eve{text.trim_prefix("From ann")}")
-    expect_output("verify sales", 1, [
-      "sales: ALTERED at entry 2: the From line of message 1 has changed",
-    ])
+    expect_output("verify sales", 1, [from_line_changed(1, "sales")])
   })
 }
 
@@ -379,7 +384,6 @@ fn mail_with_waiver(quotes: Str) -> Text {
 }
 
 const b_is_ok = "b: ok, 0 messages in 2 entries"
-const first_is_altered = "ALTERED at entry 2: message 1 isn't the one that was archived"
 
 test "adding or removing a > before a line's From is an alteration" with scenarios {
   (before, after) = each((">", ""), (">", ">>"), ("", ">"))
@@ -396,8 +400,8 @@ test "adding or removing a > before a line's From is an alteration" with scenari
     expect_output("verify a b", 0, ["a: ok, 1 message in 3 entries", b_is_ok])
 
     write_file("a/mail.mbox", mail_with_waiver(after))
-    expect_output("verify a b", 1, ["a: {first_is_altered}", b_is_ok])
-    expect_output("append a b", 1, ["a: {first_is_altered}", "b: added 0 messages and 0 anchors"])
+    expect_output("verify a b", 1, [altered(1), b_is_ok])
+    expect_output("append a b", 1, [altered(1), "b: added 0 messages and 0 anchors"])
   })
 }
 
@@ -418,7 +422,7 @@ test "mail that was archived before quoting was covered verifies as it did" with
 
     (before, after) = each(("From now", ">>From now"), ("From ann", "From eve"), ("100", "900"))
     replace_in("a/mail.mbox", before, after)
-    expect_output("verify a", 1, ["a: {first_is_altered}"])
+    expect_output("verify a", 1, [altered(1)])
   })
 }
 
@@ -461,14 +465,13 @@ fn archive_message(message: Str, old_digest: Str? = none, old_quoting: Str = "")
 }
 
 const one_is_ok = "a: ok, 1 message in 2 entries, 1 message not yet anchored"
-const first_from_line_is_altered = "ALTERED at entry 2: the From line of message 1 has changed"
 
 test "a deeper message is protected, and its inner headers are kept as they are" with scenarios {
   (before, after, exit_code, expected) = each(
     ("mixed; boundary=b50_", "mixed;\r\n\tboundary=b50_", 0, one_is_ok),
-    ("Deep\n inside", "Deep inside", 1, "a: {first_is_altered}"),
-    ("Pay 100", "Pay 900", 1, "a: {first_is_altered}"),
-    ("From ann", "From eve", 1, "a: {first_from_line_is_altered}"),
+    ("Deep\n inside", "Deep inside", 1, altered(1)),
+    ("Pay 100", "Pay 900", 1, altered(1)),
+    ("From ann", "From eve", 1, from_line_changed(1)),
   )
 
   with_tool(() => {
@@ -481,8 +484,8 @@ test "a deeper message is protected, and its inner headers are kept as they are"
 test "a deeper message that was archived under two limits verifies as it did" with scenarios {
   (before, after, exit_code, expected) = each(
     ("Deep\n inside", "Deep inside", 0, one_is_ok),
-    ("Pay 100", "Pay 900", 1, "a: {first_is_altered}"),
-    ("From ann", "From eve", 1, "a: {first_from_line_is_altered}"),
+    ("Pay 100", "Pay 900", 1, altered(1)),
+    ("From ann", "From eve", 1, from_line_changed(1)),
   )
 
   with_tool(() => {
@@ -508,7 +511,7 @@ test "the limit on nesting doesn't hide a change to mail that was archived befor
       "d9e6d9f23d7d8c03e228ba4faea0dba9e85767ddfa605f4202ea33934dcc9beb",
     )
     replace_in("a/mail.mbox", "  c", " c")
-    expect_output("verify a", 1, ["a: {first_is_altered}"])
+    expect_output("verify a", 1, [altered(1)])
   })
 }
 
@@ -571,7 +574,7 @@ test "mail whose levels were miscounted when it was archived verifies, and is pr
   with_tool(() => {
     archive_message(message, digest, quoting)
     replace_in("a/mail.mbox", "Pay 100", "Pay 900")
-    expect_output("verify a", 1, ["a: {first_is_altered}"])
+    expect_output("verify a", 1, [altered(1)])
   })
 }
 
@@ -587,7 +590,7 @@ test "counting levels rightly doesn't hide a change to mail that was miscounted"
       "\nFrom\n>From\n",
     )
     replace_in("a/mail.mbox", "  c", " c")
-    expect_output("verify a", 1, ["a: {first_is_altered}"])
+    expect_output("verify a", 1, [altered(1)])
   })
 }
 
@@ -643,9 +646,7 @@ test "a changed From line is named as such, whichever form the entry has" with s
     var pieces = text_of("a/mail.mbox").split_text("From ann").map(piece => copy piece)
     pieces[number] = "e{pieces[number]}"
     write_file("a/mail.mbox", pieces.join("From ann"))
-    expect_output("verify a", 1, [
-      "a: ALTERED at entry {number + 1}: the From line of message {number} has changed",
-    ])
+    expect_output("verify a", 1, [from_line_changed(number)])
   })
 }
 
@@ -726,7 +727,7 @@ test "a damaged entry is reported where it is" with scenarios {
   with_anchored_pair(() => {
     replace_in("sales/journal", entries_of("sales")[index].join(" "), "")
     expect_output("verify sales legal", 1, [
-      "sales: BROKEN at entry {index + 1}: the entry is damaged, or doesn't match its own hash",
+      "sales: BROKEN at entry {index + 1}: {damaged}",
       legal_exposed,
     ])
   })
@@ -1154,25 +1155,23 @@ test "verify counts disposals, and append anchors them and goes on archiving" wi
   })
 }
 
-const second_is_altered = "entry 3: message 2 isn't the one that was archived"
-
 test "a message's place holds it, or its own placeholder if it's disposed of" with scenarios {
   (before, after, expected) = each(
-    ("Pay 100", "Pay 900", "entry 2: message 1 isn't the one that was archived"),
-    ("From ann", "From eve", "entry 2: the From line of message 1 has changed"),
-    ("Message 2", "Message 1", second_is_altered),
-    ("Message 2", "Message 02", second_is_altered),
-    ("1970", "1971", second_is_altered),
-    ("disposed of\r\n", "disposed of\r\n\r\nPay 900.\r\n", second_is_altered),
-    (refolded_placeholder, "", second_is_altered),
-    (refolded_placeholder + terms, "", "entry 3: message 2 is missing"),
-    (terms, bare_placeholder(3), "entry 4: message 3 isn't the one that was archived"),
+    ("Pay 100", "Pay 900", altered(1)),
+    ("From ann", "From eve", from_line_changed(1)),
+    ("Message 2", "Message 1", altered(2)),
+    ("Message 2", "Message 02", altered(2)),
+    ("1970", "1971", altered(2)),
+    ("disposed of\r\n", "disposed of\r\n\r\nPay 900.\r\n", altered(2)),
+    (refolded_placeholder, "", altered(2)),
+    (refolded_placeholder + terms, "", missing(2)),
+    (terms, bare_placeholder(3), altered(3)),
   )
 
   with_disposals(() => {
     replace_in("a/mail.mbox", before, after)
-    expect_output("verify a b", 1, ["a: ALTERED at {expected}", b_has_anchored])
-    expect_output("append a", 1, ["a: ALTERED at {expected}"])
+    expect_output("verify a b", 1, [expected, b_has_anchored])
+    expect_output("append a", 1, [expected])
   })
 }
 
@@ -1180,9 +1179,9 @@ test "a disposal of no earlier message, or a second of one, breaks the chain" wi
   (disposal, why) = each(
     ("4 Expired", "it disposes of a message that isn't earlier in the chain"),
     ("2 Expired", "it disposes of a message that's disposed of already"),
-    ("0 Expired", "the entry is damaged, or doesn't match its own hash"),
-    ("3", "the entry is damaged, or doesn't match its own hash"),
-    ("3 \u{1b}[2K", "the entry is damaged, or doesn't match its own hash"),
+    ("0 Expired", damaged),
+    ("3", damaged),
+    ("3 \u{1b}[2K", damaged),
   )
 
   with_disposals(() => {
@@ -1681,32 +1680,29 @@ test "a placeholder with its disposal's reason is erased, however it's folded" w
 }
 
 test "a placeholder with another reason, or with more text, is altered" with scenarios {
-  first = "entry 2: message 1 isn't the one that was archived"
   reason = "Löschantrag Nr. 17, geprüft"
   (before, after, expected) = each(
-    ("Nr. 17", "Nr. 18", second_is_altered),
-    ("Nr. 17", "Nr.  17", second_is_altered),
-    ("Nr. 17", "Nr.\n 17", second_is_altered),
-    (reason, " {reason}", second_is_altered),
-    (reason, "{reason} ", second_is_altered),
-    (reason, "\n{reason}", second_is_altered),
-    (reason, "{reason}\nIt was only spam.", second_is_altered),
-    (reason, "{reason}\n\nIt was only spam.", second_is_altered),
-    (reason, "", second_is_altered),
-    (reason, ">From now on", second_is_altered),
-    (">From now on", "From now on", first),
-    (">From now on", ">>From now on", first),
-    ("utf-8", "utf-7", first),
-    ("Content-Type: text/plain; charset=utf-8\n", "", first),
-    (terms, placeholder_of(3, reason), "entry 4: message 3 isn't the one that was archived"),
+    ("Nr. 17", "Nr. 18", altered(2)),
+    ("Nr. 17", "Nr.  17", altered(2)),
+    ("Nr. 17", "Nr.\n 17", altered(2)),
+    (reason, " {reason}", altered(2)),
+    (reason, "{reason} ", altered(2)),
+    (reason, "\n{reason}", altered(2)),
+    (reason, "{reason}\nIt was only spam.", altered(2)),
+    (reason, "{reason}\n\nIt was only spam.", altered(2)),
+    (reason, "", altered(2)),
+    (reason, ">From now on", altered(2)),
+    (">From now on", "From now on", altered(1)),
+    (">From now on", ">>From now on", altered(1)),
+    ("utf-8", "utf-7", altered(1)),
+    ("Content-Type: text/plain; charset=utf-8\n", "", altered(1)),
+    (terms, placeholder_of(3, reason), altered(3)),
   )
 
   with_reasons(() => {
     replace_in("a/mail.mbox", before, after)
-    expect_output("verify a b", 1, ["a: ALTERED at {expected}", b_is_ok])
-    expect_output(each("append a", "list a", "dispose a 3 --reason Expired"), 1, [
-      "a: ALTERED at {expected}",
-    ])
+    expect_output("verify a b", 1, [expected, b_is_ok])
+    expect_output(each("append a", "list a", "dispose a 3 --reason Expired"), 1, [expected])
   })
 }
 
@@ -1715,10 +1711,7 @@ test "more text after a placeholder is altered at the end of the file too" with 
     add_entries("a", ["2027-01-06T09:00:00.000Z dispose 3 Retention ended"])
     longer = placeholder_of(3, "Retention ended\nIt was only spam.")
     write_file("a/mail.mbox", price + address + longer)
-    expect_output("verify a b", 1, [
-      "a: ALTERED at entry 4: message 3 isn't the one that was archived",
-      b_is_ok,
-    ])
+    expect_output("verify a b", 1, [altered(3), b_is_ok])
   })
 }
 
@@ -1742,7 +1735,7 @@ test "a quoted reason raises no false alarm, however like its placeholder the me
     ])
 
     write_file("a/mail.mbox", erased.replace(">From", ">>From"))
-    expect_output("verify a", 1, ["a: {first_is_altered}"])
+    expect_output("verify a", 1, [altered(1)])
   })
 }
 
@@ -1966,10 +1959,7 @@ test "a file that's cut into its archived mail fails, even under a delivery" wit
   with_old_mail(() => {
     write_file("a/mail.mbox", price + address + terms.trim_suffix(each("d.\n\n", "Agreed.\n\n")))
     begin_delivery(each(Attempt.all).text())
-    expect_output("verify a b", 1, [
-      "a: ALTERED at entry 4: message 3 isn't the one that was archived",
-      b_is_ok,
-    ])
+    expect_output("verify a b", 1, [altered(3), b_is_ok])
   })
 }
 
@@ -2031,15 +2021,15 @@ test "however many were archived as one, they're protected and erased as one" wi
   later = cr_payment(2).repeat(later_count) + payment(3)
   with_tool(() => {
     archive_as_one(joined, covers_quoting: each(true, false))
-    for altered in [
+    for changed in [
       joined.replace("Pay 1", "Pay 9"),
       joined.trim_suffix("2.\n\n") + "9.\n\n",
       joined.trim_suffix(cr_payment(2)) + payment(2),
       joined.replace("c\rd", "c_d"),
       joined.replace("From ann", "From eve"),
     ] {
-      write_file("a/mail.mbox", altered + later)
-      expect_output("verify a", 1, ["a: {first_is_altered}"])
+      write_file("a/mail.mbox", changed + later)
+      expect_output("verify a", 1, [altered(1)])
     }
 
     write_file("a/mail.mbox", (joined + later).replace("\n", each("\n", "\r\n")))
@@ -2055,14 +2045,12 @@ test "however many were archived as one, they're protected and erased as one" wi
 
 // A break above a disposal.
 
-const damaged = "the entry is damaged, or doesn't match its own hash"
-
 test "a break in the journal doesn't blame a message that's disposed of below it" with scenarios {
   broken = "a: BROKEN at entry 4: {damaged}"
   (second, expected) = each(
     (payment(2), copy broken),
-    (payment(9), "a: ALTERED at {second_is_altered}\n{broken}"),
-    (placeholder_of(2, "Old"), "a: ALTERED at {second_is_altered}\n{broken}"),
+    (payment(9), "{altered(2)}\n{broken}"),
+    (placeholder_of(2, "Old"), "{altered(2)}\n{broken}"),
   )
 
   with_tool(() => {
@@ -2152,8 +2140,7 @@ test "wherever a journal breaks, just the first message that's really altered is
 }
 
 test "a disposal below a break can't change or hide another's reason" with scenarios {
-  (reason, expected) =
-    each(("Erasure request 17", ""), ("Forged", "a: ALTERED at {second_is_altered}\n"))
+  (reason, expected) = each(("Erasure request 17", ""), ("Forged", "{altered(2)}\n"))
 
   with_disposals(() => {
     add_entries("a", [
