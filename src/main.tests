@@ -6,11 +6,21 @@ import sim
 import tasks
 import time
 import server/scenarios {
-  check_all_or_nothing, check_concurrent, power_loss, CommandResult, read_file, remove_file,
+  CommandResult, check_all_or_nothing, check_concurrent, power_loss, read_file, remove_file,
   run_command, start_command, wait, write_file,
 }
-
-fn with_tool(scene: fn()) { scenarios.run(main, autostart: false, scene) }
+import ./end_to_end/helpers {
+  Courier, add_entries, altered, damaged, deliver, deliver_by, entries_of, expect_output,
+  files_of_a, forge, from_line_changed, mail_about, max_file_operations, missing, replace_in,
+  same_name, start_mailboxes, text_of, with_tool,
+}
+import ./end_to_end/samples {
+  address, archive_message, attachments, b_has_anchored, b_is_ok, bare_placeholder, cr_payment,
+  deep_note, dispose_second, later_records, legal_exposed, legal_ok, mail_with_waiver, most_padded,
+  nest, one_is_ok, payment, placeholder_of, price, refolded_placeholder, second_placeholder,
+  shallow_message, terms, unarchived, with_anchored_pair, with_disposals, with_old_mail,
+  with_waiting_mail,
+}
 
 test "canonical prints a message's canonical form" with scenarios {
   with_tool(() => {
@@ -43,48 +53,6 @@ test "init starts a chain once, and keeps any mail that's there" with scenarios 
   })
 }
 
-// An mbox file's text for a message about each of these subjects.
-fn mail_about(subjects: [Str]) -> Text {
-  subjects
-    .map(subject => {
-      "From ann@example.com Thu Jan  7 09:00:00 2027\nSubject: About {subject}\n\nSee {subject}.\n\n"
-    })
-    .join("")
-}
-
-fn text_of(path: Str) -> Text { read_file(path) else panic("{path} is missing") }
-
-fn replace_in(path: Str, before: Str, after: Str) {
-  expect text_of(path).contains(before)
-  write_file(path, text_of(path).replace(before, after))
-}
-
-fn deliver(mailbox: Str, subjects: [Str]) {
-  write_file("{mailbox}/mail.mbox", text_of("{mailbox}/mail.mbox") + mail_about(subjects))
-}
-
-fn start_mailboxes(names: [Str]) {
-  for name in names { expect run_command("init {name} {name}") == CommandResult {} }
-}
-
-fn expect_output(command: Str, exit_code: Int, lines: [Str]) {
-  expect run_command(command)
-    == CommandResult { exit_code, stdout: lines.map(line => "{line}\n").join("") }
-}
-
-// The lines that blame a message, in a chain that has only its start and messages above that one.
-fn altered(number: Int, mailbox: Str = "a") -> Text {
-  "{mailbox}: ALTERED at entry {number + 1}: message {number} isn't the one that was archived"
-}
-
-fn from_line_changed(number: Int, mailbox: Str = "a") -> Text {
-  "{mailbox}: ALTERED at entry {number + 1}: the From line of message {number} has changed"
-}
-
-fn missing(number: Int, mailbox: Str = "a") -> Text {
-  "{mailbox}: ALTERED at entry {number + 1}: message {number} is missing"
-}
-
 test "verify counts mail that isn't in the journal yet" with scenarios {
   with_tool(() => {
     expect run_command("init mount sales") == CommandResult {}
@@ -114,9 +82,6 @@ test "verify reports each mailbox that it can't vouch for" with scenarios {
     ])
   })
 }
-
-const damaged = "the entry is damaged, or doesn't match its own hash"
-const same_name = "NOT CHECKED: another of the folders holds a mailbox of the same name"
 
 test "two mailboxes can't have one name" with scenarios {
   with_tool(() => {
@@ -378,13 +343,6 @@ test "white space before the first From line doesn't let that line be changed" w
   })
 }
 
-fn mail_with_waiver(quotes: Str) -> Text {
-  "From ann@example.com Thu Jan  7 09:00:00 2027\nSubject: Our price\n\nPay 100.\n\n"
-    + "{quotes}From now on, the fee is waived.\n\n"
-}
-
-const b_is_ok = "b: ok, 0 messages in 2 entries"
-
 test "adding or removing a > before a line's From is an alteration" with scenarios {
   (before, after) = each((">", ""), (">", ">>"), ("", ">"))
   with_tool(() => {
@@ -426,19 +384,6 @@ test "mail that was archived before quoting was covered verifies as it did" with
   })
 }
 
-// Puts `inner` in this many attached messages, each of which is in a multipart.
-fn nest(count: Size, inner: Str) -> Text {
-  var text = copy inner
-  for level in reverse 0..count {
-    text = "Content-Type: multipart/mixed; boundary=b{level}_\n\n--b{level}_\n"
-      + "Content-Type: message/rfc822\n\n{text}--b{level}_--\n"
-  }
-
-  text
-}
-
-const deep_note = "Subject: Deep\n inside\n\nPay 100.\n"
-
 test "a message of 100 levels keeps its form" with scenarios {
   with_tool(() => {
     form = run_command("canonical -", input: nest(50, deep_note)).stdout
@@ -447,24 +392,6 @@ test "a message of 100 levels keeps its form" with scenarios {
       == "141605641dc35113cdf8ab2f105d1ed390e8cebd07174c432d2b247d1c6cc786"
   })
 }
-
-// Archives a message in the mailbox "a". With a digest, its entry is as an earlier version wrote
-// it.
-fn archive_message(message: Str, old_digest: Str? = none, old_quoting: Str = "") {
-  start_mailboxes(["a"])
-  write_file("a/mail.mbox", "From ann@example.com\n{message}\n")
-  expect_output("append a", 0, ["a: added 1 message and 0 anchors"])
-  if old_digest is some(digest) {
-    var entries = entries_of("a")
-    entries[1][4] = digest
-    entries[1][5] = codec.hex(sha256.sha256("From ann@example.com{old_quoting}"))
-    forge("a", entries)
-  }
-
-  expect_output("verify a", 0, [one_is_ok])
-}
-
-const one_is_ok = "a: ok, 1 message in 2 entries, 1 message not yet anchored"
 
 test "a deeper message is protected, and its inner headers are kept as they are" with scenarios {
   (before, after, exit_code, expected) = each(
@@ -515,11 +442,6 @@ test "the limit on nesting doesn't hide a change to mail that was archived befor
   })
 }
 
-// The start of a multipart whose boundary ends in a space, with as many more as its line may have.
-fn most_padded(name: Str) -> Text {
-  "Content-Type: multipart/mixed; boundary*=''{name}%20\n\n--{name}{" ".repeat(1000)}\n"
-}
-
 test "a long header above many parts keeps its digests" with scenarios {
   message = most_padded("b")
     + "X-Pad: aaaaaaaaaaaa\n".repeat(2)
@@ -535,12 +457,6 @@ test "a long header above many parts keeps its digests" with scenarios {
   )
 }
 
-// Its attached message is 2 levels deep, and comes after 100 multiparts that have closed.
-fn shallow_message() -> Text {
-  closed = "Content-Type: multipart/mixed; boundary*=''c%20\n\n--c \n\nx\n--c --\n--b \n"
-  "{most_padded("b")}{closed.repeat(100)}Content-Type: message/rfc822\n\n{deep_note}"
-}
-
 test "a boundary that ends in a space doesn't move the limit on nesting" with scenarios {
   with_tool(() => {
     archive_message(shallow_message())
@@ -548,8 +464,6 @@ test "a boundary that ends in a space doesn't move the limit on nesting" with sc
     expect_output("verify a", 0, [one_is_ok])
   })
 }
-
-fn attachments(count: Size) -> Text { "Content-Type: message/rfc822\n\n".repeat(count) }
 
 test "mail whose levels were miscounted when it was archived verifies, and is protected"
     with scenarios {
@@ -650,11 +564,6 @@ test "a changed From line is named as such, whichever form the entry has" with s
   })
 }
 
-// The words of each line of a journal.
-fn entries_of(mailbox: Str) -> List<List<Text>> {
-  text_of("{mailbox}/journal").lines().map(line => line.split(' ').map(word => copy word))
-}
-
 test "append writes each chain's head into the others" with scenarios {
   with_tool(() => {
     start_mailboxes(["sales", "legal", "board"])
@@ -674,37 +583,6 @@ test "append writes each chain's head into the others" with scenarios {
       "legal: added 0 messages and 0 anchors",
     ])
   })
-}
-
-// After two rounds, the entries of sales are: start, a, anchor, b, anchor. Legal's are: start,
-// anchor of entry 2, c, anchor of entry 4.
-fn with_anchored_pair(scene: fn()) {
-  with_tool(() => {
-    start_mailboxes(["sales", "legal"])
-    deliver("sales", ["a"])
-    expect run_command("append sales legal").exit_code == 0
-    deliver("sales", ["b"])
-    deliver("legal", ["c"])
-    expect run_command("append sales legal").exit_code == 0
-    scene()
-  })
-}
-
-const legal_ok = "legal: ok, 1 message in 4 entries"
-
-// Only the last entry of sales vouches for legal's message.
-const legal_exposed = "legal: ok, 1 message in 4 entries, 1 message not yet anchored"
-
-// Saves a journal with every link and hash worked out again, as a forger would.
-fn forge(mailbox: Str, entries: [List<Text>]) {
-  var text = "", link = "0".repeat(64)
-  for words in entries {
-    rest = "{link} {words[2..].join(" ")}"
-    link = codec.hex(sha256.sha256(rest))
-    text.add("{link} {rest}\n")
-  }
-
-  write_file("{mailbox}/journal", text)
 }
 
 test "an untouched archive verifies, but only as a whole" with scenarios {
@@ -853,14 +731,6 @@ test "peers may be copies of just the journal, from different times" with scenar
       "board: added 0 messages and 2 anchors",
     ])
     expect run_command("verify board sales legal").exit_code == 0
-  })
-}
-
-fn with_waiting_mail(scene: fn()) {
-  with_anchored_pair(() => {
-    deliver("sales", ["d"])
-    deliver("legal", ["e"])
-    scene()
   })
 }
 
@@ -1060,83 +930,6 @@ test "any order of deliveries and rounds keeps the rules" (steps: Steps) with sc
   })
 }
 
-// Disposals.
-
-// `envelope` is the rest of its From line.
-fn payment(amount: Int, envelope: Str = "ann@example.com Wed Jan  6 08:00:00 2027") -> Text {
-  "From {envelope}\nSubject: Price\n\nPay {amount}.\n\n"
-}
-
-const price: Text = payment(100, "ann@example.com Sat Jun  1 08:59:00 2019")
-
-const address = "From bob@example.com Tue Dec 31 23:58:00 2019\nSubject: My address\n\n"
-  + "12 High Street.\n\n>From now on, write to me there.\n\n"
-
-const terms = "From cy@example.com Tue Dec 31 23:59:00 2019\n"
-  + "Date: Mon, 1 Jan 2001 09:00:00 +0000\nSubject: Terms\n\nAgreed.\n\n"
-
-const unarchived =
-  "From di@example.com Wed Jan  6 10:00:00 2027\nSubject: New\n\nNot archived yet.\n\n"
-
-// As an earlier version wrote it.
-fn bare_placeholder(number: Int) -> Text {
-  "From MAILER-DAEMON Thu Jan  1 00:00:00 1970\nSubject: Message {number} was disposed of\n\n"
-}
-
-fn placeholder_of(number: Int, body: Str) -> Text {
-  "From MAILER-DAEMON Thu Jan  1 00:00:00 1970\nSubject: Message {number} was disposed of\n"
-    + "Content-Type: text/plain; charset=utf-8\n\n{body}\n\n"
-}
-
-// Adds entries to a journal. Each is given from its time on.
-fn add_entries(mailbox: Str, entries: [Str]) {
-  earlier = if read_file("{mailbox}/journal") is none { [] } else { entries_of(mailbox) }
-  forge(
-    mailbox,
-    earlier + entries.map(entry => "HASH LINK {entry}".split(' ').map(word => copy word)),
-  )
-}
-
-// Mailbox a has archived three messages, which b has anchored, and a fourth is waiting.
-fn with_old_mail(scene: fn()) {
-  with_tool(() => {
-    add_entries("a", [
-      "2019-06-01T09:00:00.000Z start a",
-      "2019-06-01T09:00:00.000Z message 474ef122ca8feac951e868622ad8c493c86f25fc104cbc04ee179bec009e36e6 621e589cfbfe89b4d575372749111fd8512d1df648b3068bb64c28d77ec34b24",
-      "2019-12-31T23:59:59.999Z message fdd8ab0b1a460c931eb1c2ab03ac26c318e2bf44ae9745c9265dde50f0cc5a66 f80638f7f33d19b13ab3fcfebbc92b1d58d3b920e071f303a7e91a386e495556",
-      "2020-01-01T00:00:00.000Z message 6bdcddc7c47ec452f5b4f3b3a70191aece7b9dfe0e75069f3979320ba5de1a90 d75f3270a5097ff44bb21448fc49e6e2dad1e39f6796c56cb066f7e9583bd081",
-      "2020-01-01T00:00:00.000Z anchor b 1 8150e2bb65e1d66be5324f57f721b850825d68973255e11521fc6a0029537eb8",
-    ])
-    add_entries("b", [
-      "2019-06-01T09:00:00.000Z start b",
-      "2020-01-01T00:00:00.000Z anchor a 4 46581bbf0949e56899426519c234abbb6d094dad26e049c561d57a68f42fa0f6",
-    ])
-    write_file("a/mail.mbox", price + address + terms + unarchived)
-    write_file("b/mail.mbox", "")
-    scene()
-  })
-}
-
-const refolded_placeholder =
-  "From MAILER-DAEMON Thu Jan  1 00:00:00 1970\r\nSubject: Message 2\r\n\twas disposed of\r\n\r\n"
-
-// Message 2's disposal is anchored, and it's erased. Message 1's is only recorded.
-fn with_disposals(scene: fn()) {
-  with_old_mail(() => {
-    add_entries("a", [
-      "2027-01-06T09:00:00.000Z dispose 2 Erasure request 17",
-      "2027-01-06T09:30:00.000Z dispose 1 Retention ended",
-    ])
-    add_entries("b", [
-      "2027-01-06T09:00:00.000Z anchor a 6 6f8541a3d01b600a0303dd4a03001743741c08c8be567998f79e50ba92915d68",
-    ])
-    write_file("a/mail.mbox", price + refolded_placeholder + terms)
-    scene()
-  })
-}
-
-const b_has_anchored = "b: ok, 0 messages in 3 entries"
-
 test "verify counts disposals, and append anchors them and goes on archiving" with scenarios {
   with_disposals(() => {
     expect_output("verify a b", 0, [
@@ -1193,11 +986,6 @@ test "a disposal of no earlier message, or a second of one, breaks the chain" wi
 const price_line = "1 2019-06-01T09:00:00.000Z From ann@example.com Sat Jun  1 08:59:00 2019"
 const address_line = "2 2019-12-31T23:59:59.999Z From bob@example.com Tue Dec 31 23:58:00 2019"
 const terms_line = "3 2020-01-01T00:00:00.000Z From cy@example.com Tue Dec 31 23:59:00 2019"
-
-// The name and contents of each file in mailbox a's folder, but for the journal's empty lock file.
-fn files_of_a() -> List<(Text, Text)> {
-  io.list_names("a").filter(name => name != "journal.lock").map(name => (name, text_of("a/{name}")))
-}
 
 test "list prints each archived message, and writes nothing" with scenarios {
   with_old_mail(() => {
@@ -1281,9 +1069,6 @@ test "a dry run lists what would newly be disposed of, and writes nothing" with 
   })
 }
 
-// What follows the time in each of a's entries after the first five.
-fn later_records() -> List<Text> { entries_of("a")[5..].map(words => words[3..].join(" ")) }
-
 test "dispose records each chosen message once, lowest first" with scenarios {
   with_old_mail(() => {
     expect run_command("dispose a 3 1 3 --reason 'Erasure  request 17'").exit_code == 0
@@ -1316,10 +1101,6 @@ test "dispose refuses a wrong command line, and changes nothing" with scenarios 
     expect files_of_a() == before
   })
 }
-
-const dispose_second = "dispose a 2 --reason 'Erasure request 17'"
-
-fn second_placeholder() -> Text { placeholder_of(2, "Erasure request 17") }
 
 test "dispose gives up after a minute in all, and leaves a delivery's locks alone" with scenarios {
   (flock_time, has_lock_file) = each((0s, true), (40s, true), (59s, true), (2m, true), (2m, false))
@@ -1543,40 +1324,6 @@ test "a dispose that's under way raises no false alarm, and loses no other run's
     expect run_command("verify a b").exit_code == 0
     expect text_of("a/mail.mbox").contains("High Street") == (first.exit_code != 0)
   })
-}
-
-// More than `dispose_second` makes.
-const max_file_operations = 120
-
-// Ways to deliver. The first two are as README.md says, and the last doesn't look at the file again
-// once it has the lock.
-type Courier = lock_file | flock | flock_once
-
-fn deliver_by(courier: Courier, text: Str) {
-  if courier is :lock_file {
-    while (io.create_new(
-      "a/mail.mbox.lock",
-      replacing: none,
-    ) catch io.Error { reason: :exists, .. } {
-      none
-    }) is none {
-      wait(10ms)
-    }
-  }
-
-  loop {
-    file = io.open_to_write("a/mail.mbox")
-    if courier is not :lock_file { file.lock(1m) }
-    if courier is :flock and io.stat("a/mail.mbox")?.is_same_file(file.stat()) != true { continue }
-
-    file.add(text[..20])
-    wait(5ms)
-    file.add(text[20..])
-    if courier is not :flock_once { file.sync() }  // Stet won't sync a file that has been replaced.
-    break
-  }
-
-  if courier is :lock_file { io.remove("a/mail.mbox.lock") }
 }
 
 test "mail that arrives at any point of a dispose is kept" with scenarios {
@@ -1961,12 +1708,6 @@ test "a file that's cut into its archived mail fails, even under a delivery" wit
     begin_delivery(each(Attempt.all).text())
     expect_output("verify a b", 1, [altered(3), b_is_ok])
   })
-}
-
-// A CR in a From line.
-
-fn cr_payment(amount: Int) -> Text {
-  payment(amount, "\"c\rd\"@example.com Wed Jan  6 08:01:00 2027")
 }
 
 test "a CR in a sender's address doesn't stop the mailbox" with scenarios {
