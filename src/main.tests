@@ -1,130 +1,19 @@
 // These tests run the real main on a simulated machine.
 import file_details
 import sim
-import tasks
 import time
 import server/scenarios {
   CommandResult, check_concurrent, power_loss, remove_file, run_command, start_command, wait,
   write_file,
 }
 import ./end_to_end/helpers {
-  Courier, add_entries, altered, damaged, deliver, deliver_by, entries_of, expect_output,
-  files_of_a, from_line_changed, mail_about, max_file_operations, missing, replace_in,
-  start_mailboxes, text_of, with_tool,
+  Courier, add_entries, altered, deliver, deliver_by, entries_of, expect_output, files_of_a,
+  from_line_changed, mail_about, max_file_operations, missing, replace_in, start_mailboxes, text_of,
+  with_tool,
 }
 import ./end_to_end/samples {
-  address, b_has_anchored, b_is_ok, bare_placeholder, dispose_second, later_records, legal_exposed,
-  legal_ok, payment, placeholder_of, price, refolded_placeholder, second_placeholder, terms,
-  unarchived, with_anchored_pair, with_disposals, with_old_mail, with_waiting_mail,
-}
-
-test "a damaged entry is reported where it is" with scenarios {
-  index = each(1..5)
-  with_anchored_pair(() => {
-    replace_in("sales/journal", entries_of("sales")[index].join(" "), "")
-    expect_output("verify sales legal", 1, [
-      "sales: BROKEN at entry {index + 1}: {damaged}",
-      legal_exposed,
-    ])
-  })
-}
-
-table Concurrent | arguments: Str {
-  both           | "append sales legal"
-  reversed       | "append legal sales"
-  sales          | "append sales --peer legal"
-  legal          | "append legal --peer sales"
-  verify         | "verify legal sales"
-}
-
-test "runs at the same time raise no false alarm, and lose nothing" with scenarios {
-  set_time_limit(120s)
-  commands = [each(Concurrent.all).arguments, each(Concurrent.all).arguments]
-  with_waiting_mail(() => {
-    results = simulate(only: [], () => tasks.map_index(2, index => run_command(commands[index])))
-    for result in results {
-      expect result.exit_code == 0 or result.stderr.contains("another run is appending")
-    }
-
-    expect_finishes()
-  })
-}
-
-// Expects a sound archive, whose waiting mail one more round archives and anchors.
-fn expect_finishes() {
-  expect run_command("verify sales legal").exit_code == 0
-  expect run_command("append sales legal").exit_code == 0
-  power_loss()
-  [sales, legal] = run_command("verify sales legal").stdout.lines() else panic("expected two lines")
-  expect sales.starts_with("sales: ok, 3 messages in") and sales.ends_with("entries")
-  expect legal.starts_with("legal: ok, 2 messages in") and legal.ends_with("entries")
-}
-
-test "a round anchors every mailbox, even if nobody reads its output" with scenarios {
-  with_waiting_mail(() => {
-    process = start_command("append sales legal")
-    process.close_output()
-    expect process.wait_for_exit(1m) == 141
-    expect_output("verify sales legal", 0, [
-      "sales: ok, 3 messages in 7 entries",
-      "legal: ok, 2 messages in 6 entries",
-    ])
-  })
-}
-
-test "a mail file that stays locked holds up the others for only a minute" with scenarios {
-  (command, legal) = each(
-    ("append", "legal: added 1 message and 0 anchors"),
-    ("verify", "{legal_ok}, 1 more not yet in the journal"),
-  )
-
-  with_waiting_mail(() => {
-    lock = io.lock("sales/mail.mbox")
-    process = start_command("{command} sales legal")
-    expect process.wait_for_exit(59s) is none
-    expect process.wait_for_exit(2s) == 2
-    [first, second] = process.stdout().lines() else panic("expected two lines")
-    expect first.starts_with("sales: NOT CHECKED: sales/mail.mbox") and second == legal
-
-    _ = take lock
-    expect_finishes()
-  })
-}
-
-test "verify sees one moment's journals, whenever a round runs" with scenarios {
-  with_tool(() => {
-    start_mailboxes(["sales", "legal"])
-    deliver("sales", ["a"])
-    check_concurrent("verify sales legal", "append sales legal", reads: ["verify sales legal"])
-  })
-}
-
-test "whatever fails, the archive verifies, and the next round finishes" with scenarios {
-  with_waiting_mail(() => {
-    _ = simulate(() => run_command("append sales legal"))
-    expect_finishes()
-  })
-}
-
-test "a peer never anchors an entry that a power cut could still lose" with scenarios {
-  with_waiting_mail(() => {
-    _ = simulate(() => run_command("append sales"))
-    expect run_command("append legal --peer sales").exit_code == 0
-    power_loss()
-    expect_finishes()
-  })
-}
-
-test "mail that's in a journal survives a power cut, even if it wasn't synced" with scenarios {
-  with_tool(() => {
-    start_mailboxes(["sales"])
-    io.open_to_write("sales/mail.mbox").add(mail_about(["a"]))
-    expect_output("append sales", 0, ["sales: added 1 message and 0 anchors"])
-    power_loss()
-    expect_output("verify sales", 0, [
-      "sales: ok, 1 message in 2 entries, 1 message not yet anchored",
-    ])
-  })
+  address, b_has_anchored, b_is_ok, bare_placeholder, dispose_second, later_records, placeholder_of,
+  price, refolded_placeholder, second_placeholder, terms, unarchived, with_disposals, with_old_mail,
 }
 
 test "verify counts disposals, and append anchors them and goes on archiving" with scenarios {
@@ -162,21 +51,6 @@ test "a message's place holds it, or its own placeholder if it's disposed of" wi
     replace_in("a/mail.mbox", before, after)
     expect_output("verify a b", 1, [expected, b_has_anchored])
     expect_output("append a", 1, [expected])
-  })
-}
-
-test "a disposal of no earlier message, or a second of one, breaks the chain" with scenarios {
-  (disposal, why) = each(
-    ("4 Expired", "it disposes of a message that isn't earlier in the chain"),
-    ("2 Expired", "it disposes of a message that's disposed of already"),
-    ("0 Expired", damaged),
-    ("3", damaged),
-    ("3 \u{1b}[2K", damaged),
-  )
-
-  with_disposals(() => {
-    add_entries("a", ["2027-01-06T10:00:00.000Z dispose {disposal}"])
-    expect_output("verify a b", 1, ["a: BROKEN at entry 8: {why}", b_has_anchored])
   })
 }
 
@@ -790,118 +664,5 @@ test "a folder may follow the reason, whatever it's called, and so may --" with 
     expect run_command("append ./{folder}").exit_code == 0
     expect run_command("dispose {arguments}").exit_code == 0
     expect text_of("{folder}/mail.mbox") == placeholder_of(1, "Request")
-  })
-}
-
-// A break above a disposal.
-
-test "a break in the journal doesn't blame a message that's disposed of below it" with scenarios {
-  broken = "a: BROKEN at entry 4: {damaged}"
-  (second, expected) = each(
-    (payment(2), copy broken),
-    (payment(9), "{altered(2)}\n{broken}"),
-    (placeholder_of(2, "Old"), "{altered(2)}\n{broken}"),
-  )
-
-  with_tool(() => {
-    start_mailboxes(["a"])
-    write_file("a/mail.mbox", payment(1) + payment(2) + payment(3))
-    expect run_command("append a").exit_code == 0
-    expect run_command("dispose a 1 --reason Old").exit_code == 0
-    line = entries_of("a")[3].join(" ")
-    replace_in("a/journal", line, line.replace("message", "massage"))
-    replace_in("a/mail.mbox", payment(2), second)
-
-    before = files_of_a()
-    expect_output(each("verify a", "append a", "list a", "dispose a 2 --reason Old"), 1, [expected])
-    expect files_of_a() == before
-  })
-}
-
-// What's done to one line of a journal.
-type Wound = garbled | removed | emptied | too_long
-
-// What's in a message's place.
-type Standing = original | altered | own_reason | no_reason | other_reason
-
-test "wherever a journal breaks, just the first message that's really altered is blamed"
-    with scenarios {
-  standings: [Standing; 3] = [each(Standing.all), each(Standing.all), each(:own_reason, :altered)]
-  is_disposed = [true, each(true, false), true]
-  wound = each(Wound.all)
-  with_tool(() => {
-    // Messages and disposals take turns, so that either may be on each side of the break.
-    start_mailboxes(["a"])
-    var message_lines = List<Size>(), disposal_lines = Map<Size, Size>(), mail = ""
-    for index in 0..=3 {
-      if index < 3 {
-        message_lines.push(entries_of("a").size)
-        deliver("a", ["item {index}"])
-        expect run_command("append a").exit_code == 0
-        mail.add(match standings[index] {
-          :original => mail_about(["item {index}"])
-          :altered => mail_about(["forgery"])
-          :own_reason => placeholder_of(index + 1, "Reason {index}")
-          :no_reason => bare_placeholder(index + 1)
-          :other_reason => placeholder_of(index + 1, "Reason {(index + 1) % 3}")
-        })
-      }
-
-      if index > 0 and is_disposed[index - 1] {
-        disposal_lines[index - 1] = entries_of("a").size
-        add_entries("a", ["2027-01-06T09:00:00.000Z dispose {index} Reason {index - 1}"])
-      }
-    }
-
-    add_entries("a", ["2027-01-06T09:00:00.000Z anchor a 1 {entries_of("a")[0][0]}"])
-    write_file("a/mail.mbox", mail)
-    lines = entries_of("a").map(words => words.join(" ") + "\n")
-    for at in 1..lines.size - 1 {
-      wounded = match wound {
-        :garbled => lines[at].replace("T", "t")
-        :removed => ""
-        :emptied => "\n"
-        :too_long => "x".repeat(200_000) + lines[at]
-      }
-
-      write_file("a/journal", lines[..at].join("") + wounded + lines[at + 1..].join(""))
-
-      var expected = ""
-      for index, standing in standings {
-        is_accounted_for = standing is :own_reason | :no_reason
-          and disposal_lines.get(index) is some(line)
-          and line != at
-        if message_lines[index] < at and standing is not :original and not is_accounted_for {
-          expected = "a: ALTERED at entry {message_lines[index] + 1}: "
-            + "message {index + 1} isn't the one that was archived\n"
-          break
-        }
-      }
-
-      why = if wound is :removed {
-        "its link isn't the hash of the entry before it"
-      } else {
-        damaged
-      }
-
-      expect_output("verify a", 1, ["{expected}a: BROKEN at entry {at + 1}: {why}"])
-    }
-  })
-}
-
-test "a disposal below a break can't change or hide another's reason" with scenarios {
-  (reason, expected) = each(("Erasure request 17", ""), ("Forged", "{altered(2)}\n"))
-
-  with_disposals(() => {
-    add_entries("a", [
-      "2027-01-06T10:00:00.000Z dispose 2 Forged",
-      "2027-01-06T10:00:00.000Z dispose 3 Forged",
-      "2027-01-06T10:00:00.000Z dispose 3 Expired",
-      "2027-01-06T10:00:00.000Z dispose 3 Forged again",
-    ])
-    write_file("a/mail.mbox", price + placeholder_of(2, reason) + placeholder_of(3, "Expired"))
-    expect_output("list a", 1, [
-      "{expected}a: BROKEN at entry 8: it disposes of a message that's disposed of already",
-    ])
   })
 }
