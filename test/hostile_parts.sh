@@ -1,22 +1,15 @@
 #!/bin/sh
 # Runs 2 MB messages whose parts were made to be slow through the built program.
 set -eu
+. "$(dirname "$0")/helpers.sh"
 
-from_line='From ann@example.com Wed Jan  6 08:00:00 2027'
 multipart='Content-Type: multipart/mixed; boundary'
 attached='Content-Type: message/rfc822\n\nSubject: x\n\nHi\n'
-repeat() { awk -v count="$1" -v text="$2" 'BEGIN { while (count-- > 0) printf text, count }'; }
 
-# Expects a message to be added, checked and disposed of, in a second of CPU time for each run, or
-# in $2 seconds. $1 names it.
-expect_quick() {
-  rm -rf a
-  "$PROGRAM" init a a
-  { echo "$from_line"; cat; } > a/mail.mbox
-  for command in 'append a' 'verify a' 'dispose a 1 --reason Spam'; do
-    (ulimit -t "${2:-1}"; "$PROGRAM" $command > out) ||
-      { echo "$1: $command was slow or failed"; exit 1; }
-  done
+# Like expect_quick, and then the message is disposed of as quickly.
+expect_quick_disposal() {
+  expect_quick "$@"
+  run_within "$1" "${2:-1}" 'dispose a 1 --reason Spam'
   grep -qF 'a: recorded 1 disposal and erased 1 message' out
 }
 
@@ -26,7 +19,7 @@ expect_quick() {
   printf "$multipart=c\n\n"
   repeat 160000 '--b \n\n'
   printf -- "--b \n$attached--b --\n\n"
-} | expect_quick 'a long header above many parts'
+} | expect_quick_disposal 'a long header above many parts'
 
 # Each attached message is inside as many multiparts as there would be room for, if a line that's
 # like the outermost one's boundary had closed the others.
@@ -40,7 +33,7 @@ expect_quick() {
   done
   echo
   repeat 460000 '--x\n'
-} | expect_quick 'thousands of levels' 2
+} | expect_quick_disposal 'thousands of levels' 2
 
 # No line may cost as much as a header above it: whatever the outer boundary is and however it's
 # padded, wherever the header's bulk is, and whether or not the lines are all alike.
@@ -71,7 +64,7 @@ for boundary in b b%20; do
           long_header $bulk
           many_lines $lines
           printf -- "--b \n$attached"
-        } | expect_quick "$boundary, $padding spaces, $bulk, $lines"
+        } | expect_quick_disposal "$boundary, $padding spaces, $bulk, $lines"
       done
     done
   done
