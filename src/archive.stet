@@ -8,7 +8,8 @@ import ./chain { Chain }
 import ./coverage
 import ./entry { Digests, Head, Name }
 import ./journal
-import ./mail { Opened }
+import ./mail
+import ./opened { Opened }
 import ./problems { Problem }
 
 // What was found in one mailbox's folder.
@@ -139,12 +140,7 @@ fn read_journal(folder: Path, opened: Opened) -> Mailbox {
     }
   }
 
-  file = match opened {
-    :file(file) => file
-    :failed(e) => return Mailbox.unreadable(folder, e)
-  }
-
-  found = journal.read(file) catch e { return Mailbox.unreadable(folder, e) }
+  found = journal.read(opened.file_or_fail()) catch e { return Mailbox.unreadable(folder, e) }
   var problems = List<Problem>()
   if found.broken_by is some(why) {
     problems.push(:broken((found.chain?.entries.size else 0) + 1, why))

@@ -9,6 +9,7 @@ import extra/mbox
 import ./digesting
 import ./entry { Digests, Entry, Number }
 import ./from_lines
+import ./opened { Opened }
 import ./placeholder
 import ./quoting
 import ./snapshot { Snapshot }
@@ -27,9 +28,7 @@ pub data Mail {
 
 // A folder's mail file as it was opened, which a later `dispose` doesn't change, or why it couldn't
 // be.
-pub type Source { pub readonly folder: Path, opened: Opened }
-
-pub type Opened = file(io.File) | failed(io.Error)
+pub type Source { pub readonly folder: Path, pub readonly opened: Opened }
 
 // A message to erase, and where it is in the file: from the start of its From line to the start of
 // the next one.
@@ -56,11 +55,7 @@ pub fn Source.open(folder: Path) -> Source {
 
 // `entries` are the mailbox's chain, which says how each message was archived.
 pub fn read(source: Source, entries: [Entry], keeps_from_lines: Bool = false) -> Mail {
-  file = match source.opened {
-    :file(file) => file
-    :failed(e) => fail e
-  }
-
+  file = source.opened.file_or_fail()
   for _ in 0..max_reads {
     text = snapshot.of(source.folder, file)
     found = read_snapshot(source.folder, text, entries, keeps_from_lines) catch e {
