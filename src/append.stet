@@ -7,8 +7,8 @@ import ./archive { Mailbox }
 import ./chain { Chain }
 import ./entry { Digests, Head }
 import ./journal
-import ./mail
 import ./report
+import ./mail_file
 
 // Another run is appending to this folder.
 pub data Busy { folder: Text }
@@ -114,7 +114,7 @@ fn sync(edit mailbox: Mailbox) {
   if not mailbox.problems.is_empty() { return }
   {
     journal.sync(mailbox.folder)
-    if not mailbox.new_mail.is_empty() { mail.sync(mailbox.folder) }
+    if not mailbox.new_mail.is_empty() { mail_file.sync(mailbox.folder) }
   } catch e {
     mailbox.problems.push(:unsaved(e.unquoted()))
   }

@@ -11,6 +11,7 @@ import ./journal
 import ./mail
 import ./opened { Opened }
 import ./problems { Problem }
+import ./mail_file
 
 // What was found in one mailbox's folder.
 // - `is_peer`: it's kept by another machine, so its mail isn't read and nothing is written there.
@@ -42,7 +43,7 @@ pub fn inspect_part(folders: [Path], peers: [Path]) -> List<Mailbox> {
     }
   }
 
-  var sources = List<mail.Source>()
+  var sources = List<mail_file.Source>()
   var mailboxes = read_journals(folders + peers, folders.size, edit sources)
   for edit peer in mailboxes[folders.size..] { peer.is_peer = true }
   check(edit mailboxes, sources)
@@ -56,7 +57,7 @@ pub fn inspect_one(folder: Path, is_listed: Bool) -> Mailbox {
     result.chain is some(chain) and was_read(folder, chain) and mail_matches(result)
   }
 
-  var sources = List<mail.Source>()
+  var sources = List<mail_file.Source>()
   var mailboxes = read_journals([folder], 1, edit sources)
   mailboxes[0].is_listed = is_listed
   check(edit mailboxes, sources)
@@ -73,7 +74,7 @@ pub fn inspect_whole(folders: [Path]) -> List<Mailbox> {
       and every i in 0..found.size { is_verified(found[i], result[i], found) }
   }
 
-  var sources = List<mail.Source>()
+  var sources = List<mail_file.Source>()
   var mailboxes = read_journals(folders, folders.size, edit sources)
   spec unchecked = mailboxes
   check(edit mailboxes, sources)
@@ -110,7 +111,7 @@ fn Mailbox.is_broken(self) -> Bool { @problems.any(problem => problem is :broken
 fn read_journals(
   folders: [Path],
   own_count: Size,
-  edit sources: List<mail.Source>,
+  edit sources: List<mail_file.Source>,
 ) -> List<Mailbox> {
   require own_count <= folders.size
   claim sources.size == own_count
@@ -120,7 +121,7 @@ fn read_journals(
 
   loop {
     opened = folders.map(folder => Opened.file(journal.open(folder)) catch e { Opened.failed(e) })
-    sources = folders[..own_count].map(folder => mail.Source.open(folder))
+    sources = folders[..own_count].map(folder => mail_file.Source.open(folder))
     var is_stale = false
     for index, one in opened {
       if one is :file(file) and journal.is_replaced(folders[index], file) { is_stale = true }
@@ -149,7 +150,7 @@ fn read_journal(folder: Path, opened: Opened) -> Mailbox {
   Mailbox { folder, chain: take found.chain, problems }
 }
 
-fn check(edit mailboxes: List<Mailbox>, sources: [mail.Source]) {
+fn check(edit mailboxes: List<Mailbox>, sources: [mail_file.Source]) {
   proved require are_sources_of(sources, mailboxes)
   claim mailboxes.size == (old mailboxes).size
     and every i in 0..mailboxes.size { is_checked((old mailboxes)[i], mailboxes[i], old mailboxes) }
@@ -160,7 +161,7 @@ fn check(edit mailboxes: List<Mailbox>, sources: [mail.Source]) {
   check_names(edit mailboxes, repeated)
 }
 
-fn check_all_mail(edit mailboxes: List<Mailbox>, sources: [mail.Source]) {
+fn check_all_mail(edit mailboxes: List<Mailbox>, sources: [mail_file.Source]) {
   proved require are_sources_of(sources, mailboxes)
   claim mailboxes.size == (old mailboxes).size
     and every i in 0..mailboxes.size { is_mail_checked((old mailboxes)[i], mailboxes[i]) }
@@ -283,7 +284,7 @@ fn Mailbox.check_targets(edit self, names: Set<Name>) {
   }
 }
 
-fn Mailbox.check_mail(edit self, source: mail.Source) {
+fn Mailbox.check_mail(edit self, source: mail_file.Source) {
   proved require identical(source.folder, @folder)
   claim is_mail_checked(old self, self)
 

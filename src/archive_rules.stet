@@ -119,7 +119,7 @@ spec fn are_targets_checked(before: Mailbox, after: Mailbox, mailboxes: [Mailbox
     }
 }
 
-spec fn are_sources_of(sources: [mail.Source], mailboxes: [Mailbox]) -> Bool {
+spec fn are_sources_of(sources: [mail_file.Source], mailboxes: [Mailbox]) -> Bool {
   every i in 0..mailboxes.size {
     mailboxes[i].is_peer or (i < sources.size and identical(sources[i].folder, mailboxes[i].folder))
   }

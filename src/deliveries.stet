@@ -1,7 +1,7 @@
 // Keeps deliveries out of a mail file. Some take an flock on it, and others make a lock file.
 import io
 import tasks
-import ./mail
+import ./mail_file
 
 // A mail file that has been replaced.
 // - `copied`: how many of its bytes the new one stands for.
@@ -33,14 +33,14 @@ pub fn keep_out<R: Owned, E>(
 // A delivery that opened the mail file before it was replaced, and doesn't look again once it has
 // its lock, writes to the old one. This moves such mail to the new one, until no more comes.
 pub fn forward_late_mail(folder: Path, replaced: Replaced) {
-  deadline = Clock.monotonic() + mail.max_lock_wait
+  deadline = Clock.monotonic() + mail_file.max_lock_wait
   var copied = replaced.copied
   loop {
     _ = tasks.sleep(if replaced.may_have_writer { long_watch } else { short_watch })
-    if mail.settled_size(replaced.file) <= copied { return }
+    if mail_file.settled_size(replaced.file) <= copied { return }
 
-    keep_out(folder, mail.max_lock_wait, _ => {
-      size = mail.settled_size(replaced.file)
+    keep_out(folder, mail_file.max_lock_wait, _ => {
+      size = mail_file.settled_size(replaced.file)
       late = replaced.file.read_exact(copied, size - copied) else fail replaced.file.error(:changed)
       add_mail(folder, late)
       copied = size
@@ -51,7 +51,7 @@ pub fn forward_late_mail(folder: Path, replaced: Replaced) {
 }
 
 pub fn add_mail(folder: Path, text: [u8]) {
-  file = io.open_to_write(mail.real_path(folder), create: false)
+  file = io.open_to_write(mail_file.real_path(folder), create: false)
   file.add(text)
   file.sync()
 }
@@ -71,12 +71,14 @@ fn lock(folder: Path, wait: Duration) -> io.File {
 
 // A shared flock is enough to stop a delivery, and an exclusive one would stop `verify` too.
 fn try_lock(folder: Path) -> io.File {
-  file = mail.open(folder)
+  file = mail_file.open(folder)
   file.lock(0s, shared: true)
   make_lock_file(folder)
   file
 }
 
-pub fn make_lock_file(folder: Path) { _ = io.create_new(mail.lock_path(folder), replacing: none) }
+pub fn make_lock_file(folder: Path) {
+  _ = io.create_new(mail_file.lock_path(folder), replacing: none)
+}
 
-pub fn remove_lock_file(folder: Path) { io.remove(mail.lock_path(folder)) }
+pub fn remove_lock_file(folder: Path) { io.remove(mail_file.lock_path(folder)) }

@@ -11,6 +11,7 @@ import ./journal
 import ./listing
 import ./mail
 import ./report
+import ./mail_file
 
 // Which messages to dispose of: these, or all whose entries are from before this day, in UTC.
 pub type Choice = numbers(Set<Number>) | before(time.Date)
@@ -103,11 +104,11 @@ pub fn dry_run(folder: Path, choice: Choice) -> u8 {
 // locks. Any other trouble with the file is reported when it's read.
 fn wait_for_flock(folder: Path) -> Duration {
   started = Clock.monotonic()
-  _ = mail.settled_size(mail.open(folder)) catch e {
+  _ = mail_file.settled_size(mail_file.open(folder)) catch e {
     if e.reason is :busy { fail e }
   }
 
-  mail.max_lock_wait - (Clock.monotonic() - started)
+  mail_file.max_lock_wait - (Clock.monotonic() - started)
 }
 
 // The chosen messages that aren't disposed of yet, lowest first.

@@ -7,6 +7,7 @@ import io
 import ./deliveries { Replaced }
 import ./mail { Span }
 import ./placeholder
+import ./mail_file
 
 // Writes a copy of the mail file with placeholders for these spans, which are in order. Returns
 // how many of the file's bytes it stands for.
@@ -14,7 +15,7 @@ pub fn write_draft(folder: Path, file: io.File, spans: [Span]) -> Size {
   size = file.size()
   if spans.any(span => span.end > size) { fail file.error(:changed) }
 
-  draft = io.create_new(draft_path(folder), replacing: mail.real_path(folder))
+  draft = io.create_new(draft_path(folder), replacing: mail_file.real_path(folder))
   file_changes.write_from(draft, 0, (edit out) => {
     var copied: Size = 0
     for span in spans {
@@ -35,8 +36,8 @@ pub fn write_draft(folder: Path, file: io.File, spans: [Span]) -> Size {
 
 // Puts the draft in the place of `file`. `copied` is what `write_draft` returned.
 pub fn commit_draft(folder: Path, file: io.File, copied: Size) -> Replaced {
-  path = mail.real_path(folder)
-  current = mail.open(folder)
+  path = mail_file.real_path(folder)
+  current = mail_file.open(folder)
   if not current.stat().is_same_file(file.stat()) { fail file.error(:changed) }
 
   // Until the rename is durable, a power cut would lose what's delivered to the new file.

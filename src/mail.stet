@@ -1,7 +1,6 @@
-// The mbox file in a mailbox's folder. This module only creates and reads it.
+// Reads the messages in a mail file.
 part mail_splitter
 
-import file_details
 import io
 import sha256
 import system
@@ -9,10 +8,10 @@ import extra/mbox
 import ./digesting
 import ./entry { Digests, Entry, Number }
 import ./from_lines
-import ./opened { Opened }
 import ./placeholder
 import ./quoting
 import ./snapshot { Snapshot }
+import ./mail_file
 
 // - `quotable`: the indexes of the messages that quoting applies to.
 // - `from_lines`: each message's, if they were asked for.
@@ -26,10 +25,6 @@ pub data Mail {
   has_partial_from_line: Bool = false,
 }
 
-// A folder's mail file as it was opened, which a later `dispose` doesn't change, or why it couldn't
-// be.
-pub type Source { pub readonly folder: Path, pub readonly opened: Opened }
-
 // A message to erase, and where it is in the file: from the start of its From line to the start of
 // the next one.
 pub data Span { number: Number, reason: Str, start: Size, end: Size }
@@ -37,24 +32,11 @@ pub data Span { number: Number, reason: Str, start: Size, end: Size }
 // The longest line that mail may have, by RFC 5322, with its ending.
 const max_line_bytes = 1000
 
-// Far longer than a delivery takes. Every other mailbox of the run waits too.
-pub const max_lock_wait = 1m
-
 // How often the file is read before it's given up on, if mail is taken back each time.
 const max_reads = 20
 
-// Creates an empty file, unless there's one already.
-pub fn create(folder: Path) {
-  if io.exists(path(folder)) { return }
-  io.save_new(path(folder), "") catch io.Error { reason: :exists, .. } {}
-}
-
-pub fn Source.open(folder: Path) -> Source {
-  Source { folder, opened: Opened.file(open(folder)) catch e { Opened.failed(e) } }
-}
-
 // `entries` are the mailbox's chain, which says how each message was archived.
-pub fn read(source: Source, entries: [Entry], keeps_from_lines: Bool = false) -> Mail {
+pub fn read(source: mail_file.Source, entries: [Entry], keeps_from_lines: Bool = false) -> Mail {
   file = source.opened.file_or_fail()
   for _ in 0..max_reads {
     text = snapshot.of(source.folder, file)
@@ -136,18 +118,6 @@ pub fn find(file: io.File, entries: [Entry], reasons: Map<Number, Str>) -> List<
   spans
 }
 
-pub fn sync(folder: Path) { open(folder).sync() }
-
-// The file's size and time, once any delivery that holds its flock has finished.
-pub fn settled_stat(file: io.File) -> io.Stat {
-  file.lock(max_lock_wait, shared: true)
-  stat = file.stat()
-  file.unlock()
-  stat
-}
-
-pub fn settled_size(file: io.File) -> Size { settled_stat(file).size }
-
 // Returns the first message's digests from the entry `at` on, and moves past it.
 fn next_archived(entries: [Entry], edit at: Size) -> Digests? {
   while entries.get(at) is some(entry) {
@@ -176,18 +146,9 @@ fn partial_from_line_size(text: Snapshot) -> Size {
 fn was_in_mid_delivery(folder: Path, text: Snapshot) -> Bool {
   text.was_delivery_seen
     or text.read(text.size - 1, text.size) != ['\n']
-    or io.exists(lock_path(folder))
+    or io.exists(mail_file.lock_path(folder))
     or text.file.size() != text.size
 }
-
-pub fn open(folder: Path) -> io.File { file_details.open_regular_file(path(folder)) }
-
-fn path(folder: Path) -> Path { "{folder}/mail.mbox" }
-
-// The file itself, if its name is a symbolic link. Replacing the link would leave the old mail.
-pub fn real_path(folder: Path) -> Path { file_details.resolve_inside(folder, "mail.mbox", :follow) }
-
-pub fn lock_path(folder: Path) -> Path { "{folder}/mail.mbox.lock" }
 
 // Returns where the From line of the message at `start` begins, and that line without its ending.
 // The mbox reader only gives the parts of it that it understands, and all of it has to be covered.

@@ -1,5 +1,6 @@
 import system { FakeDisk }
 import ./canonical
+import ./mail_file
 
 with Fs, Disk, FileInfo, FileControl = FakeDisk.new()
 
@@ -9,7 +10,7 @@ const bob = "From bob@example.com Thu Jan  7 10:00:00 2027"
 fn read_text(text: Str) -> Mail {
   io.make_folders("sales")
   io.save("sales/mail.mbox", text)
-  read(Source.open("sales"), [])
+  read(mail_file.Source.open("sales"), [])
 }
 
 fn digests(covered: [u8], message: Str) -> Digests {
@@ -44,7 +45,7 @@ test "each message is compared with its own entry's first form" {
   entries = records.map(record => Entry.new([0; 32], Moment.epoch(), record))
   _ = read_text("{ann}\n>{odd}\n".repeat(3))
   expect old_digests != digests(ann, odd)
-  expect read(Source.open("sales"), entries).messages
+  expect read(mail_file.Source.open("sales"), entries).messages
     == [digests(ann, odd), old_digests, digests("{ann}\nFrom\n>>From\n", odd)]
 }
 
@@ -118,7 +119,10 @@ fn archive(text: Str) -> List<Entry> {
 
 fn verifies(text: Str, entries: [Entry]) -> Bool {
   io.save("sales/mail.mbox", text, durable: false)
-  found = read(Source.open("sales"), entries).messages catch mbox.FormatError(_) { return false }
+  found = read(mail_file.Source.open("sales"), entries).messages catch mbox.FormatError(_) {
+    return false
+  }
+
   found.first_items(entries.size).map(digests => entry.Record.message(digests))
     == entries.map(entry => entry.record)
 }
@@ -194,7 +198,7 @@ test "a From line starts a message whatever byte its address has, and wherever i
       durable: false,
     )
     covered = concat([if above == "\n " { " " } else { "" }, line])
-    expect read(Source.open("sales"), []).messages
+    expect read(mail_file.Source.open("sales"), []).messages
       == earlier + [digests(covered, "B: 2\n"), digests(bob, "\nBye\n")]
   }
 }

@@ -9,9 +9,9 @@ import ./dispose
 import ./entry { Name, Number, Reason }
 import ./journal
 import ./listing
-import ./mail
 import ./report
 import ./verify
+import ./mail_file
 
 // Whatever command saves a journal, it keeps every entry that it read there, and each anchor that
 // it adds is of an entry that's in a journal already.
@@ -67,7 +67,7 @@ Dispose is cli.Cli { before as "--before DAY", reason as "--reason TEXT" }
 
 fn init(folder: Path, name: Name) {
   io.make_folders(folder)
-  mail.create(folder)
+  mail_file.create(folder)
   journal.create(folder, Chain.new(name, Clock.now()))
 }
 

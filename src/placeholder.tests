@@ -3,6 +3,7 @@ import system { FakeDisk }
 import extra/mbox
 import ./entry { Reason }
 import ./mail
+import ./mail_file
 
 with Fs, Disk, FileInfo, FileControl = FakeDisk.new()
 
@@ -32,7 +33,7 @@ test "a placeholder reads back as its reason, and passes for no other" (
 
   io.make_folders("a")
   io.save("a/mail.mbox", stored)
-  found = mail.read(mail.Source.open("a"), []).messages[0]
+  found = mail.read(mail_file.Source.open("a"), []).messages[0]
   expect matches(found, 12, reason) and not matches(found, 13, reason)
   if reason_of(other) is some(recorded) {
     expect matches(found, 12, recorded) == (recorded == reason)

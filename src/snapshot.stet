@@ -7,7 +7,7 @@ import io
 import system { FileTime }
 import tasks
 import ./from_lines
-import ./mail
+import ./mail_file
 
 // - `tail`: the copy of its last bytes.
 // - `settled`: how many of those come before its last message, and the empty lines above that.
@@ -31,7 +31,7 @@ pub fn of_locked(file: io.File) -> Snapshot { Snapshot { file, size: file.size()
 
 // Mail that arrives later is left for another run.
 pub fn of(folder: Path, file: io.File) -> Snapshot {
-  stat = mail.settled_stat(file)
+  stat = mail_file.settled_stat(file)
   if is_at_rest(folder, file, stat) { return Snapshot { file, size: stat.size } }
 
   var count = min_tail_bytes
@@ -83,7 +83,7 @@ fn is_at_rest(folder: Path, file: io.File, stat: io.Stat) -> Bool {
   // A later delivery could bring the file back to that size. After this, it can't keep that time.
   if stat.modified > FileTime.of(Clock.now() - clock_tick) { _ = tasks.sleep(clock_tick) }
 
-  not io.exists(mail.lock_path(folder)) and file.stat() == stat
+  not io.exists(mail_file.lock_path(folder)) and file.stat() == stat
 }
 
 // How many of these bytes the file has at `start`, before one that differs.
