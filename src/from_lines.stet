@@ -1,6 +1,9 @@
 // The lines that start the messages of an mbox file.
 import extra/mbox
 
+// The longest line that mail may have, by RFC 5322, with its ending.
+pub const max_line_bytes = 1000
+
 // Where each such line begins in a piece of a file. Its first line doesn't count, since that may
 // not be whole.
 pub fn find(text: [u8]) -> List<Size> {

@@ -1,16 +1,11 @@
 // Reads the messages in a mail file.
-part mail_splitter
-
 import io
-import sha256
-import system
 import extra/mbox
-import ./digesting
 import ./entry { Digests, Entry, Number }
-import ./from_lines
 import ./placeholder
-import ./quoting
 import ./snapshot { Snapshot }
+import ./splitter { Splitter }
+import ./from_lines { max_line_bytes }
 import ./mail_file
 
 // - `quotable`: the indexes of the messages that quoting applies to.
@@ -28,9 +23,6 @@ pub data Mail {
 // A message to erase, and where it is in the file: from the start of its From line to the start of
 // the next one.
 pub data Span { number: Number, reason: Str, start: Size, end: Size }
-
-// The longest line that mail may have, by RFC 5322, with its ending.
-const max_line_bytes = 1000
 
 // How often the file is read before it's given up on, if mail is taken back each time.
 const max_reads = 20
@@ -53,21 +45,13 @@ pub fn read(source: mail_file.Source, entries: [Entry], keeps_from_lines: Bool =
 
 fn read_snapshot(folder: Path, text: Snapshot, entries: [Entry], keeps_from_lines: Bool) -> Mail {
   partial = partial_from_line_size(text)
-  var splitter = Splitter.new(text, text.size - partial), next_entry: Size = 0
+  var unread = Splitter.new(text, text.size - partial, entries)
   var messages = List<Digests>(), quotable = Set<Size>(), kept_lines = List<List<u8>>()
-  loop {
-    archived = next_archived(entries, edit next_entry)
-    message = splitter.next(archived) else break
-    (_, from_line) = read_from_line(text, message.start)
-    found = digesting.digest(
-      message.bytes,
-      from_line,
-      archived,
-      () => text.read(message.start, message.end),
-    )
+  while unread.next() is some(message) {
+    found = message.examine(text)
     if found.is_quotable { quotable.add(messages.size) }
     messages.push(found.digests)
-    if keeps_from_lines { kept_lines.push(from_line) }
+    if keeps_from_lines { kept_lines.push(found.from_line) }
   }
 
   is_last_unfinished = not messages.is_empty() and was_in_mid_delivery(folder, text)
@@ -89,10 +73,9 @@ pub fn find(file: io.File, entries: [Entry], reasons: Map<Number, Str>) -> List<
   }
 
   text = snapshot.of_locked(file)
-  var splitter = Splitter.new(text, text.size), spans = List<Span>(), next_entry: Size = 0
+  var unread = Splitter.new(text, text.size, entries), spans = List<Span>()
   for number in 1..=(reasons.keys().max() else 0) {
-    archived = next_archived(entries, edit next_entry)
-    next = splitter.next(archived) catch e {
+    next = unread.next() catch e {
       match e {
         io.Error(error) => fail error
         mbox.FormatError(_) => none
@@ -103,29 +86,13 @@ pub fn find(file: io.File, entries: [Entry], reasons: Map<Number, Str>) -> List<
     message = next else fail file.error(:changed)
     reason = reasons.get(number) else continue
 
-    (from_line_start, from_line) = read_from_line(text, message.start)
-    found = digesting.digest(
-      message.bytes,
-      from_line,
-      archived,
-      () => text.read(message.start, message.end),
-    )
+    found = message.examine(text)
     if placeholder.matches(found.digests, number, reason) { continue }
-    if found.digests != archived { fail file.error(:changed) }
-    spans.push(Span { number, reason, start: from_line_start, end: message.end })
+    if found.digests != message.archived { fail file.error(:changed) }
+    spans.push(Span { number, reason, start: found.from_line_start, end: message.end })
   }
 
   spans
-}
-
-// Returns the first message's digests from the entry `at` on, and moves past it.
-fn next_archived(entries: [Entry], edit at: Size) -> Digests? {
-  while entries.get(at) is some(entry) {
-    at += 1
-    if entry.record is :message(digests) { return digests }
-  }
-
-  none
 }
 
 // How many of the last bytes are a From line that's still being written, or the empty line before
@@ -148,23 +115,4 @@ fn was_in_mid_delivery(folder: Path, text: Snapshot) -> Bool {
     or text.read(text.size - 1, text.size) != ['\n']
     or io.exists(mail_file.lock_path(folder))
     or text.file.size() != text.size
-}
-
-// Returns where the From line of the message at `start` begins, and that line without its ending.
-// The mbox reader only gives the parts of it that it understands, and all of it has to be covered.
-fn read_from_line(text: Snapshot, start: Size) -> (Size, List<u8>) {
-  var count = max_line_bytes
-  loop {
-    bytes = text.read(start, min(start + count, text.size))
-
-    // A file may begin with white space, even on that line.
-    first = bytes.size - bytes.trim_start().size
-    end = first + bytes[first..].find_or_end('\n')
-    if end < bytes.size or start + end == text.size {
-      line_start = (bytes[..first].find_last('\n') else -1) + 1
-      return (start + line_start, bytes[line_start..end].trim_end_chars("\r"))
-    }
-
-    count *= 2
-  }
 }

@@ -1,3 +1,4 @@
+import sha256
 import system { FakeDisk }
 import ./canonical
 import ./mail_file

@@ -1,19 +1,45 @@
-// Cuts a mail file into its messages.
+// Cuts a mail file into its messages, and pairs each with its entry.
 //
 // The mbox reader doesn't start a message at a From line that has a lone CR, so what it returns may
-// be several. Earlier versions archived those as one, and then they stay one.
-part of mail
+// be several. Older builds archived those as one, and then they stay one.
+import sha256
+import system
+import extra/mbox
+import ./digesting
+import ./entry { Digests, Entry }
+import ./from_lines { max_line_bytes }
+import ./quoting
+import ./snapshot { Snapshot }
 
-// `start` and `end` are where it's stored. The first message has any white space above it too.
-data Message { bytes: List<u8>, start: Size, end: Size }
+// - `start` and `end`: where it's stored. The first message has any white space above it too.
+// - `archived`: the digests in its entry, if it has one.
+pub data Message { bytes: List<u8>, start: Size, end: Size, archived: Digests? }
+
+// - `digests`: the message's, taken in the same way as its entry's were.
+// - `is_quotable`: quoting applies to it.
+pub data Examined {
+  digests: Digests,
+  is_quotable: Bool,
+  from_line: List<u8>,
+  from_line_start: Size,
+}
+
+// This is the costly part of reading, so it's left to callers, who may pass over some messages.
+pub fn Message.examine(self, text: Snapshot) -> Examined {
+  (from_line_start, from_line) = read_from_line(text, @start)
+  found = digesting.digest(@bytes, from_line, @archived, () => text.read(@start, @end))
+  Examined { digests: found.digests, is_quotable: found.is_quotable, from_line, from_line_start }
+}
 
 // - `size`: how many of the text's bytes it reads.
+// - `entries`: those of the mailbox's chain that it hasn't come to yet.
 // - `head`: what the reader is given first, in place of the bytes before `at`.
 // - `start`: where the next message begins.
 // - `ends`: where the rest of the messages end that the reader returned as one, the last first.
-type Splitter {
+pub type Splitter {
   text: read Snapshot,
   size: Size,
+  entries: [Entry],
   reader: mbox.Reader,
   head: List<u8>?,
   at: Size,
@@ -21,13 +47,13 @@ type Splitter {
   ends: List<Size> = [],
 }
 
-fn Splitter.new(text: Snapshot, size: Size) -> Splitter {
+pub fn Splitter.new(text: Snapshot, size: Size, entries: [Entry]) -> Splitter {
   head = readable_head(text, size)
-  Splitter { text, size, reader: new_reader(), at: head?.size else 0, head }
+  Splitter { text, size, entries, reader: new_reader(), at: head?.size else 0, head }
 }
 
-// `archived` is the next message's entry, if it has one.
-fn Splitter.next(edit self, archived: Digests?) -> Message? {
+pub fn Splitter.next(edit self) -> Message? {
+  archived = @next_archived()
   start = @start
   if @ends.is_empty() {
     found = try @reader.next(() => @head.take() else @text.next(edit @at, @size))
@@ -36,7 +62,7 @@ fn Splitter.next(edit self, archived: Digests?) -> Message? {
     starts = if may_be_several { later_starts(@text, start, end) } else { [] }
     if starts.is_empty() {
       @start = end
-      return Message { bytes: take found.bytes, start, end }
+      return Message { bytes: take found.bytes, start, end, archived }
     }
 
     ends = starts + [end]
@@ -45,7 +71,16 @@ fn Splitter.next(edit self, archived: Digests?) -> Message? {
   }
 
   @start = @ends.pop() else panic("there's an end for each message")
-  read_message(@text, start, @start)
+  read_message(@text, start, @start, archived)
+}
+
+fn Splitter.next_archived(edit self) -> Digests? {
+  while @entries.first() is some(entry) {
+    @entries = @entries[1..]
+    if entry.record is :message(digests) { return digests }
+  }
+
+  none
 }
 
 fn new_reader() -> mbox.Reader {
@@ -80,16 +115,16 @@ fn later_starts(text: Snapshot, start: Size, end: Size) -> List<Size> {
 }
 
 // Reads these bytes as one message, whatever From lines with a CR they have.
-fn read_message(text: Snapshot, start: Size, end: Size) -> Message {
+fn read_message(text: Snapshot, start: Size, end: Size, archived: Digests?) -> Message {
   (line_start, line) = read_from_line(text, start)
   var stored = some(concat(["From -", text.read(line_start + line.size, end)]))
   var reader = new_reader()
   found = reader.next(() => stored.take()) else panic("it begins with a From line")
-  Message { bytes: take found.bytes, start, end }
+  Message { bytes: take found.bytes, start, end, archived }
 }
 
 // How many of the messages with these ends were archived as one, in this entry. It's 1 unless an
-// earlier version wrote it, and the rest came later.
+// older build wrote it, and the rest came later.
 fn count_joined(text: Snapshot, start: Size, ends: [Size], archived: Digests) -> Size {
   (_, from_line) = read_from_line(text, start)
   if archived.from_line != sha256.sha256(from_line) {
@@ -106,11 +141,28 @@ fn count_joined(text: Snapshot, start: Size, ends: [Size], archived: Digests) ->
 
   // Only a digest of the whole can tell, so the likeliest counts come first.
   for count in [1, ends.size] + List.filled_by(ends.size - 2, index => index + 2) {
-    message = read_message(text, start, ends[count - 1])
-    found =
-      digesting.digest(message.bytes, from_line, archived, () => text.read(start, message.end))
-    if found.digests == archived { return count }
+    joined = read_message(text, start, ends[count - 1], archived)
+    if joined.examine(text).digests == archived { return count }
   }
 
   1
+}
+
+// Returns where the From line of the message at `start` begins, and that line without its ending.
+// The mbox reader only gives the parts of it that it understands, and all of it has to be covered.
+fn read_from_line(text: Snapshot, start: Size) -> (Size, List<u8>) {
+  var count = max_line_bytes
+  loop {
+    bytes = text.read(start, min(start + count, text.size))
+
+    // A file may begin with white space, even on that line.
+    first = bytes.size - bytes.trim_start().size
+    end = first + bytes[first..].find_or_end('\n')
+    if end < bytes.size or start + end == text.size {
+      line_start = (bytes[..first].find_last('\n') else -1) + 1
+      return (start + line_start, bytes[line_start..end].trim_end_chars("\r"))
+    }
+
+    count *= 2
+  }
 }
