@@ -7,8 +7,8 @@ import ./archive { Mailbox }
 import ./chain { Chain }
 import ./entry { Digests, Head }
 import ./journal
-import ./report
 import ./mail_file
+import ./report
 
 // Another run is appending to this folder.
 pub data Busy { folder: Text }

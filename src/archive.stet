@@ -9,9 +9,9 @@ import ./coverage
 import ./entry { Digests, Head, Name }
 import ./journal
 import ./mail
+import ./mail_file
 import ./opened { Opened }
 import ./problems { Problem }
-import ./mail_file
 
 // What was found in one mailbox's folder.
 // - `is_peer`: it's kept by another machine, so its mail isn't read and nothing is written there.
@@ -308,9 +308,8 @@ fn Mailbox.check_mail(edit self, source: mail_file.Source) {
 
   @from_lines = take found.from_lines
   @unerased_count = coverage.count_unerased(chain, found.messages)
-  @new_mail = found.messages[chain.message_count()..]
-  if found.is_last_unfinished { @has_unfinished_mail = @new_mail.pop() is not none }
-  if found.has_partial_from_line { @has_unfinished_mail = true }
+  @new_mail = found.messages[chain.message_count()..found.progress.ready_count]
+  @has_unfinished_mail = found.progress.is_more_arriving
 }
 
 // A disposal below a break accounts for its placeholder, and counts for nothing else. A broken

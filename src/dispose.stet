@@ -10,8 +10,8 @@ import ./erasure
 import ./journal
 import ./listing
 import ./mail
-import ./report
 import ./mail_file
+import ./report
 
 // Which messages to dispose of: these, or all whose entries are from before this day, in UTC.
 pub type Choice = numbers(Set<Number>) | before(time.Date)

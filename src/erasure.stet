@@ -6,8 +6,8 @@ import file_details
 import io
 import ./deliveries { Replaced }
 import ./mail { Span }
-import ./placeholder
 import ./mail_file
+import ./placeholder
 
 // Writes a copy of the mail file with placeholders for these spans, which are in order. Returns
 // how many of the file's bytes it stands for.

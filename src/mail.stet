@@ -1,23 +1,21 @@
 // Reads the messages in a mail file.
 import io
 import extra/mbox
+import ./arrival { Progress, View }
 import ./entry { Digests, Entry, Number }
-import ./placeholder
-import ./snapshot { Snapshot }
-import ./splitter { Splitter }
-import ./from_lines { max_line_bytes }
 import ./mail_file
+import ./placeholder
+import ./snapshot
+import ./splitter { Splitter }
 
+// - `messages`: all that the file has, even a last one that's still arriving.
 // - `quotable`: the indexes of the messages that quoting applies to.
 // - `from_lines`: each message's, if they were asked for.
-// - `is_last_unfinished`: the last message may still have been arriving.
-// - `has_partial_from_line`: what may be the start of another's From line came after it.
 pub data Mail {
   messages: List<Digests>,
   quotable: Set<Size> = Set(),
   from_lines: List<List<u8>> = [],
-  is_last_unfinished: Bool,
-  has_partial_from_line: Bool = false,
+  progress: Progress,
 }
 
 // A message to erase, and where it is in the file: from the start of its From line to the start of
@@ -31,48 +29,42 @@ const max_reads = 20
 pub fn read(source: mail_file.Source, entries: [Entry], keeps_from_lines: Bool = false) -> Mail {
   file = source.opened.file_or_fail()
   for _ in 0..max_reads {
-    text = snapshot.of(source.folder, file)
-    found = read_snapshot(source.folder, text, entries, keeps_from_lines) catch e {
-      if text.is_stale() { continue }
+    view = View.of(source.folder, file)
+    found = read_view(view, entries, keeps_from_lines) catch e {
+      if view.text.is_stale() { continue }
       fail e
     }
 
-    if not text.is_stale() { return found }
+    if not view.text.is_stale() { return found }
   }
 
   fail file.error(:changed)
 }
 
-fn read_snapshot(folder: Path, text: Snapshot, entries: [Entry], keeps_from_lines: Bool) -> Mail {
-  partial = partial_from_line_size(text)
-  var unread = Splitter.new(text, text.size - partial, entries)
-  var messages = List<Digests>(), quotable = Set<Size>(), kept_lines = List<List<u8>>()
+fn read_view(view: View, entries: [Entry], keeps_from_lines: Bool) -> Mail {
+  var unread = Splitter.new(view.text, view.readable_size(), entries), is_last_new = false
+  var messages = List<Digests>(), quotable = Set<Size>(), from_lines = List<List<u8>>()
   while unread.next() is some(message) {
-    found = message.examine(text)
+    found = message.examine(view.text)
     if found.is_quotable { quotable.add(messages.size) }
     messages.push(found.digests)
-    if keeps_from_lines { kept_lines.push(found.from_line) }
+    if keeps_from_lines { from_lines.push(found.from_line) }
+    is_last_new = message.archived is none
   }
 
-  is_last_unfinished = not messages.is_empty() and was_in_mid_delivery(folder, text)
-  Mail {
-    messages,
-    quotable,
-    from_lines: kept_lines,
-    is_last_unfinished,
-    has_partial_from_line: partial > 0,
-  }
+  progress = view.progress(messages.size, is_last_new)
+  Mail { messages, quotable, from_lines, progress }
 }
 
 // Finds the archived messages that have a reason here, other than any that are erased already. It
 // checks each against its entry again, so that no other mail is erased if the file has changed
-// since it was read.
+// since it was read. Deliveries have to be kept out.
 pub fn find(file: io.File, entries: [Entry], reasons: Map<Number, Str>) -> List<Span> {
   claim if succeeds {
     every span in result { reasons.get(span.number) == span.reason }
   }
 
-  text = snapshot.of_locked(file)
+  text = snapshot.of_still(file, file.size())
   var unread = Splitter.new(text, text.size, entries), spans = List<Span>()
   for number in 1..=(reasons.keys().max() else 0) {
     next = unread.next() catch e {
@@ -93,26 +85,4 @@ pub fn find(file: io.File, entries: [Entry], reasons: Map<Number, Str>) -> List<
   }
 
   spans
-}
-
-// How many of the last bytes are a From line that's still being written, or the empty line before
-// one. Until that line is whole, the reader would take it for more of the message above, which may
-// be archived.
-fn partial_from_line_size(text: Snapshot) -> Size {
-  if not text.was_delivery_seen { return 0 }
-
-  tail = text.read(max(text.size - max_line_bytes, 0), text.size)
-  line = tail[(tail.find_last('\n') else -1) + 1..]
-  may_begin_message = line.size < max_line_bytes
-    and ("From ".bytes.starts_with(line.first_items(5)) or line.all(byte => byte == '\r'))
-  if may_begin_message { line.size } else { 0 }
-}
-
-// Whether the snapshot may stop in the middle of a message. A delivery that takes no lock shows
-// only by the file's growth.
-fn was_in_mid_delivery(folder: Path, text: Snapshot) -> Bool {
-  text.was_delivery_seen
-    or text.read(text.size - 1, text.size) != ['\n']
-    or io.exists(mail_file.lock_path(folder))
-    or text.file.size() != text.size
 }

@@ -26,11 +26,11 @@ test "each message is read with its From line" {
       digests(bob, "B: 2\n\nBye\n"),
     ],
     quotable: Set.of([0]),
-    is_last_unfinished: false,
+    progress: Progress { ready_count: 2, is_more_arriving: false },
   }
 }
 
-test "each message is compared with its own entry's first form" {
+test "each message is compared with its own entry's form" {
   odd = ">From a@b\nA: 1\n 2\n"
   old_digests = Digests {
     message: sha256.sha256(canonical.reduce(odd, :raw_parse).form),
@@ -56,20 +56,11 @@ test "later mail doesn't change a message, whatever its Content-Length says" {
   expect read_text(first + later).messages == read_text(first).messages + [digests(bob, "\nBye\n")]
 }
 
-test "mail that has grown since its size was noted may have been in mid-delivery" {
-  text = "{ann}\nA: 1\n\nHi\n"
-  _ = read_text(text)
-  file = io.open("sales/mail.mbox")
-  earlier = snapshot.of("sales", file)
-  expect not was_in_mid_delivery("sales", earlier)
-
-  io.open_to_write("sales/mail.mbox").add("Bye\n")
-  expect was_in_mid_delivery("sales", earlier)
-}
-
 test "a file may be empty, or stop in the middle of a line" {
-  expect read_text(each("", "\n")) == Mail { messages: [], is_last_unfinished: false }
-  expect read_text("{ann}\nSubject: Hal").is_last_unfinished
+  expect read_text(each("", "\n"))
+    == Mail { messages: [], progress: Progress { ready_count: 0, is_more_arriving: false } }
+  expect read_text("{ann}\nSubject: Hal").progress
+    == Progress { ready_count: 0, is_more_arriving: true }
   expect read_text("Subject: Hi\n") fails mbox.FormatError {}
 }
 

@@ -9,9 +9,9 @@ import ./dispose
 import ./entry { Name, Number, Reason }
 import ./journal
 import ./listing
+import ./mail_file
 import ./report
 import ./verify
-import ./mail_file
 
 // Whatever command saves a journal, it keeps every entry that it read there, and each anchor that
 // it adds is of an entry that's in a journal already.

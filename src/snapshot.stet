@@ -4,47 +4,36 @@
 // size. The next then writes other bytes in the same place. So while one may be at work, the end of
 // the file is copied, and only the mail before its last message is read from the file itself.
 import io
-import system { FileTime }
-import tasks
 import ./from_lines
-import ./mail_file
 
 // - `tail`: the copy of its last bytes.
 // - `settled`: how many of those come before its last message, and the empty lines above that.
-// - `was_delivery_seen`: a delivery may have been at work.
 pub type Snapshot {
   pub readonly file: read io.File,
   pub readonly size: Size,
   tail: List<u8> = [],
   settled: Size = 0,
-  pub readonly was_delivery_seen: Bool = false,
 }
 
 const chunk_bytes = 64 << 10
 const min_tail_bytes = 4 << 10
 
-// Longer than a file's time stands still, on most disks.
-const clock_tick = 20ms
+// The first `size` bytes of a file that no delivery is at work on.
+pub fn of_still(file: io.File, size: Size) -> Snapshot { Snapshot { file, size } }
 
-// All of a file that deliveries are kept out of.
-pub fn of_locked(file: io.File) -> Snapshot { Snapshot { file, size: file.size() } }
-
-// Mail that arrives later is left for another run.
-pub fn of(folder: Path, file: io.File) -> Snapshot {
-  stat = mail_file.settled_stat(file)
-  if is_at_rest(folder, file, stat) { return Snapshot { file, size: stat.size } }
-
+// The first `size` bytes of a file that one may be, or as many of them as it still has.
+pub fn of_changing(file: io.File, size: Size) -> Snapshot {
   var count = min_tail_bytes
   loop {
-    start = max(stat.size - count, 0)
-    var tail = List.filled(stat.size - start, u8(0))
+    start = max(size - count, 0)
+    var tail = List.filled(size - start, u8(0))
     tail.truncate(file.read_at(start, edit tail))
 
     // One read could have had its start from one delivery, and its end from the next.
     tail.truncate(matching_size(file, start, tail))
     settled = tail[..from_lines.find(tail).last() else 0].trim_end().size
     if settled > 0 or start == 0 {
-      return Snapshot { file, size: start + tail.size, tail, settled, was_delivery_seen: true }
+      return Snapshot { file, size: start + tail.size, tail, settled }
     }
 
     count *= 2
@@ -76,15 +65,6 @@ pub fn Snapshot.is_stale(self) -> Bool {
 }
 
 fn Snapshot.tail_start(self) -> Size { @size - @tail.size }
-
-// Whether no delivery was at work when `stat` was taken. If one was, then either its lock file is
-// still there, or it has finished or failed since. So they have to be looked at in this order.
-fn is_at_rest(folder: Path, file: io.File, stat: io.Stat) -> Bool {
-  // A later delivery could bring the file back to that size. After this, it can't keep that time.
-  if stat.modified > FileTime.of(Clock.now() - clock_tick) { _ = tasks.sleep(clock_tick) }
-
-  not io.exists(mail_file.lock_path(folder)) and file.stat() == stat
-}
 
 // How many of these bytes the file has at `start`, before one that differs.
 fn matching_size(file: io.File, start: Size, bytes: [u8]) -> Size {
