@@ -300,25 +300,25 @@ fn Mailbox.check_mail(edit self, source: mail_file.Source) {
     return
   }
 
-  if coverage.first_change(chain, found.messages, found.quotable) is some(problem) {
-    blamed = if @is_broken() { first_change_above_break(@folder, chain, found) } else { problem }
-    if blamed is some(change) { @problems.push(change) }
-    return
+  var outcome = coverage.compare(chain, found.messages, found.quotable)
+
+  // A disposal below a break accounts for its placeholder too, and counts for nothing else. A
+  // broken journal can be huge, so the rest of it is read only once some message doesn't match.
+  if outcome is :changed(_) and @is_broken() {
+    stray = journal.read_disposals(journal.open(@folder)) catch e {
+      return @problems.push(:unreadable(e.unquoted()))
+    }
+
+    outcome = coverage.compare(chain, found.messages, found.quotable, stray)
   }
 
-  @from_lines = take found.from_lines
-  @unerased_count = coverage.count_unerased(chain, found.messages)
-  @new_mail = found.messages[chain.message_count()..found.progress.ready_count]
-  @has_unfinished_mail = found.progress.is_more_arriving
-}
-
-// A disposal below a break accounts for its placeholder, and counts for nothing else. A broken
-// journal can be huge, so the rest of it is read only once some message doesn't match.
-fn first_change_above_break(folder: Path, chain: Chain, found: mail.Mail) -> Problem? {
-  disposals = journal.read_disposals(journal.open(folder)) catch e {
-    return :unreadable(e.unquoted())
+  match outcome {
+    :changed(problem) => @problems.push(problem)
+    :covered(unerased_count) => {
+      @from_lines = take found.from_lines
+      @unerased_count = unerased_count
+      @new_mail = found.messages[chain.message_count()..found.progress.ready_count]
+      @has_unfinished_mail = found.progress.is_more_arriving
+    }
   }
-
-  excused = coverage.erased_below_break(chain, found.messages, disposals)
-  coverage.first_change(chain, found.messages, found.quotable, excused)
 }

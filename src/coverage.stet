@@ -1,95 +1,108 @@
 // Compares a mail file with the chain that covers it. The chain's messages have to be the file's
 // first ones, in the same order. One that's disposed of may have its placeholder there instead.
-import ./chain { Chain, has_disposal }
+import ./chain { Chain, has_disposal, has_reason }
 import ./entry { Digests, Disposal, Entry, Number }
 import ./placeholder
 import ./problems { MailChange, Problem }
 
-// Returns the first archived message that isn't in its place in `found`. `quotable` has the indexes
-// of those that quoting applies to, and `excused` the numbers of any that aren't to be blamed.
-pub fn first_change(
+// - `covered`: every archived message is accounted for. It says how many disposed messages don't
+//   have their placeholders yet.
+// - `changed`: the first one that isn't.
+pub type Outcome = covered(unerased_count: Size) | changed(Problem)
+
+// `quotable` has the indexes of the messages in `found` that quoting applies to. If the chain's
+// journal is broken, `stray` may have the disposals that are below the break.
+pub fn compare(
   chain: Chain,
   found: [Digests],
   quotable: Set<Size>,
-  excused: Set<Number> = Set(),
-) -> Problem? {
-  claim if excused.is_empty() { (result is none) == is_covered(chain, found) }
-  claim if result is some(problem) {
+  stray: [Disposal] = [],
+) -> Outcome {
+  claim if stray.is_empty() { (result is :covered(_)) == is_covered(chain, found) }
+  claim if result is :changed(problem) {
     problem is :mail_changed(_, number, _)
-      and not is_blameless(number - 1, chain, found, excused)
-      and every i in 0..number - 1 { is_blameless(i, chain, found, excused) }
+      and not is_blameless(number - 1, chain, found, stray)
+      and every i in 0..number - 1 { is_blameless(i, chain, found, stray) }
   } else {
-    every i in 0..archived(chain.entries).size { is_blameless(i, chain, found, excused) }
+    every i in 0..archived(chain.entries).size { is_blameless(i, chain, found, stray) }
   }
 
-  reasons = chain.reasons()
-  var count: Size = 0
+  reasons = accepted_reasons(chain, stray)
+  var count: Size = 0, unerased_count: Size = 0
   for index, entry in chain.entries {
     invariant count == archived(chain.entries[..index]).size
-    invariant every i in 0..count { is_blameless(i, chain, found, excused) }
+    invariant every i in 0..count { is_blameless(i, chain, found, stray) }
 
     :message(digests) = entry.record else continue
-    if change(digests, found.get(count), quotable.has(count)) is some(how)
-        and not is_erased(found, count + 1, reasons)
-        and not excused.has(count + 1) {
-      return :mail_changed(index + 1, count + 1, how)
+    number = count + 1
+    if not is_erased(found, number, reasons) {
+      if change(digests, found.get(count), quotable.has(count)) is some(how) {
+        prove every one in chain.entries {
+          if one.record is :dispose(disposal)
+              and disposal.message == number
+              and count < found.size {
+            has_reason(chain.entries, number, disposal.reason)
+              and not is_placeholder(found[count], number, disposal.reason)
+          }
+        }
+
+        prove every disposal in stray {
+          if disposal.message == number
+              and count < found.size
+              and not has_disposal(chain.entries, number) {
+            reasons.get(number) is some(given)
+              and given.has(disposal.reason)
+              and not is_placeholder(found[count], number, disposal.reason)
+          }
+        }
+
+        return :changed(:mail_changed(index + 1, number, how))
+      }
+
+      if reasons.has(number) { unerased_count += 1 }
     }
 
     count += 1
   }
 
-  none
+  :covered(unerased_count)
 }
 
-// The messages whose placeholders only a disposal below the chain's break accounts for. One that
-// the chain itself disposed of has to give the reason that's there.
-pub fn erased_below_break(chain: Chain, found: [Digests], disposals: [Disposal]) -> Set<Number> {
-  claim every number: Number {
-    result.has(number)
-      == (number <= found.size
-        and not has_disposal(chain.entries, number)
-        and any disposal in disposals {
-          disposal.message == number and is_placeholder(found[number - 1], disposal)
-        })
+// The reasons that each disposed message's placeholder may give. One that the chain itself disposed
+// of has to give the reason that's there, whatever a stray disposal says.
+fn accepted_reasons(chain: Chain, stray: [Disposal]) -> Map<Number, List<Str>> {
+  claim every number: Number, reason: Str {
+    (result.get(number) is some(reasons) and reasons.has(reason))
+      == (has_reason(chain.entries, number, reason)
+        or (not has_disposal(chain.entries, number)
+          and any disposal in stray { disposal.message == number and disposal.reason == reason }))
   }
 
-  reasons = chain.reasons()
-  var erased = Set<Number>()
-  for disposal in disposals {
-    digests = found.get(disposal.message - 1) else continue
-    if not reasons.has(disposal.message)
-        and placeholder.matches(digests, disposal.message, disposal.reason) {
-      erased.add(disposal.message)
+  own = chain.reasons()
+  var accepted = Map<Number, List<Str>>()
+  for number, reason in own { accepted[number] = [reason] }
+  for disposal in stray {
+    if not own.has(disposal.message) {
+      accepted.get_or_insert(disposal.message, []).push(disposal.reason)
     }
   }
 
-  erased
+  accepted
 }
 
-// How many disposed messages don't have their placeholders yet, in mail that has no change.
-pub fn count_unerased(chain: Chain, found: [Digests]) -> Size {
-  reasons = chain.reasons()
-  var index: Size = 0, count: Size = 0
-  for entry in chain.entries {
-    :message(digests) = entry.record else continue
+fn is_erased(found: [Digests], number: Number, accepted: Map<Number, List<Str>>) -> Bool {
+  claim result
+    == (number <= found.size
+      and accepted.get(number) is some(reasons)
+      and any reason in reasons { is_placeholder(found[number - 1], number, reason) })
 
-    // Whatever differs from its entry is a placeholder, which is slow to digest again.
-    if reasons.has(index + 1)
-        and found[index] == digests
-        and not is_erased(found, index + 1, reasons) {
-      count += 1
-    }
-
-    index += 1
+  reasons = accepted.get(number) else return false
+  digests = found.get(number - 1) else return false
+  for reason in reasons {
+    if placeholder.matches(digests, number, reason) { return true }
   }
 
-  count
-}
-
-fn is_erased(found: [Digests], number: Number, reasons: Map<Number, Str>) -> Bool {
-  reasons.get(number) is some(reason)
-    and found.get(number - 1) is some(digests)
-    and placeholder.matches(digests, number, reason)
+  false
 }
 
 pub spec fn is_covered(chain: Chain, found: [Digests]) -> Bool {
@@ -97,9 +110,15 @@ pub spec fn is_covered(chain: Chain, found: [Digests]) -> Bool {
     and every i in 0..archived(chain.entries).size { may_be_at(i, chain, found[i]) }
 }
 
-spec fn is_blameless(index: Int, chain: Chain, found: [Digests], excused: Set<Number>) -> Bool {
-  0 <= index
-    and (excused.has(index + 1) or (index < found.size and may_be_at(index, chain, found[index])))
+// A stray disposal accounts for its own placeholder, unless the chain has a disposal of that
+// message.
+spec fn is_blameless(index: Int, chain: Chain, found: [Digests], stray: [Disposal]) -> Bool {
+  0 <= index < found.size
+    and (may_be_at(index, chain, found[index])
+      or (not has_disposal(chain.entries, index + 1) and any disposal in stray {
+        disposal.message == index + 1
+          and is_placeholder(found[index], disposal.message, disposal.reason)
+      }))
 }
 
 // Whether `found` is the message with this index, or its placeholder once it has a disposal.
@@ -108,14 +127,14 @@ spec fn may_be_at(index: Int, chain: Chain, found: Digests) -> Bool {
     and (found == archived(chain.entries)[index] or any entry in chain.entries {
       entry.record is :dispose(disposal)
         and disposal.message == index + 1
-        and is_placeholder(found, disposal)
+        and is_placeholder(found, disposal.message, disposal.reason)
     })
 }
 
 // A placeholder gives its disposal's own reason, or none.
-spec fn is_placeholder(found: Digests, disposal: Disposal) -> Bool {
-  found == placeholder.digests(disposal.message, disposal.reason)
-    or found == placeholder.bare_digests(disposal.message)
+spec fn is_placeholder(found: Digests, number: Number, reason: Str) -> Bool {
+  opaque
+  found == placeholder.digests(number, reason) or found == placeholder.bare_digests(number)
 }
 
 pub spec fn archived(entries: [Entry]) -> [Digests] {

@@ -8,12 +8,12 @@ test "the first message that differs from its entry is reported" {
   chain.add(:anchor(Chain.new("legal", Moment.epoch()).head()), Moment.epoch())
   chain.add(:message(digests(2)), Moment.epoch())
 
-  expect first_change(chain, [digests(1), digests(2)], Set()) is none
-  expect first_change(chain, [digests(1), digests(2), digests(3)], Set()) is none
-  expect first_change(chain, [digests(2), digests(1)], Set()) == :mail_changed(2, 1, :altered)
-  expect first_change(chain, [digests(1), digests(2, 9)], Set())
-    == :mail_changed(4, 2, :from_line_altered)
-  expect first_change(chain, [digests(1), digests(2, 9)], Set.of([1]))
-    == :mail_changed(4, 2, :altered)
-  expect first_change(chain, [digests(1)], Set()) == :mail_changed(4, 2, :missing)
+  expect compare(chain, [digests(1), digests(2)], Set()) == :covered(0)
+  expect compare(chain, [digests(1), digests(2), digests(3)], Set()) == :covered(0)
+  expect compare(chain, [digests(2), digests(1)], Set()) == :changed(:mail_changed(2, 1, :altered))
+  expect compare(chain, [digests(1), digests(2, 9)], Set())
+    == :changed(:mail_changed(4, 2, :from_line_altered))
+  expect compare(chain, [digests(1), digests(2, 9)], Set.of([1]))
+    == :changed(:mail_changed(4, 2, :altered))
+  expect compare(chain, [digests(1)], Set()) == :changed(:mail_changed(4, 2, :missing))
 }
