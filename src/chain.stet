@@ -34,7 +34,7 @@ pub type Chain {
 
 // Why a line of a journal can't be the chain's next entry.
 pub table Break   | message: Str {
-  altered         | "the entry is damaged, or doesn't match its own hash"
+  damaged         | "the entry is damaged, or doesn't match its own hash"
   unlinked        | "its link isn't the hash of the entry before it"
   no_start        | "the journal doesn't begin with a start entry"
   second_start    | "it's a second start entry"
@@ -76,7 +76,7 @@ pub fn Chain.from_line(line: [u8]) -> Chain {
     result.entries.size == 1 and result.entries[0].line().bytes == line
   }
 
-  first = entry.parse(line) else fail Break.altered
+  first = entry.parse(line) else fail Break.damaged
   :start(name) = first.record else fail Break.no_start
   if first.link != first_link { fail Break.unlinked }
   Chain { name, entries: [first] }
@@ -87,7 +87,7 @@ pub fn Chain.add_line(edit self, line: [u8]) {
   claim @entries.size == (old @entries).size + if succeeds { 1 } else { 0 }
   claim if succeeds { @entries[@entries.size - 1].line().bytes == line }
 
-  next = entry.parse(line) else fail Break.altered
+  next = entry.parse(line) else fail Break.damaged
   if next.link != @head().hash { fail Break.unlinked }
   if @refusal(next.record) is some(why) { fail why }
   @push(next)

@@ -34,7 +34,7 @@ test "a chain has one start, which links to nothing" {
   expect read_back([linked_start]) fails Break.unlinked
 }
 
-expect Chain.from_line("nonsense\n") fails Break.altered
+expect Chain.from_line("nonsense\n") fails Break.damaged
 
 // The line that would come next in this chain, to dispose of a message.
 fn disposal_line(chain: Chain, message: entry.Number) -> Text {

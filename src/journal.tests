@@ -22,7 +22,7 @@ test "reading stops at a line that was cut short" {
   whole = io.read("sales/journal")
   io.save("sales/journal", whole[..whole.size - each(1, 2, 100)])
   expect read(open("sales"))
-    == Journal { chain: Chain.new("sales", Moment.epoch()), broken_by: :altered }
+    == Journal { chain: Chain.new("sales", Moment.epoch()), broken_by: :damaged }
 }
 
 test "an empty journal has no chain" {
@@ -35,7 +35,7 @@ test "a line that's too long for an entry is damage, and isn't read to its end" 
   chain = each(none, some(saved_chain()))
   start = if chain is none { [] } else { io.read("sales/journal") }
   Fs.files["sales/journal"] = start + List.filled(4 << 20, u8(0))
-  expect read(open("sales")) == Journal { chain, broken_by: :altered }
+  expect read(open("sales")) == Journal { chain, broken_by: :damaged }
   expect Disk.read_at_yielding.calls.map(call => call.args.at).max() is some(at) and at < 1 << 20
 }
 
