@@ -9,13 +9,7 @@ import ./entry { Digests, Head }
 import ./journal
 import ./mail_file
 import ./report
-
-// Another run is appending to this folder.
-pub data Busy { folder: Text }
-
-Busy is Shown {
-  fn text(self) -> LogLine { "another run is appending to {@folder}" }
-}
+import ./save_rules { exists, may_save }
 
 // Starts a round at each interval, until the program is stopped. After a round that overruns, the
 // next starts at once. One that fails is reported, since the next may not.
@@ -39,8 +33,7 @@ pub fn round(folders: [Path], peers: [Path]) -> u8 {
   for folder in folders {
     invariant every mailbox in unavailable { not mailbox.problems.is_empty() }
 
-    lock = journal.lock(folder) catch e {
-      if e.reason is :busy { fail Busy { folder: folder.display() } }
+    lock = journal.lock(folder) catch io.Error(e) {
       unavailable.push(Mailbox.unreadable(folder, e))
       continue
     }
@@ -76,26 +69,6 @@ pub fn round(folders: [Path], peers: [Path]) -> u8 {
   }
 
   report.exit_code(mailboxes)
-}
-
-// Whether a journal that has been read or saved has this entry.
-spec fn exists(head: Head) -> Bool {
-  (any archive.read_journal(_, _) returned found { found.chain is some(chain) and chain.has(head) })
-    or any journal.save(_, chain) returned _ { chain.has(head) }
-}
-
-// Whether the chain begins with all that was read from this folder's journal, and each anchor after
-// that is of an entry that exists.
-pub spec fn may_save(folder: Path, chain: Chain) -> Bool {
-  any archive.read_journal(from, _) returned found {
-    identical(from, folder)
-      and found.problems.is_empty()
-      and found.chain is some(earlier)
-      and earlier.entries.is_prefix_of(chain.entries)
-      and every i in earlier.entries.size..chain.entries.size {
-        if chain.entries[i].record is :anchor(head) { exists(head) }
-      }
-  }
 }
 
 // Unless a mailbox has a problem, its chain isn't ahead of its journal.

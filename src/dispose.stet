@@ -1,7 +1,6 @@
 // The dispose command.
 import io
 import time
-import ./append { Busy }
 import ./archive { Mailbox }
 import ./chain { Chain, has_reason }
 import ./deliveries
@@ -12,6 +11,7 @@ import ./listing
 import ./mail
 import ./mail_file
 import ./report
+import ./save_rules
 
 // Which messages to dispose of: these, or all whose entries are from before this day, in UTC.
 pub type Choice = numbers(Set<Number>) | before(time.Date)
@@ -39,7 +39,7 @@ pub fn run(folder: Path, choice: Choice, reason: Reason) -> u8 {
     io.File.unlock,
   ]
 
-  claim before journal.save(saved_in, saved) { append.may_save(saved_in, saved) }
+  claim before journal.save(saved_in, saved) { save_rules.may_save(saved_in, saved) }
 
   // All that it does to a journal is to add the disposals that were asked for.
   claim before journal.save(saved_in, saved) {
@@ -59,8 +59,7 @@ pub fn run(folder: Path, choice: Choice, reason: Reason) -> u8 {
       and every span in spans { is_on_record(span.number, span.reason) }
   }
 
-  lock = journal.lock(folder) catch e {
-    if e.reason is :busy { fail Busy { folder: folder.display() } }
+  lock = journal.lock(folder) catch io.Error(e) {
     return report.refuse(Mailbox.unreadable(folder, e))
   }
 

@@ -10,16 +10,27 @@ import ./entry { Disposal, max_line_bytes }
 // A journal, as far as its first break. `chain` is none if that's on the first line.
 pub data Journal { chain: Chain?, broken_by: Break? }
 
+// Another `append` or `dispose` holds this folder's journal lock. The words are the same for both.
+pub data Busy { folder: Text }
+
+Busy is Shown {
+  fn text(self) -> LogLine { "another run is appending to {@folder}" }
+}
+
 // Fails if the folder has a journal already.
 pub fn create(folder: Path, chain: Chain) {
   io.save_new(path(folder), chain.entries.map(entry => entry.line()).join(""))
 }
 
-// Keeps other writers out until it's dropped. Fails with `busy` if there's one already, since runs
+// Keeps other writers out until it's dropped. Fails with `Busy` if there's one already, since runs
 // that name the same folders in different orders could wait for each other forever.
 pub fn lock(folder: Path) -> io.Lock {
-  _ = open(folder)  // A folder that isn't a mailbox's shouldn't get a lock file.
-  io.lock("{folder}/journal.lock", wait: 0s)
+  {
+    _ = open(folder)  // A folder that isn't a mailbox's shouldn't get a lock file.
+    io.lock("{folder}/journal.lock", wait: 0s)
+  } catch io.Error { reason: :busy, .. } {
+    fail Busy { folder: folder.display() }
+  }
 }
 
 // Refuses a named pipe, which could keep its reader waiting forever.

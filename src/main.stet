@@ -11,12 +11,13 @@ import ./journal
 import ./listing
 import ./mail_file
 import ./report
+import ./save_rules
 import ./verify
 
 // Whatever command saves a journal, it keeps every entry that it read there, and each anchor that
 // it adds is of an entry that's in a journal already.
 claim before journal.save(folder, chain) inside append.round, dispose.run {
-  append.may_save(folder, chain)
+  save_rules.may_save(folder, chain)
 }
 
 // Only `dispose`, which has claims of its own, has another way to change a file that exists.
