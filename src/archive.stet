@@ -15,17 +15,16 @@ import ./problems { Problem }
 
 // What was found in one mailbox's folder.
 // - `is_peer`: it's kept by another machine, so its mail isn't read and nothing is written there.
-// - `is_listed`: its messages' From lines are kept, in `from_lines`.
 // - `chain`: its entries as far as the first break, if it has any.
 // - `problems`: the first of each kind.
 // - `anchored_entries`: how many of its entries the other mailboxes vouch for.
+// - `from_lines`: each message's, if they were asked for.
 // - `unerased_count`: how many disposed messages are still in the mail file.
 // - `new_mail`: the whole messages that follow those in the chain.
 // - `has_unfinished_mail`: there's another after those, which may still be arriving.
 pub data Mailbox {
   folder: Path,
   is_peer: Bool = false,
-  is_listed: Bool = false,
   chain: Chain? = none,
   problems: List<Problem> = [],
   anchored_entries: Size = 0,
@@ -51,7 +50,7 @@ pub fn inspect_part(folders: [Path], peers: [Path]) -> List<Mailbox> {
 }
 
 // Checks one mailbox, as `inspect_part` does with no peers.
-pub fn inspect_one(folder: Path, is_listed: Bool) -> Mailbox {
+pub fn inspect_one(folder: Path, keeps_from_lines: Bool) -> Mailbox {
   claim identical(result.folder, folder)
   claim if result.problems.is_empty() {
     result.chain is some(chain) and was_read(folder, chain) and mail_matches(result)
@@ -59,8 +58,7 @@ pub fn inspect_one(folder: Path, is_listed: Bool) -> Mailbox {
 
   var sources = List<mail_file.Source>()
   var mailboxes = read_journals([folder], 1, edit sources)
-  mailboxes[0].is_listed = is_listed
-  check(edit mailboxes, sources)
+  check(edit mailboxes, sources, keeps_from_lines)
   mailboxes.remove(0)
 }
 
@@ -150,24 +148,32 @@ fn read_journal(folder: Path, opened: Opened) -> Mailbox {
   Mailbox { folder, chain: take found.chain, problems }
 }
 
-fn check(edit mailboxes: List<Mailbox>, sources: [mail_file.Source]) {
+fn check(
+  edit mailboxes: List<Mailbox>,
+  sources: [mail_file.Source],
+  keeps_from_lines: Bool = false,
+) {
   proved require are_sources_of(sources, mailboxes)
   claim mailboxes.size == (old mailboxes).size
     and every i in 0..mailboxes.size { is_checked((old mailboxes)[i], mailboxes[i], old mailboxes) }
 
   repeated = repeated_names(mailboxes)
   check_histories(edit mailboxes)
-  check_all_mail(edit mailboxes, sources)
+  check_all_mail(edit mailboxes, sources, keeps_from_lines)
   check_names(edit mailboxes, repeated)
 }
 
-fn check_all_mail(edit mailboxes: List<Mailbox>, sources: [mail_file.Source]) {
+fn check_all_mail(
+  edit mailboxes: List<Mailbox>,
+  sources: [mail_file.Source],
+  keeps_from_lines: Bool,
+) {
   proved require are_sources_of(sources, mailboxes)
   claim mailboxes.size == (old mailboxes).size
     and every i in 0..mailboxes.size { is_mail_checked((old mailboxes)[i], mailboxes[i]) }
 
   for index, edit mailbox in mailboxes {
-    if not mailbox.is_peer { mailbox.check_mail(sources[index]) }
+    if not mailbox.is_peer { mailbox.check_mail(sources[index], keeps_from_lines) }
   }
 }
 
@@ -284,12 +290,12 @@ fn Mailbox.check_targets(edit self, names: Set<Name>) {
   }
 }
 
-fn Mailbox.check_mail(edit self, source: mail_file.Source) {
+fn Mailbox.check_mail(edit self, source: mail_file.Source, keeps_from_lines: Bool) {
   proved require identical(source.folder, @folder)
   claim is_mail_checked(old self, self)
 
   chain = @chain else return
-  found = mail.read(source, chain.entries, keeps_from_lines: @is_listed) catch e {
+  found = mail.read(source, chain.entries, keeps_from_lines) catch e {
     @problems.push(match e {
       io.Error { reason: :missing, .. } => :no_mail_file
       io.Error(error) => :unreadable(error.unquoted())

@@ -64,7 +64,7 @@ pub fn run(folder: Path, choice: Choice, reason: Reason) -> u8 {
   }
 
   wait = wait_for_flock(folder) catch e { return report.refuse(Mailbox.unreadable(folder, e)) }
-  var mailbox = archive.inspect_one(folder, is_listed: false)
+  var mailbox = archive.inspect_one(folder, keeps_from_lines: false)
   chain = mailbox.sound_chain() else return report.refuse(mailbox)
   chosen = choose(listing.rows(chain), choice)
   to_erase = all_reasons(chain, chosen, reason)
@@ -92,7 +92,7 @@ pub fn run(folder: Path, choice: Choice, reason: Reason) -> u8 {
 pub fn dry_run(folder: Path, choice: Choice) -> u8 {
   claim never uses files except [files.read, io.File.lock, io.File.unlock]
 
-  mailbox = archive.inspect_one(folder, is_listed: true)
+  mailbox = archive.inspect_one(folder, keeps_from_lines: true)
   chain = mailbox.sound_chain() else return report.refuse(mailbox)
   rows = listing.rows(chain)
   for number in choose(rows, choice) { listing.print(mailbox, number, rows[number - 1]) }

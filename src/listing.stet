@@ -15,7 +15,7 @@ pub data Disposed { at: Moment, reason: Reason }
 pub fn run(folder: Path) -> u8 {
   claim never uses files except [files.read, io.File.lock, io.File.unlock]
 
-  mailbox = archive.inspect_one(folder, is_listed: true)
+  mailbox = archive.inspect_one(folder, keeps_from_lines: true)
   chain = mailbox.sound_chain() else return report.refuse(mailbox)
   for index, row in rows(chain) { print(mailbox, index + 1, row) }
   0
@@ -45,7 +45,7 @@ pub fn rows(chain: Chain) -> List<Row> {
   found
 }
 
-// The mailbox has to have been inspected with `is_listed`.
+// The mailbox has to have been inspected with `keeps_from_lines`.
 pub fn print(mailbox: Mailbox, number: Number, row: Row) {
   details = if row.disposal is some(disposal) {
     "disposed of at {time.format(disposal.at)}: {disposal.reason}"
