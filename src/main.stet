@@ -98,15 +98,23 @@ fn run_append(folders: Folders, options: Append) -> u8 {
 fn has_number_after_reason(arguments: [Text]) -> Bool {
   var at = 0, has_folder = false, is_after_reason = false
   while arguments.get(at) is some(argument) and argument != "--" {
-    if not argument.starts_with("--") {
+    if not argument.starts_with("-") {
       if has_folder and is_after_reason { return true }
       has_folder = true
     }
 
     is_after_reason = argument.cut('=').0 == "--reason"
-    at += if argument is "--reason" | "--before" { 2 } else { 1 }
+    at += if takes_next_argument(argument) { 2 } else { 1 }
   }
 
+  false
+}
+
+// Whether this is one of dispose's options, and its value comes next. It asks cli, so that an
+// option that's added to `Dispose` needs nothing here.
+fn takes_next_argument(argument: Str) -> Bool {
+  if not argument.starts_with("-") { return false }
+  _ = cli.parse<Dispose>("mail-journal", [argument]) catch e { return e.reason is :missing_value }
   false
 }
 
