@@ -48,7 +48,7 @@ fn read_view(view: View, entries: [Entry], keeps_from_lines: Bool) -> Mail {
     found = message.examine(view.text)
     if found.is_quotable { quotable.add(messages.size) }
     messages.push(found.digests)
-    if keeps_from_lines { from_lines.push(found.from_line) }
+    if keeps_from_lines { from_lines.push(found.from_line.bytes) }
     is_last_new = message.archived is none
   }
 
@@ -81,7 +81,7 @@ pub fn find(file: io.File, entries: [Entry], reasons: Map<Number, Str>) -> List<
     found = message.examine(text)
     if placeholder.matches(found.digests, number, reason) { continue }
     if found.digests != message.archived { fail file.error(:changed) }
-    spans.push(Span { number, reason, start: found.from_line_start, end: message.end })
+    spans.push(Span { number, reason, start: found.from_line.start, end: message.end })
   }
 
   spans

@@ -17,18 +17,16 @@ pub data Message { bytes: List<u8>, start: Size, end: Size, archived: Digests? }
 
 // - `digests`: the message's, taken in the same way as its entry's were.
 // - `is_quotable`: quoting applies to it.
-pub data Examined {
-  digests: Digests,
-  is_quotable: Bool,
-  from_line: List<u8>,
-  from_line_start: Size,
-}
+pub data Examined { digests: Digests, is_quotable: Bool, from_line: FromLine }
+
+// Where a message's From line begins in the file, and that line without its ending.
+pub data FromLine { start: Size, bytes: List<u8> }
 
 // This is the costly part of reading, so it's left to callers, who may pass over some messages.
 pub fn Message.examine(self, text: Snapshot) -> Examined {
-  (from_line_start, from_line) = read_from_line(text, @start)
-  found = digesting.digest(@bytes, from_line, @archived, () => text.read(@start, @end))
-  Examined { digests: found.digests, is_quotable: found.is_quotable, from_line, from_line_start }
+  from_line = read_from_line(text, @start)
+  found = digesting.digest(@bytes, from_line.bytes, @archived, () => text.read(@start, @end))
+  Examined { digests: found.digests, is_quotable: found.is_quotable, from_line }
 }
 
 // - `size`: how many of the text's bytes it reads.
@@ -71,7 +69,7 @@ pub fn Splitter.next(edit self) -> Message? {
   }
 
   @start = @ends.pop() else panic("there's an end for each message")
-  read_message(@text, start, @start, archived)
+  read_message(@text, read_from_line(@text, start), start, @start, archived)
 }
 
 fn Splitter.next_archived(edit self) -> Digests? {
@@ -96,9 +94,9 @@ fn new_reader() -> mbox.Reader {
 // If the file's first From line has a lone CR, returns the file as far as that line's ending, with
 // spaces in place of its words.
 fn readable_head(text: Snapshot, size: Size) -> List<u8>? {
-  (line_start, indented) = read_from_line(text, 0)
-  line = indented.trim_start()
-  end = line_start + indented.size
+  first = read_from_line(text, 0)
+  line = first.bytes.trim_start()
+  end = first.start + first.bytes.size
   if end > size or not line.has('\r') or not from_lines.starts_message(line) { return none }
 
   // A file whose lines all end in a CR alone, as on old Macs, isn't one long From line.
@@ -110,14 +108,19 @@ fn readable_head(text: Snapshot, size: Size) -> List<u8>? {
 
 // Where other messages begin in what the reader returned as one.
 fn later_starts(text: Snapshot, start: Size, end: Size) -> List<Size> {
-  (line_start, _) = read_from_line(text, start)
+  line_start = read_from_line(text, start).start
   from_lines.find(text.read(line_start, end)).map(offset => line_start + offset)
 }
 
 // Reads these bytes as one message, whatever From lines with a CR they have.
-fn read_message(text: Snapshot, start: Size, end: Size, archived: Digests?) -> Message {
-  (line_start, line) = read_from_line(text, start)
-  var stored = some(concat(["From -", text.read(line_start + line.size, end)]))
+fn read_message(
+  text: Snapshot,
+  from_line: FromLine,
+  start: Size,
+  end: Size,
+  archived: Digests?,
+) -> Message {
+  var stored = some(concat(["From -", text.read(from_line.start + from_line.bytes.size, end)]))
   var reader = new_reader()
   found = reader.next(() => stored.take()) else panic("it begins with a From line")
   Message { bytes: take found.bytes, start, end, archived }
@@ -126,10 +129,10 @@ fn read_message(text: Snapshot, start: Size, end: Size, archived: Digests?) -> M
 // How many of the messages with these ends were archived as one, in this entry. It's 1 unless an
 // older build wrote it, and the rest came later.
 fn count_joined(text: Snapshot, start: Size, ends: [Size], archived: Digests) -> Size {
-  (_, from_line) = read_from_line(text, start)
-  if archived.from_line != sha256.sha256(from_line) {
+  from_line = read_from_line(text, start)
+  if archived.from_line != sha256.sha256(from_line.bytes) {
     // The entry may cover their quoting, which grows with each From line.
-    var covered = quoting.begin_digest(from_line), done = start
+    var covered = quoting.begin_digest(from_line.bytes), done = start
     for index, end in ends {
       covered.add(quoting.of(text.read(done, end)))
       if covered.digest() == archived.from_line { return index + 1 }
@@ -141,16 +144,16 @@ fn count_joined(text: Snapshot, start: Size, ends: [Size], archived: Digests) ->
 
   // Only a digest of the whole can tell, so the likeliest counts come first.
   for count in [1, ends.size] + List.filled_by(ends.size - 2, index => index + 2) {
-    joined = read_message(text, start, ends[count - 1], archived)
+    joined = read_message(text, from_line, start, ends[count - 1], archived)
     if joined.examine(text).digests == archived { return count }
   }
 
   1
 }
 
-// Returns where the From line of the message at `start` begins, and that line without its ending.
-// The mbox reader only gives the parts of it that it understands, and all of it has to be covered.
-fn read_from_line(text: Snapshot, start: Size) -> (Size, List<u8>) {
+// Reads the From line of the message at `start`. The mbox reader only gives the parts of it that it
+// understands, and all of it has to be covered.
+fn read_from_line(text: Snapshot, start: Size) -> FromLine {
   var count = max_line_bytes
   loop {
     bytes = text.read(start, min(start + count, text.size))
@@ -160,7 +163,10 @@ fn read_from_line(text: Snapshot, start: Size) -> (Size, List<u8>) {
     end = first + bytes[first..].find_or_end('\n')
     if end < bytes.size or start + end == text.size {
       line_start = (bytes[..first].find_last('\n') else -1) + 1
-      return (start + line_start, bytes[line_start..end].trim_end_chars("\r"))
+      return FromLine {
+        start: start + line_start,
+        bytes: bytes[line_start..end].trim_end_chars("\r"),
+      }
     }
 
     count *= 2
