@@ -27,7 +27,7 @@ pub fn compare(
     every i in 0..archived(chain.entries).size { is_blameless(i, chain, found, stray) }
   }
 
-  reasons = accepted_reasons(chain, stray)
+  reasons = reasons_in_force(chain, found, stray)
   var count: Size = 0, unerased_count: Size = 0
   for index, entry in chain.entries {
     invariant count == archived(chain.entries[..index]).size
@@ -37,25 +37,6 @@ pub fn compare(
     number = count + 1
     if not is_erased(found, number, reasons) {
       if change(digests, found.get(count), quotable.has(count)) is some(how) {
-        prove every one in chain.entries {
-          if one.record is :dispose(disposal)
-              and disposal.message == number
-              and count < found.size {
-            has_reason(chain.entries, number, disposal.reason)
-              and not is_placeholder(found[count], number, disposal.reason)
-          }
-        }
-
-        prove every disposal in stray {
-          if disposal.message == number
-              and count < found.size
-              and not has_disposal(chain.entries, number) {
-            reasons.get(number) is some(given)
-              and given.has(disposal.reason)
-              and not is_placeholder(found[count], number, disposal.reason)
-          }
-        }
-
         return :changed(:mail_changed(index + 1, number, how))
       }
 
@@ -68,41 +49,31 @@ pub fn compare(
   :covered(unerased_count)
 }
 
-// The reasons that each disposed message's placeholder may give. One that the chain itself disposed
-// of has to give the reason that's there, whatever a stray disposal says.
-fn accepted_reasons(chain: Chain, stray: [Disposal]) -> Map<Number, List<Str>> {
-  claim every number: Number, reason: Str {
-    (result.get(number) is some(reasons) and reasons.has(reason))
-      == (has_reason(chain.entries, number, reason)
-        or (not has_disposal(chain.entries, number)
-          and any disposal in stray { disposal.message == number and disposal.reason == reason }))
-  }
+// The reason that each disposed message's placeholder has to give. If the chain itself disposed of
+// it, that's the reason there. Otherwise it's a stray disposal's, and of several, one that fits.
+fn reasons_in_force(chain: Chain, found: [Digests], stray: [Disposal]) -> Map<Number, Str> {
+  claim are_on_record(result, chain, stray) and fit_if_any_does(result, chain, found, stray)
 
-  own = chain.reasons()
-  var accepted = Map<Number, List<Str>>()
-  for number, reason in own { accepted[number] = [reason] }
-  for disposal in stray {
-    if not own.has(disposal.message) {
-      accepted.get_or_insert(disposal.message, []).push(disposal.reason)
+  var reasons = chain.reasons()
+  for index, disposal in stray {
+    invariant are_on_record(reasons, chain, stray)
+    invariant fit_if_any_does(reasons, chain, found, stray[..index])
+
+    is_in_chain = chain.is_disposed.get(disposal.message - 1) == true
+    if not is_in_chain and not is_erased(found, disposal.message, reasons) {
+      reasons[disposal.message] = disposal.reason
     }
   }
 
-  accepted
+  reasons
 }
 
-fn is_erased(found: [Digests], number: Number, accepted: Map<Number, List<Str>>) -> Bool {
-  claim result
-    == (number <= found.size
-      and accepted.get(number) is some(reasons)
-      and any reason in reasons { is_placeholder(found[number - 1], number, reason) })
+fn is_erased(found: [Digests], number: Number, reasons: Map<Number, Str>) -> Bool {
+  claim result == gives_reason(found, number, reasons)
 
-  reasons = accepted.get(number) else return false
-  digests = found.get(number - 1) else return false
-  for reason in reasons {
-    if placeholder.matches(digests, number, reason) { return true }
-  }
-
-  false
+  reasons.get(number) is some(reason)
+    and found.get(number - 1) is some(digests)
+    and placeholder.matches(digests, number, reason)
 }
 
 pub spec fn is_covered(chain: Chain, found: [Digests]) -> Bool {
@@ -116,9 +87,44 @@ spec fn is_blameless(index: Int, chain: Chain, found: [Digests], stray: [Disposa
   0 <= index < found.size
     and (may_be_at(index, chain, found[index])
       or (not has_disposal(chain.entries, index + 1) and any disposal in stray {
-        disposal.message == index + 1
-          and is_placeholder(found[index], disposal.message, disposal.reason)
+        disposal.message == index + 1 and is_placeholder(found[index], index + 1, disposal.reason)
       }))
+}
+
+// Whether `reasons` has each of the chain's own, and no others but those of stray disposals.
+spec fn are_on_record(reasons: Map<Number, Str>, chain: Chain, stray: [Disposal]) -> Bool {
+  (every entry in chain.entries {
+    if entry.record is :dispose(disposal) { reasons.get(disposal.message) == disposal.reason[..] }
+  })
+    and every number: Number {
+      if reasons.get(number) is some(reason) {
+        has_reason(chain.entries, number, reason)
+          or (not has_disposal(chain.entries, number)
+            and any disposal in stray { disposal.message == number and disposal.reason == reason })
+      }
+    }
+}
+
+// Whether each placeholder that a stray disposal accounts for has its reason in `reasons`.
+spec fn fit_if_any_does(
+  reasons: Map<Number, Str>,
+  chain: Chain,
+  found: [Digests],
+  stray: [Disposal],
+) -> Bool {
+  every disposal in stray {
+    if not has_disposal(chain.entries, disposal.message)
+        and disposal.message <= found.size
+        and is_placeholder(found[disposal.message - 1], disposal.message, disposal.reason) {
+      gives_reason(found, disposal.message, reasons)
+    }
+  }
+}
+
+spec fn gives_reason(found: [Digests], number: Number, reasons: Map<Number, Str>) -> Bool {
+  number <= found.size
+    and reasons.get(number) is some(reason)
+    and is_placeholder(found[number - 1], number, reason)
 }
 
 // Whether `found` is the message with this index, or its placeholder once it has a disposal.
