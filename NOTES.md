@@ -11,14 +11,15 @@ None.
    README.md lists as going unreported, and a disposed message's own placeholder, which gives the
    reason in its disposal or none. So an anchored message can't leave the archive unnoticed: either
    verification fails, or `list` shows its disposal.
-3. Each entry's link equals the hash of the entry before it, and no entry is ever changed or dropped.
-   Changing an anchored one makes verification fail, even if every later hash is worked out again.
+3. Each entry's link equals the hash of the entry before it, and no entry is ever changed or
+   dropped. Changing an anchored one makes verification fail, even if every later hash is worked out
+   again.
 4. An entry refers only to what already exists. An anchor is of an entry that the other chain had
    when it was written. A disposal is of a message that's earlier in its chain and has no other.
-5. An archive that nobody has tampered with always verifies, whichever build wrote it, and even after
-   a crash, while a delivery fails, or during any run. A change that an older build would report is
-   still reported, other than a disposal, and where those two clash, the report wins. README.md
-   lists the false alarms that remain.
+5. An archive that nobody has tampered with always verifies, whichever build wrote it, and even
+   after a crash, while a delivery fails, or during any run. A change that an older build would
+   report is still reported, other than a disposal, and where those two clash, the report wins.
+   README.md lists the false alarms that remain.
 6. Once a real `dispose` exits with 0, nothing that the program keeps holds the text that was
    archived as a disposed message.
 7. `dispose` erases only messages that have a disposal, and nothing when it refuses its arguments.
@@ -26,42 +27,27 @@ None.
    locks the file as README.md says. Any delivery that can't is paused for a `dispose`.
 
 ## Other rules
-- In a header, any run of spaces and tabs counts as one space, since programs refold with either. So
-  the number of spaces in a field doesn't count.
-- The exception is a MIME boundary, where the number of spaces decides which lines mark the parts.
+
+### What counts as a change
+- In a MIME boundary the number of spaces counts, since it decides which lines mark the parts.
   `boundary="x y"` may be folded with one space or tab as the indent. A deeper indent is how
-  `"x  y"` is folded, so it's an alteration. A tab there counts as a space.
+  `"x  y"` is folded, so it's an alteration.
 - A fold where there was no space is an alteration, as when `a@b,c@d` is folded after its comma.
-- A message's parts are taken depth first, in the order in which they were written. So swapping two
-  is an alteration.
-- A line that begins with "From " starts a message only if it goes on with a time and a year, just an
-  address, a dash or nothing. A lone CR in it is like any other character, but a file whose lines
-  all end in a CR alone isn't an mbox.
-- An earlier version took a From line with a lone CR for more of the message above it. Messages that
-  it archived as one stay one. Finding where they end can be slow if thousands of such lines follow,
-  and either the entry is from before quoting was covered or the message above them is altered.
-- A message's header may have a From line above it, quoted or not, which counts as part of it. If a
-  message or a part begins with any other line that isn't a field, it's all body.
-- A message whose form has changed since the first version still verifies against the digest that
-  was archived then. Refolding it, in the way that the first version got wrong, shows as an
+- A message's parts are taken in the order in which they were written, so swapping two is an
   alteration.
-- A line ending is an LF with any CRs before it, so CR CR LF is one, even in a header or a binary
-  part. A CR alone is content.
-- Empty lines at the end of a message don't count. Nor do blank lines at the start of the file.
-- Adding or removing a `>` before a line's "From " is an alteration, even if the line was stored
-  unquoted. In a message that has such a line, a change to its own From line is reported in the
-  same words: it "isn't the one that was archived".
-- Everything else counts, including the From line, the case and order of fields, and the Status
-  fields that mail programs write. So don't open an archive in one that saves flags.
-- Each multipart and each attached message is a level, and they count together. What's over 100
-  levels deep is kept as a body, and so is an attached message whose encoding isn't 7bit, 8bit or
-  binary. Their headers aren't unfolded. A deeper message that was archived when each kind had a
-  limit of its own is still checked in that way, which can be slow. So is one whose levels were
-  miscounted when it was archived, because a boundary ended in a space.
+- A message's header may have a From line above it, quoted or not, which counts as part of it. If a
+  message or a part begins with any other line that isn't a field, it's all body. So is an attached
+  message whose encoding isn't 7bit, 8bit or binary.
+- A line ending is an LF with any CRs before it. A CR alone is content, but a file whose lines all
+  end in one isn't an mbox.
+- In a message with a line that begins "From ", quoted or not, a change to its own From line is
+  reported in the same words as any other: it "isn't the one that was archived".
+- The case and order of fields count, and so do the Status fields that mail programs write. So don't
+  open an archive in one that saves flags.
+
+### Reading mail
 - Malformed mail is archived as it is. Content-Length is never used to find where a message ends.
-- New mail has to go at the end of `mail.mbox`. Whatever delivers it has to hold an flock on that
-  file, or make `mail.mbox.lock`. Otherwise half a message could be archived. An flock is waited for,
-  but after a minute that mailbox is NOT CHECKED, and the others go on.
+- A From line's date needs just a time and a year.
 - The last message is left for a later round while `mail.mbox.lock` exists, if its last line has no
   ending, or if the file changed as it was read. While there's a lock file or the file is changing,
   a last line that has no ending and could be the start of a From line or of an empty line counts as
@@ -69,49 +55,39 @@ None.
 - A run goes by the mail file as it was when the run began to read it. So it may count a message as
   not yet in the journal that a failed delivery has since taken back.
 - Mail that isn't in the journal yet is counted by `verify`, and isn't a failure.
-- The set intervals are times. Each round of `append` ends by anchoring, and `--every` or a scheduler
-  sets how often a round runs.
+
+### Rounds and mailboxes
 - A round anchors only if some mailbox is new, or has mail or a disposal that another hasn't
-  anchored. So an idle archive's journals don't grow. Its last anchors aren't anchored themselves,
-  and dropping them fails no check. `verify` then counts what they covered as not yet anchored.
-- Machines meet through files: a mount or a copy of the other's folder. The program opens no
-  connections.
-- A missing journal or a renamed mailbox is NOT CHECKED, with exit code 2, since it could be a disk
-  that isn't mounted.
-- When a chain and an anchor disagree, the chain is reported, though the anchor could be the forgery.
-  So a peer that makes up an anchor, or takes a mailbox's name, stops that mailbox from being added
-  to for as long as it's named as a peer.
-- `append` checks what it's given as `verify` does, but doesn't need every mailbox, and doesn't check
-  one peer against another. A mailbox with a problem is reported, and is neither added to nor
-  anchored. The others go on.
+  anchored. So an idle archive's journals don't grow.
+- `append` checks what it's given as `verify` does, but doesn't need every mailbox, and doesn't
+  check one peer against another. A mailbox with a problem is reported, and is neither added to nor
+  anchored. The others go on. One whose flock is held for a minute is NOT CHECKED.
+- When a chain and an anchor disagree, the chain is reported, though the anchor could be the
+  forgery. So a peer that makes up an anchor, or takes a mailbox's name, stops that mailbox from
+  being added to for as long as it's named as a peer.
 - A second `append` or `dispose` in a folder exits with 2 rather than wait. With `--every`, a round
   that fails is reported, and the next one runs as usual. `list` and `--dry-run` work at any time.
 - A journal is replaced whole when it grows, so its folder has to be writable. Update a copy of a
   peer's journal in the same way, by renaming, as rsync does.
-- A mailbox's name is one word of at most 128 KiB, is unique and never changes. Once it has been
-  anchored, `verify` always needs its folder.
+- A mailbox's name is one word of at most 128 KiB, and never changes.
 - `mail.mbox` and `journal` have to be regular files, and can't be symbolic links that lead out of
   their folder.
-- A reason is kept exactly as it's given. Its length is in Unicode code points. Line separators,
-  marks that change the direction of text and bytes that aren't UTF-8 count as control characters.
+
+### Disposals
+- A reason is kept exactly as it's given. Its length is in Unicode code points, and it can't be
+  blank or have a control character. Line separators, marks that change the direction of text and
+  bytes that aren't UTF-8 count as those.
 - `dispose` takes numbers in any order, and passes over one that's repeated or disposed of already.
-  If it chooses nothing, it still erases what earlier runs left.
-- `dispose` and `list` check their one mailbox as `append` does with no peers, so they don't see a
-  fork. A problem is reported before a number that no message has.
+  If it chooses nothing, it still erases what earlier runs left. A problem with the mailbox is
+  reported before a number that no message has.
 - A message is erased from the start of its From line to the start of the next, so the empty lines
   after it go too. A placeholder is written with LF endings, whatever the file has.
-- A placeholder's body is the reason in its message's own disposal, whichever run erases it. A reason
-  that begins with "From ", after any number of `>`, is stored with one more `>`, as in other mail.
-- A disposal at or below a break in the journal accounts for its message's placeholder, if its line
-  matches its own hash and the message has no disposal above the break. It counts for nothing else.
-- A placeholder that an earlier version wrote has no Content-Type and no reason. It still verifies
-  and counts as erased, and `dispose` leaves it as it is. The journal doesn't say which version
-  erased a message, so either kind may stand for any disposal.
+- A disposal at or below a break in the journal counts for nothing but its own placeholder, and not
+  even for that if the message has a disposal above the break.
 - Mail that merely reads like a placeholder is archived like any other, whatever reason it gives. If
   it's disposed of, and is its own placeholder with that reason or none, there's nothing to erase.
 - `dispose` records nothing if it gives up on a lock, or can't make a new mail file with the old
   one's owner and permissions. If `mail.mbox` is a symbolic link, the file that it leads to is
   replaced, but a link that goes out of the folder and back in is refused.
-- Two messages that were archived as one, as after a bare `From root`, are erased as one.
 - Mail that's moved from a replaced file goes at the end of the new one. If it's still coming after
   a minute, `dispose` exits with 2.
