@@ -1,7 +1,6 @@
 // The allowances for entries that older builds wrote. README.md's "Old archives" tells the history.
 //
-// An entry doesn't say which build wrote it, but the kind of its From-line digest narrows that
-// down.
+// An entry doesn't say which build wrote it, but its From-line digest narrows that down.
 import sha256
 import ./canonical { Reduced }
 import ./entry { Digests, Hash }
@@ -9,10 +8,10 @@ import ./nesting
 import ./quoting
 
 // When an entry may have been written, and so what it's allowed.
-// - `before_quoting`: its digest is of the From line alone, as all were at first. It's allowed the
-//   `two_limits` and `raw_parse` forms, and any quoting.
+// - `before_quoting`: its digest is of the From line alone, as all were in generations 1 and 2.
+//   It's allowed the `two_limits` and `raw_parse` forms, and any quoting.
 // - `before_exact_levels`: its digest covers the quoting, with no second LF, and the message has a
-//   padded line. It's allowed the `trimmed_boundaries` form.
+//   padded line, as in generations 3 to 5. It's allowed the `trimmed_boundaries` form.
 // - `current`: it has any other digest that the message would get today. It's allowed nothing.
 // - `unknown`: it has none of those, so the From line or the quoting has changed. The message fails
 //   whatever its form is, and the old forms only decide how that's worded.

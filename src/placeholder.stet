@@ -29,7 +29,7 @@ pub fn digests(number: Number, reason: Str) -> Digests {
   }
 }
 
-// Those of the placeholder that an earlier version wrote, which has just a subject.
+// Those of the placeholder that `dispose` wrote at first, which has just a subject.
 pub fn bare_digests(number: Number) -> Digests {
   Digests {
     message: sha256.sha256(canonical.form(subject(number))),

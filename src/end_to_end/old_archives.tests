@@ -1,4 +1,5 @@
-// Mail that older builds archived still verifies, and is still protected.
+// Mail that older builds archived still verifies, and is still protected. README.md
+// numbers their generations.
 import codec
 import sha256
 import server/scenarios { run_command, write_file }
@@ -67,8 +68,9 @@ test "a changed From line is named as such, whichever form the entry has" with s
   })
 }
 
-test "mail that was archived in its first form still verifies, and is protected" with scenarios {
-  // Each digest is from a journal that the first version wrote.
+test "mail that was archived in its raw_parse form still verifies, and is protected"
+    with scenarios {
+  // Each digest is from a journal that generation 1 wrote.
   (message, digest) = each(
     (
       "Content-Type: multipart/mixed; boundary=\"x\n\ty\"\n\n--x y\n\nPay 100.\n--x y--\n",
@@ -102,7 +104,7 @@ test "mail that was archived before quoting was covered verifies as it did" with
     write_file("a/mail.mbox", mail_with_waiver(each("", ">")))
     expect run_command("append a").exit_code == 0
 
-    // These are from a journal that the second version wrote.
+    // These are from a journal that generation 2 wrote.
     var entries = entries_of("a")
     expect entries[1][4] == "95a0b34a6ea6ada976fd84a30bd60c2a3024b2e037998a02ed03e02f3a51139f"
     entries[1][5] = "e4926a6a55443039a9d736e56641e6031e2ffd0b42a02094d8d58b994d3f537a"
@@ -209,7 +211,7 @@ test "counting levels rightly doesn't hide a change to mail that was miscounted"
   })
 }
 
-// Mailbox a has one entry for these messages, as an earlier version wrote it.
+// Mailbox a has one entry for these messages, as generations 1 to 5 wrote it.
 fn archive_as_one(messages: Str, covers_quoting: Bool) {
   (from_line, rest) = messages.cut('\n')
   form = run_command("canonical -", input: rest else "").stdout

@@ -46,7 +46,7 @@ pub fn shallow_message() -> Text {
   "{most_padded("b")}{closed.repeat(100)}Content-Type: message/rfc822\n\n{deep_note}"
 }
 
-// As an earlier version wrote it.
+// As `dispose` wrote it at first, with no reason.
 pub fn bare_placeholder(number: Int) -> Text {
   "From MAILER-DAEMON Thu Jan  1 00:00:00 1970\nSubject: Message {number} was disposed of\n\n"
 }
@@ -58,8 +58,7 @@ pub fn placeholder_of(number: Int, body: Str) -> Text {
 
 pub const one_is_ok = "a: ok, 1 message in 2 entries, 1 message not yet anchored"
 
-// Archives a message in the mailbox "a". With a digest, its entry is as an earlier version wrote
-// it.
+// Archives a message in the mailbox "a". With a digest, its entry is as an older build wrote it.
 pub fn archive_message(message: Str, old_digest: Str? = none, old_quoting: Str = "") {
   start_mailboxes(["a"])
   write_file("a/mail.mbox", "From ann@example.com\n{message}\n")
