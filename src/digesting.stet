@@ -58,8 +58,8 @@ pub fn digest<E>(
 
 // Today's rule, which README.md gives to auditors.
 //
-// Where a message's form may differ from an old one, so does the kind of its From-line digest.
-// Otherwise a changed message's new form could match the original's old entry. A From line has no
+// A message that's too deep gets a kind of From-line digest that no older form of it had.
+// Otherwise, once it was changed, its form could match the original's old entry. A From line has no
 // LF, so no kind can pass for another.
 fn for_new_entry<E>(
   reduced: Reduced,
