@@ -57,6 +57,8 @@ fn reasons_in_force(chain: Chain, found: [Digests], stray: [Disposal]) -> Map<Nu
   var reasons = chain.reasons()
   for index, disposal in stray {
     invariant are_on_record(reasons, chain, stray)
+
+    // A reason that fits is never replaced.
     invariant fit_if_any_does(reasons, chain, found, stray[..index])
 
     is_in_chain = chain.is_disposed.get(disposal.message - 1) == true
